@@ -1,0 +1,147 @@
+// Finds what makes no sense in the designer's input, before anything is worked out from it.
+
+import ./frame { Combination, Foot, Frame, Lashing, Load, Loading, Pole, Section, Spot, Tie }
+
+// A part of the input, by its position in its list.
+pub type Part =
+  | frame
+  | loading
+  | pole(Size)
+  | lashing(Size)
+  | foot(Size)
+  | tie(Size)
+  | load(case: Size, load: Size)
+  | combination(Size)
+
+pub table Mistake   | explanation: Str {
+  no_poles          | "it has no poles"
+  no_combinations   | "it has no combinations"
+  bad_ends          | "its ends have to be two different, finite points"
+  bad_section       | "a wall has to be above zero, and at most half of a finite diameter"
+  bad_material      | "its moduli have to be above zero, its density at least zero, and all finite"
+  bad_stiffness     | "a stiffness is negative or isn't finite, or its main one is zero"
+  bad_direction     | "its direction has to be finite, and can't be zero"
+  bad_range         | "`from` has to be less than `to`"
+  not_finite        | "a force or a factor isn't finite"
+  no_such_pole      | "it names a pole that isn't in the frame"
+  no_such_case      | "it names a load case that isn't in the loading"
+  off_the_pole      | "it's beyond an end of its pole"
+  lashed_to_itself  | "both of its spots are on the same pole"
+  poles_not_meeting | "its spots are more than twice the two poles' diameters apart"
+}
+
+pub data Flaw { part: Part, mistake: Mistake }
+
+pub Flaw is Shown {
+  fn text(self) -> Text {
+    name = match @part {
+      :frame => "the frame"
+      :loading => "the loading"
+      :pole(i) => "pole {i}"
+      :lashing(i) => "lashing {i}"
+      :foot(i) => "foot {i}"
+      :tie(i) => "tie {i}"
+      :load(case, load) => "load {load} of case {case}"
+      :combination(i) => "combination {i}"
+    }
+
+    "{name}: {@mistake.explanation}"
+  }
+}
+
+// A spot may be this share of its pole's length past an end, since the caller's sums round too.
+const end_tolerance = 1e-6
+
+// Fails with the first flaw that it finds.
+pub fn validate(frame: Frame, loading: Loading) fails Flaw {
+  if frame.poles.is_empty() { refuse(:frame, :no_poles) }
+  for i, pole in frame.poles { refuse(:pole(i), pole_mistake(pole)) }
+  for i, lashing in frame.lashings { refuse(:lashing(i), lashing_mistake(frame, lashing)) }
+  for i, foot in frame.feet { refuse(:foot(i), foot_mistake(frame, foot)) }
+  for i, tie in frame.ties { refuse(:tie(i), tie_mistake(frame, tie)) }
+
+  if loading.combinations.is_empty() { refuse(:loading, :no_combinations) }
+  for i, case in loading.cases {
+    for j, load in case.loads { refuse(:load(i, j), load_mistake(frame, load)) }
+  }
+
+  for i, combination in loading.combinations {
+    refuse(:combination(i), combination_mistake(loading, combination))
+  }
+}
+
+fn refuse(part: Part, found: Mistake?) fails Flaw {
+  if found is some(mistake) { fail Flaw { part, mistake } }
+}
+
+fn is_positive(x: F64) -> Bool { x > 0.0 and x.is_finite() }
+
+fn is_zero_or_more(x: F64) -> Bool { x >= 0.0 and x.is_finite() }
+
+fn is_tube(section: Section) -> Bool {
+  section.diameter.is_finite() and 0.0 < section.wall <= section.diameter / 2.0
+}
+
+fn pole_mistake(pole: Pole) -> Mistake? {
+  if not is_positive(pole.length()) { return :bad_ends }
+  if not (is_tube(pole.butt_section) and is_tube(pole.tip_section)) { return :bad_section }
+
+  material = pole.material
+  is_elastic = is_positive(material.elastic_modulus) and is_positive(material.shear_modulus)
+  if is_elastic and is_zero_or_more(material.density) { none } else { :bad_material }
+}
+
+fn spot_mistake(frame: Frame, spot: Spot) -> Mistake? {
+  pole = frame.poles.get(spot.pole) else return :no_such_pole
+  if -end_tolerance <= spot.along / pole.length() <= 1.0 + end_tolerance { return none }
+  :off_the_pole
+}
+
+fn stiffness_mistake(main: F64, others: [F64]) -> Mistake? {
+  if is_positive(main) and others.all(is_zero_or_more) { none } else { :bad_stiffness }
+}
+
+fn lashing_mistake(frame: Frame, lashing: Lashing) -> Mistake? {
+  (first, second) = (lashing.first, lashing.second)
+  if (spot_mistake(frame, first) else spot_mistake(frame, second)) is some(found) { return found }
+  if first.pole == second.pole { return :lashed_to_itself }
+
+  // A mistyped spot would otherwise act as a rigid strut across the gap, and brace the frame.
+  gap = (frame.point_at(first) - frame.point_at(second)).length()
+  if not gap <= 2.0 * (diameter_at(frame, first) + diameter_at(frame, second)) {
+    return :poles_not_meeting
+  }
+
+  stiffness_mistake(lashing.slip, [lashing.scissor, lashing.roll])
+}
+
+fn diameter_at(frame: Frame, spot: Spot) -> F64 {
+  frame.poles[spot.pole].section_at(spot.along).diameter
+}
+
+fn foot_mistake(frame: Frame, foot: Foot) -> Mistake? {
+  spot_mistake(frame, foot.at) else stiffness_mistake(foot.stiffness, [foot.rocking])
+}
+
+fn tie_mistake(frame: Frame, tie: Tie) -> Mistake? {
+  if tie.toward.normalize() is none { return :bad_direction }
+  spot_mistake(frame, tie.at) else stiffness_mistake(tie.stiffness, [tie.sideways])
+}
+
+fn load_mistake(frame: Frame, load: Load) -> Mistake? {
+  match load {
+    :point(at, force) => if force.is_finite() { spot_mistake(frame, at) } else { :not_finite }
+    :line(pole, from, to, per_meter) => {
+      if not per_meter.is_finite() { return :not_finite }
+      if from >= to { return :bad_range }
+      spot_mistake(frame, Spot { pole, along: from })
+        else spot_mistake(frame, Spot { pole, along: to })
+    }
+  }
+}
+
+fn combination_mistake(loading: Loading, combination: Combination) -> Mistake? {
+  if combination.terms.any(term => term.case >= loading.cases.size) { return :no_such_case }
+  if combination.terms.any(term => not term.factor.is_finite()) { return :not_finite }
+  if combination.own_weight.is_finite() { none } else { :not_finite }
+}

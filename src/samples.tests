@@ -1,0 +1,60 @@
+// Parts and frames that several tests share.
+
+import ./frame { Combination, Foot, Frame, Lashing, Load, LoadCase, Loading, Material, Pole }
+import ./frame { Section, Spot, Term, Tie, Vector }
+
+// A stiffness, in N/m or N·m/rad, at which a spring's give is lost beside a pole's.
+pub const rigid = 1e13
+
+pub fn v(x: F64, y: F64, z: F64) -> Vector { Vector { x, y, z } }
+
+pub fn at(pole: Size, along: F64) -> Spot { Spot { pole, along } }
+
+// A pole of 80 mm, with a wall of 8 mm and no taper.
+pub fn pole_between(butt: Vector, tip: Vector) -> Pole {
+  section = Section { diameter: 0.08, wall: 0.008 }
+  material = Material { elastic_modulus: 1e10, shear_modulus: 1e9, density: 700.0 }
+  Pole { butt, tip, butt_section: section, tip_section: section, material }
+}
+
+pub fn pinned(spot: Spot) -> Foot { Foot { at: spot, stiffness: rigid } }
+
+pub fn fixed(spot: Spot) -> Foot { Foot { ..pinned(spot), rocking: rigid } }
+
+pub fn tie(spot: Spot, toward: Vector) -> Tie { Tie { at: spot, toward, stiffness: rigid } }
+
+pub fn joint(first: Spot, second: Spot, scissor: F64) -> Lashing {
+  Lashing { first, second, slip: 1e11, scissor, roll: 1e9 }
+}
+
+// One pole from the origin, which is fixed there.
+pub fn cantilever(tip: Vector) -> Frame {
+  Frame { poles: [pole_between(v(0, 0, 0), tip)], lashings: [], feet: [fixed(at(0, 0))], ties: [] }
+}
+
+// Two posts of 3 m on pins, 4 m apart along x, and a beam across their tops. Ties hold the tops in
+// the plane y = 0.
+pub fn portal(scissor: F64) -> Frame {
+  Frame {
+    poles: [
+      pole_between(v(0, 0, 0), v(0, 0, 3)),
+      pole_between(v(4, 0, 0), v(4, 0, 3)),
+      pole_between(v(0, 0, 3), v(4, 0, 3)),
+    ],
+    lashings: [joint(at(0, 3), at(2, 0), scissor), joint(at(1, 3), at(2, 4), scissor)],
+    feet: [pinned(at(0, 0)), pinned(at(1, 0))],
+    ties: [tie(at(0, 3), v(0, 1, 0)), tie(at(1, 3), v(0, 1, 0))],
+  }
+}
+
+// One case, with a combination for each factor, and no own weight.
+pub fn multiples_of(loads: [Load], factors: [F64]) -> Loading {
+  Loading {
+    cases: [LoadCase { loads }],
+    combinations: factors.map(factor => {
+      Combination { own_weight: 0.0, terms: [Term { case: 0, factor }] }
+    }),
+  }
+}
+
+pub fn only(loads: [Load]) -> Loading { multiples_of(loads, [1.0]) }

@@ -1,0 +1,94 @@
+// The model of lashings, feet and ties. Each is a few springs that meet at one point, and a rigid
+// arm joins that point to each pole. The arms are what keep moments in balance where poles cross
+// side by side.
+
+import ./frame { Foot, Frame, Lashing, Spot, Tie, Vector, up, zero }
+import ./sparse { Six }
+import ./springs { Gauge, Spring, six, square_to }
+
+pub type Movement = shift | turn
+
+// Resists a shift along a unit vector, or a turn about it.
+pub data Restraint { movement: Movement, axis: Vector, stiffness: F64 }
+
+// Joins the first spot to the second, or else to the ground. A restraint's stiffness may be zero.
+pub data Connector { point: Vector, first: Spot, second: Spot?, restraints: List<Restraint> }
+
+// The node whose motion a spot follows.
+pub data Node { index: Int, position: Vector }
+
+// Poles that meet at less than this sine, which is about 6°, are lapped and not crossed.
+const lap_sine = 0.1
+
+pub fn of_lashing(frame: Frame, lashing: Lashing) -> Connector {
+  axis = frame.poles[lashing.first.pole].axis()
+  across = axis.cross(frame.poles[lashing.second.pole].axis())
+
+  // Crossed poles scissor about one axis and roll about two. Lapped poles do the opposite.
+  turns = if across.length() < lap_sine {
+    about(:turn, axis, lashing.roll, lashing.scissor)
+  } else {
+    about(:turn, across / across.length(), lashing.scissor, lashing.roll)
+  }
+
+  Connector {
+    point: frame.point_at(lashing.first).mix(frame.point_at(lashing.second), 0.5),
+    first: lashing.first,
+    second: lashing.second,
+    restraints: about(:shift, up, lashing.slip, lashing.slip) + turns,
+  }
+}
+
+pub fn of_foot(frame: Frame, foot: Foot) -> Connector {
+  shifts = about(:shift, up, foot.stiffness, foot.stiffness)
+  to_ground(frame, foot.at, shifts + about(:turn, up, foot.rocking, foot.rocking))
+}
+
+pub fn of_tie(frame: Frame, tie: Tie) -> Connector {
+  toward = tie.toward.normalize() else panic("a tie's direction was validated")
+  to_ground(frame, tie.at, about(:shift, toward, tie.stiffness, tie.sideways))
+}
+
+pub fn all_of(frame: Frame) -> List<Connector> {
+  frame.lashings.map(lashing => of_lashing(frame, lashing))
+    + frame.feet.map(foot => of_foot(frame, foot))
+    + frame.ties.map(tie => of_tie(frame, tie))
+}
+
+// Returns a spring for each restraint, in order.
+pub fn Connector.springs(self, node_of: fn(Spot) -> Node) -> List<Spring> {
+  first = node_of(@first)
+  second = @second.map(spot => node_of(spot))
+  @restraints.map(restraint => {
+    on_a = lever(restraint.movement, restraint.axis, @point - first.position)
+    var gauge = Gauge { a: first.index, on_a, b: first.index, on_b: [0.0; 6] }
+    if second is some(node) {
+      gauge.b = node.index
+      gauge.on_b = lever(restraint.movement, -restraint.axis, @point - node.position)
+    }
+
+    Spring { gauge, stiffness: restraint.stiffness }
+  })
+}
+
+// Measures the movement along an axis, or about it, at the end of a rigid arm from a node.
+pub fn lever(movement: Movement, axis: Vector, arm: Vector) -> Six {
+  match movement {
+    :shift => six(axis, arm.cross(axis))
+    :turn => six(zero, axis)
+  }
+}
+
+fn to_ground(frame: Frame, spot: Spot, take restraints: List<Restraint>) -> Connector {
+  Connector { point: frame.point_at(spot), first: spot, second: none, restraints }
+}
+
+// Returns a restraint on the axis, and then two that are square to it.
+fn about(movement: Movement, axis: Vector, on_axis: F64, off_axis: F64) -> List<Restraint> {
+  [first, second] = square_to(axis)
+  [
+    Restraint { movement, axis, stiffness: on_axis },
+    Restraint { movement, axis: first, stiffness: off_axis },
+    Restraint { movement, axis: second, stiffness: off_axis },
+  ]
+}

@@ -1,0 +1,100 @@
+// A straight Euler-Bernoulli beam element, whose deflection is a cubic. A `share` is a position in
+// the element, from 0 at its first node to 1 at its second.
+
+import ./frame { Pole, Vector, zero }
+import ./mesh { Element }
+import ./sparse { Six, add_scaled }
+import ./springs { Gauge, Spring, six, square_to }
+
+// A force and a moment at each of an element's two nodes.
+pub data EndLoads { start: Six = [0.0; 6], end: Six = [0.0; 6] }
+
+// Gauss's rules on 0..1, as (share, weight). They're exact up to degrees 3 and 5.
+const two_points = [(0.21132486540518713, 0.5), (0.7886751345948129, 0.5)]
+
+const three_points = [
+  (0.1127016653792583, 5.0 / 18.0),
+  (0.5, 8.0 / 18.0),
+  (0.8872983346207417, 5.0 / 18.0),
+]
+
+// Returns springs for the element's stretch, its twist, and its curvature at two points each way.
+pub fn elastic_springs(pole: Pole, element: Element) -> List<Spring> {
+  (axis, length, material) = (pole.axis(), element.length(), pole.material)
+  middle = pole.section_at(element.from + length / 2.0)
+  var springs: List<Spring> = [
+    Spring {
+      gauge: between_ends(element, six(-axis, zero), six(axis, zero)),
+      stiffness: material.elastic_modulus * middle.area() / length,
+    },
+    Spring {
+      gauge: between_ends(element, six(zero, -axis), six(zero, axis)),
+      stiffness: material.shear_modulus * 2.0 * middle.inertia() / length,
+    },
+  ]
+
+  for side in square_to(axis) {
+    for (share, weight) in two_points {
+      inertia = pole.section_at(element.from + length * share).inertia()
+      springs.push(Spring {
+        gauge: sideways(element, axis, side, curvatures(share, length)),
+        stiffness: material.elastic_modulus * inertia * weight * length,
+      })
+    }
+  }
+
+  springs
+}
+
+// Adds the loads at the nodes that stand for a load that's spread between two distances from the
+// pole's butt. They have the same total force and moment.
+pub fn EndLoads.add_spread(
+  edit self,
+  pole: Pole,
+  element: Element,
+  from: F64,
+  to: F64,
+  per_meter_at: fn(F64) -> Vector,
+) {
+  axis = pole.axis()
+  for (point, weight) in three_points {
+    along = from + (to - from) * point
+    share = (along - element.from) / element.length()
+    force = per_meter_at(along)
+    lengthwise = axis * force.dot(axis)
+    (across, turning) = (force - lengthwise, axis.cross(force))
+
+    shape = deflections(share, element.length())
+    at_start = six(lengthwise * (1.0 - share) + across * shape[0], turning * shape[1])
+    at_end = six(lengthwise * share + across * shape[2], turning * shape[3])
+    add_scaled(edit @start, at_start, weight * (to - from))
+    add_scaled(edit @end, at_end, weight * (to - from))
+  }
+}
+
+// What a point's deflection gets from the deflection and the slope at the start, and then from
+// those at the end. These are Hermite's cubics.
+fn deflections(share: F64, length: F64) -> [F64; 4] {
+  rest = 1.0 - share
+  [
+    rest * rest * (1.0 + 2.0 * share),
+    length * share * rest * rest,
+    share * share * (1.0 + 2.0 * rest),
+    -length * share * share * rest,
+  ]
+}
+
+fn curvatures(share: F64, length: F64) -> [F64; 4] {
+  from_ends = (12.0 * share - 6.0) / (length * length)
+  [from_ends, (6.0 * share - 4.0) / length, -from_ends, (6.0 * share - 2.0) / length]
+}
+
+// Measures a mix of the ends' deflections and slopes toward one side.
+fn sideways(element: Element, axis: Vector, side: Vector, mix: [F64; 4]) -> Gauge {
+  tilt = axis.cross(side)
+  between_ends(element, six(side * mix[0], tilt * mix[1]), six(side * mix[2], tilt * mix[3]))
+}
+
+fn between_ends(element: Element, on_a: Six, on_b: Six) -> Gauge {
+  Gauge { a: element.node, on_a, b: element.node + 1, on_b }
+}

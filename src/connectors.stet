@@ -14,13 +14,16 @@ pub data Restraint { movement: Movement, axis: Vector, stiffness: F64 }
 // Joins the first spot to the second, or else to the ground. A restraint's stiffness may be zero.
 pub data Connector { point: Vector, first: Spot, second: Spot?, restraints: List<Restraint> }
 
+// A frame's connectors, in the order of its own lists.
+pub data Connectors { lashings: List<Connector>, feet: List<Connector>, ties: List<Connector> }
+
 // The node whose motion a spot follows.
 pub data Node { index: Int, position: Vector }
 
 // Poles that meet at less than this sine, which is about 6°, are lapped and not crossed.
 const lap_sine = 0.1
 
-pub fn of_lashing(frame: Frame, lashing: Lashing) -> Connector {
+fn of_lashing(frame: Frame, lashing: Lashing) -> Connector {
   axis = frame.poles[lashing.first.pole].axis()
   across = axis.cross(frame.poles[lashing.second.pole].axis())
 
@@ -39,21 +42,25 @@ pub fn of_lashing(frame: Frame, lashing: Lashing) -> Connector {
   }
 }
 
-pub fn of_foot(frame: Frame, foot: Foot) -> Connector {
+fn of_foot(frame: Frame, foot: Foot) -> Connector {
   shifts = about(:shift, up, foot.stiffness, foot.stiffness)
   to_ground(frame, foot.at, shifts + about(:turn, up, foot.rocking, foot.rocking))
 }
 
-pub fn of_tie(frame: Frame, tie: Tie) -> Connector {
+fn of_tie(frame: Frame, tie: Tie) -> Connector {
   toward = tie.toward.normalize() else panic("a tie's direction was validated")
   to_ground(frame, tie.at, about(:shift, toward, tie.stiffness, tie.sideways))
 }
 
-pub fn all_of(frame: Frame) -> List<Connector> {
-  frame.lashings.map(lashing => of_lashing(frame, lashing))
-    + frame.feet.map(foot => of_foot(frame, foot))
-    + frame.ties.map(tie => of_tie(frame, tie))
+pub fn Connectors.new(frame: Frame) -> Connectors {
+  Connectors {
+    lashings: frame.lashings.map(lashing => of_lashing(frame, lashing)),
+    feet: frame.feet.map(foot => of_foot(frame, foot)),
+    ties: frame.ties.map(tie => of_tie(frame, tie)),
+  }
 }
+
+pub fn Connectors.all(self) -> List<Connector> { @lashings + @feet + @ties }
 
 // Returns a spring for each restraint, in order.
 pub fn Connector.springs(self, node_of: fn(Spot) -> Node) -> List<Spring> {
@@ -72,7 +79,7 @@ pub fn Connector.springs(self, node_of: fn(Spot) -> Node) -> List<Spring> {
 }
 
 // Measures the movement along an axis, or about it, at the end of a rigid arm from a node.
-pub fn lever(movement: Movement, axis: Vector, arm: Vector) -> Six {
+fn lever(movement: Movement, axis: Vector, arm: Vector) -> Six {
   match movement {
     :shift => six(axis, arm.cross(axis))
     :turn => six(zero, axis)

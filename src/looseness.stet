@@ -29,6 +29,12 @@ pub data Looseness {
   hinges: List<Size>,
 }
 
+pub Looseness is Shown {
+  fn text(self) -> Text {
+    "poles {@poles.map(each => each.pole)} move, and lashings {@hinges} turn"
+  }
+}
+
 // The frame's sizes or stiffnesses are too far apart for floats to give an answer.
 pub data IllConditioned {}
 

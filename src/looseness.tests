@@ -1,8 +1,8 @@
-import ./connectors
+import ./connectors { Connectors }
 import ./frame { Lashing }
 import ./samples { at, cantilever, joint, pinned, pole_between, portal, tie, v }
 
-fn looseness_of(frame: Frame) -> Looseness? { find(frame, connectors.all_of(frame)) }
+fn looseness_of(frame: Frame) -> Looseness? { find(frame, Connectors(frame).all()) }
 
 fn loose_poles(frame: Frame) -> List<Size> {
   looseness = looseness_of(frame) else return []

@@ -1,0 +1,60 @@
+// Assembles a frame's stiffness equations, and solves them.
+
+import math
+import ./beam
+import ./connectors { Connector, Connectors }
+import ./frame { Frame }
+import ./looseness { IllConditioned }
+import ./mesh { Mesh }
+import ./sparse { Factor, Matrix, add_scaled }
+import ./springs { Spring, assemble, holding_loads }
+
+// A solution is accepted once a correction has less than this share of its energy, which makes it
+// right to about eight digits.
+const settled_energy = 1e-16
+const max_corrections = 12
+
+// A frame that's ready to be solved for any loads.
+pub type Structure {
+  pub readonly connectors: Connectors,
+  pub readonly springs: List<Spring>,
+  pub readonly factor: Factor,
+}
+
+// The frame mustn't be loose. Rounding can give a loose one a factor, so this doesn't tell.
+pub fn Structure.new(frame: Frame, mesh: Mesh, take connectors: Connectors) -> Structure
+    fails IllConditioned {
+  var springs = connectors.all().flat_map(connector => springs_of(frame, mesh, connector))
+  springs.retain(spring => spring.stiffness != 0.0)
+  for index, pole in frame.poles {
+    for element in mesh.elements(index) { springs.append(beam.elastic_springs(pole, element)) }
+  }
+
+  var stiffness = Matrix(mesh.node_count, springs.map(spring => (spring.gauge.a, spring.gauge.b)))
+  assemble(edit stiffness, springs, 1.0)
+  factor = stiffness.factor() else fail IllConditioned {}
+  Structure { connectors, springs, factor }
+}
+
+pub fn springs_of(frame: Frame, mesh: Mesh, connector: Connector) -> List<Spring> {
+  connector.springs(spot => mesh.node_of(frame, spot))
+}
+
+// Returns how each node moves. Where stiff springs meet soft ones, the factor has lost digits, so
+// this solves again for whatever load the springs don't yet carry.
+pub fn Structure.motion_under(self, loads: [F64]) -> List<F64> fails IllConditioned {
+  var motion = @factor.solve(loads)
+  for _ in 0..max_corrections {
+    var left_over = copy loads
+    add_scaled(edit left_over, holding_loads(@springs, motion), -1.0)
+    correction = @factor.solve(left_over)
+    add_scaled(edit motion, correction, 1.0)
+
+    energy = math.dot(motion, loads)
+    if energy.is_finite() and math.dot(correction, left_over).abs() <= settled_energy * energy {
+      return motion
+    }
+  }
+
+  fail IllConditioned {}
+}

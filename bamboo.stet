@@ -1,5 +1,6 @@
 // Shows how a bamboo scaffold bends, which poles are closest to buckling, and under which loads.
 
+import ./src/balance { is_balanced }
 import ./src/connectors { Connectors }
 import ./src/flaws { Flaw, validate }
 import ./src/frame { Frame, Loading }
@@ -29,12 +30,24 @@ pub data Report {
 
 // Solves the frame under every combination.
 export fn solve(frame: Frame, loading: Loading) -> Report fails Problem {
+  // Every combination has a response, in which the supports balance the loads.
+  claim if succeeds { result.responses.size == loading.combinations.size }
+  claim if succeeds {
+    every i, combination in loading.combinations {
+      is_balanced(frame, loading, combination, result.responses[i])
+    }
+  }
+
   validate(frame, loading) catch flaw { fail :invalid(flaw) }
   responses = respond(frame, loading) catch e {
     match e {
       Looseness(found) => fail :loose(found)
       IllConditioned(_) => fail :ill_conditioned
     }
+  }
+
+  for i, combination in loading.combinations {
+    if not is_balanced(frame, loading, combination, responses[i]) { fail :ill_conditioned }
   }
 
   Report { responses }

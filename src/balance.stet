@@ -1,0 +1,74 @@
+// Checks the supports against the loads. It works from the caller's own input and the finished
+// response, and knows nothing of the mesh, so that a mistake there can't cancel out here.
+
+import ./frame { Combination, Frame, Load, Loading, Pole, Vector, zero }
+import ./response { Action, Response }
+
+// What's left over may be this share of all the loads' sizes added up. For moments, that total is
+// multiplied by the frame's reach.
+const tolerance = 1e-6
+
+// Forces added up, with their moment about one point.
+type Total { about: Vector, force: Vector = zero, moment: Vector = zero, load_size: F64 = 0.0 }
+
+// Whether each foot and tie has a reaction in its own place, and together they cancel the loads.
+pub fn is_balanced(
+  frame: Frame,
+  loading: Loading,
+  combination: Combination,
+  response: Response,
+) -> Bool {
+  reactions = response.feet + response.ties
+  spots = frame.feet.map(foot => foot.at) + frame.ties.map(tie => tie.at)
+  if reactions.map(each => each.point) != spots.map(spot => frame.point_at(spot)) { return false }
+
+  var total = Total { about: frame.poles[0].butt }
+  for pole in frame.poles { total.add_weight(pole, combination.own_weight) }
+  for term in combination.terms {
+    for load in loading.cases[term.case].loads { total.add_load(frame, load, term.factor) }
+  }
+
+  for reaction in reactions { total.add_action(reaction) }
+
+  allowed = tolerance * total.load_size
+  allowed.is_finite()
+    and total.force.length() <= allowed
+    and total.moment.length() <= allowed * reach(frame, total.about)
+}
+
+fn reach(frame: Frame, from: Vector) -> F64 {
+  var furthest = 0.0
+  for pole in frame.poles {
+    furthest = max(furthest, max((pole.butt - from).length(), (pole.tip - from).length()))
+  }
+
+  furthest
+}
+
+fn Total.add_action(edit self, action: Action) {
+  @force += action.force
+  @moment += action.moment + (action.point - @about).cross(action.force)
+}
+
+fn Total.add_force(edit self, point: Vector, force: Vector) {
+  @add_action(Action { point, force, moment: zero })
+  @load_size += force.length()
+}
+
+// Simpson's rule is exact here, since a tapered pole's weight is a quadratic along it.
+fn Total.add_weight(edit self, pole: Pole, factor: F64) {
+  for (share, weight) in [(0.0, 1.0), (0.5, 4.0), (1.0, 1.0)] {
+    along = share * pole.length()
+    force = pole.weight_at(along) * (factor * pole.length() * weight / 6.0)
+    @add_force(pole.point_at(along), force)
+  }
+}
+
+fn Total.add_load(edit self, frame: Frame, load: Load, factor: F64) {
+  match load {
+    :point(at, force) => @add_force(frame.point_at(at), force * factor)
+    :line(pole, from, to, per_meter) => {
+      @add_force(frame.poles[pole].point_at((from + to) / 2.0), per_meter * ((to - from) * factor))
+    }
+  }
+}

@@ -1,0 +1,38 @@
+import ./frame { Section }
+import ./samples { at, cantilever, multiples_of, v }
+
+const post = cantilever(v(0, 0, 2))
+
+const loading =
+  multiples_of([:point(at(0, 2), v(5, 0, 0)), :line(0, 1.0, 2.0, v(0, 0, -50))], [2.0])
+
+const right = Action { point: zero, force: v(-10, 0, 100), moment: v(0, -20, 0) }
+
+fn accepts(feet: [Action]) -> Bool {
+  response = Response { poles: [], lashings: [], feet, ties: [] }
+  is_balanced(post, loading, loading.combinations[0], response)
+}
+
+test "the right reaction is accepted" { expect accepts([right]) }
+
+test "a reaction that's slightly off in any direction is refused" {
+  error = each(v(1, 0, 0), v(0, 1, 0), v(0, 0, 1)) * each(1e-3, -1e-3, F64.nan())
+  expect not accepts([Action { ..right, force: right.force + error }])
+  expect not accepts([Action { ..right, moment: right.moment + error }])
+  expect not accepts([Action { ..right, point: error }])
+}
+
+test "a missing or extra reaction is refused" {
+  expect not accepts([])
+  expect not accepts([right, Action { point: zero, force: zero, moment: zero }])
+}
+
+test "a cone that tapers to half its size has 7/12 of the weight, 11/28 of the way along" {
+  var cone = cantilever(v(2, 0, 0)).poles[0]
+  cone.tip_section = Section { diameter: 0.04, wall: 0.004 }
+  var total = Total { about: zero }
+  total.add_weight(cone, 1.0)
+  weight = samples.weight_per_meter * 2.0 * 7.0 / 12.0
+  expect samples.is_close(total.force.z, -weight)
+  expect samples.is_close(total.moment.y, weight * 2.0 * 11.0 / 28.0)
+}

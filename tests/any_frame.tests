@@ -1,0 +1,69 @@
+// Rules that hold for every frame, tried on irregular ones.
+
+import random
+import /bamboo { solve }
+import /src/frame { Frame, Vector, zero }
+import /src/response { Action }
+import /src/samples { v }
+import ./crooked { any_loading, crooked_frame }
+
+// The force of some actions, and their moment about the origin.
+fn total(actions: [Action]) -> (Vector, Vector) {
+  var force = zero, moment = zero
+  for action in actions {
+    force += action.force
+    moment += action.moment + action.point.cross(action.force)
+  }
+
+  (force, moment)
+}
+
+fn opposite(action: Action) -> Action {
+  Action { ..action, force: -action.force, moment: -action.moment }
+}
+
+// A tapered pole's weight, as a thousand slices.
+fn weight_of(frame: Frame, index: Size, factor: F64) -> List<Action> {
+  pole = frame.poles[index]
+  slice = pole.length() / 1000.0
+  List.filled_by(1000, i => {
+    along = (F64(i) + 0.5) * slice
+    section = pole.section_at(along)
+    area = 3.141592653589793 * section.wall * (section.diameter - section.wall)
+    force = v(0, 0, -9.80665 * pole.material.density * area * slice * factor)
+    Action { point: pole.point_at(along), force, moment: zero }
+  })
+}
+
+test "each pole by itself is in balance with its loads, lashings and supports" (seed: u32) {
+  var rng = random.new(seed)
+  frame = crooked_frame(edit rng)
+  loading = any_loading(edit rng, frame)
+  for c, response in solve(frame, loading).responses {
+    combination = loading.combinations[c]
+    var on_pole = List.filled_by(frame.poles.size, i => weight_of(frame, i, combination.own_weight))
+    for i, foot in frame.feet { on_pole[foot.at.pole].push(response.feet[i]) }
+    for i, tie in frame.ties { on_pole[tie.at.pole].push(response.ties[i]) }
+    for i, lashing in frame.lashings {
+      on_pole[lashing.first.pole].push(response.lashings[i])
+      on_pole[lashing.second.pole].push(opposite(response.lashings[i]))
+    }
+
+    for term in combination.terms {
+      for load in loading.cases[term.case].loads {
+        (pole, along, force) = match load {
+          :point(at, whole) => (at.pole, at.along, whole)
+          :line(index, from, to, per_meter) => (index, (from + to) / 2.0, per_meter * (to - from))
+        }
+
+        point = frame.poles[pole].point_at(along)
+        on_pole[pole].push(Action { point, force: force * term.factor, moment: zero })
+      }
+    }
+
+    for actions in on_pole {
+      (force, moment) = total(actions)
+      expect force.length() < 1e-4 and moment.length() < 1e-4
+    }
+  }
+}

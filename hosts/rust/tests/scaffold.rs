@@ -1,0 +1,66 @@
+use designer::{Bracing, Scaffold};
+use stet_bamboo::{solve, stet, Flaw, Mistake, Part, Problem, Report};
+
+const PULLING: usize = 3;
+
+fn six_stories(bracing: Bracing) -> Scaffold {
+    Scaffold::new(6, 6, bracing)
+}
+
+fn report(scaffold: &Scaffold) -> Report {
+    solve(&scaffold.frame, &scaffold.loading()).unwrap()
+}
+
+fn problem(scaffold: &Scaffold) -> Problem {
+    match solve(&scaffold.frame, &scaffold.loading()) {
+        Err(stet::Error::Failed(problem)) => problem,
+        other => panic!("expected a problem, and got {:?}", other.err()),
+    }
+}
+
+#[test]
+fn the_wall_and_the_ground_take_all_of_the_wind() {
+    let report = report(&six_stories(Bracing::Cross));
+    let response = &report.responses[PULLING];
+    let held: f64 = response.ties.iter().chain(&response.feet).map(|each| each.force.y).sum();
+    let wind = 1.5 * 120.0 * 12.0 * 7.0;
+    assert!((held + wind).abs() < 1e-4, "{held}");
+}
+
+#[test]
+fn a_removed_tie_hands_its_load_to_its_neighbors() {
+    let mut scaffold = six_stories(Bracing::Cross);
+    let mut before = report(&scaffold).responses.swap_remove(PULLING).ties;
+    let removed = before.remove(4);
+    scaffold.frame.ties.remove(4);
+    let after = report(&scaffold).responses.swap_remove(PULLING).ties;
+
+    let gains = before.iter().zip(&after).filter(|(_, tie)| {
+        (tie.point.x - removed.point.x).hypot(tie.point.z - removed.point.z) < 4.1
+    });
+    let gained: Vec<f64> = gains.map(|(old, new)| old.force.y - new.force.y).collect();
+    assert_eq!(gained.len(), 4);
+    assert!(gained.iter().all(|&gain| gain > 0.0), "{gained:?}");
+    assert!(gained.iter().sum::<f64>() > 0.9 * -removed.force.y);
+}
+
+#[test]
+fn a_brace_that_was_never_lashed_is_named() {
+    let mut scaffold = six_stories(Bracing::Diagonal);
+    let brace = scaffold.frame.poles.len() - 1;
+    scaffold.frame.lashings.retain(|lashing| lashing.second.pole != brace);
+    let Problem::Loose(looseness) = problem(&scaffold) else { panic!("it should be loose") };
+    assert_eq!(looseness.poles.iter().map(|each| each.pole).collect::<Vec<_>>(), [brace]);
+}
+
+#[test]
+fn a_bad_number_is_traced_to_its_part() {
+    let mut scaffold = six_stories(Bracing::None);
+    scaffold.frame.ties[2].at.along = 99.0;
+    let problem = problem(&scaffold);
+    assert_eq!(
+        problem,
+        Problem::Invalid(Flaw { part: Part::Tie(2), mistake: Mistake::OffThePole })
+    );
+    assert_eq!(problem.to_string(), "tie 2: it's beyond an end of its pole");
+}

@@ -4,10 +4,9 @@ import ./src/balance { is_balanced }
 import ./src/connectors { Connectors }
 import ./src/flaws { Flaw, validate }
 import ./src/frame { Frame, Loading }
-import ./src/loads { MeshLoads }
 import ./src/looseness { IllConditioned, Looseness }
 import ./src/mesh { Mesh }
-import ./src/response { Response }
+import ./src/outcome { Outcome }
 import ./src/structure { Structure }
 
 // Why there's no report.
@@ -25,21 +24,21 @@ pub Problem is Shown {
 
 pub data Report {
   // One for each combination, in order.
-  responses: List<Response>,
+  outcomes: List<Outcome>,
 }
 
 // Solves the frame under every combination.
 export fn solve(frame: Frame, loading: Loading) -> Report fails Problem {
-  // Every combination has a response, in which the supports balance the loads.
-  claim if succeeds { result.responses.size == loading.combinations.size }
+  // Every combination has an outcome, in which the supports balance the loads.
+  claim if succeeds { result.outcomes.size == loading.combinations.size }
   claim if succeeds {
     every i, combination in loading.combinations {
-      is_balanced(frame, loading, combination, result.responses[i])
+      is_balanced(frame, loading, combination, result.outcomes[i].response)
     }
   }
 
   validate(frame, loading) catch flaw { fail :invalid(flaw) }
-  responses = respond(frame, loading) catch e {
+  outcomes = outcomes_of(frame, loading) catch e {
     match e {
       Looseness(found) => fail :loose(found)
       IllConditioned(_) => fail :ill_conditioned
@@ -47,20 +46,17 @@ export fn solve(frame: Frame, loading: Loading) -> Report fails Problem {
   }
 
   for i, combination in loading.combinations {
-    if not is_balanced(frame, loading, combination, responses[i]) { fail :ill_conditioned }
+    if not is_balanced(frame, loading, combination, outcomes[i].response) { fail :ill_conditioned }
   }
 
-  Report { responses }
+  Report { outcomes }
 }
 
-fn respond(frame: Frame, loading: Loading) -> List<Response> {
+fn outcomes_of(frame: Frame, loading: Loading) -> List<Outcome> {
   connectors = Connectors(frame)
   if looseness.find(frame, connectors.all()) is some(found) { fail found }
 
   mesh = Mesh(frame, loading)
   structure = Structure(frame, mesh, connectors)
-  loading.combinations.map(combination => {
-    loads = MeshLoads(frame, mesh, loading, combination)
-    Response(frame, mesh, structure, loads, structure.motion_under(loads.at_nodes))
-  })
+  loading.combinations.map(each => Outcome(frame, mesh, structure, loading, each))
 }

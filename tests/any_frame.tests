@@ -39,8 +39,8 @@ test "each pole by itself is in balance with its loads, lashings and supports" (
   var rng = random.new(seed)
   frame = crooked_frame(edit rng)
   loading = any_loading(edit rng, frame)
-  for c, response in solve(frame, loading).responses {
-    combination = loading.combinations[c]
+  for c, outcome in solve(frame, loading).outcomes {
+    (combination, response) = (loading.combinations[c], outcome.response)
     var on_pole = List.filled_by(frame.poles.size, i => weight_of(frame, i, combination.own_weight))
     for i, foot in frame.feet { on_pole[foot.at.pole].push(response.feet[i]) }
     for i, tie in frame.ties { on_pole[tie.at.pole].push(response.ties[i]) }

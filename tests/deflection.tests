@@ -6,7 +6,9 @@ import /src/response { Response }
 import /src/samples { at, cantilever, ea, ei, fixed, gj, is_close, joint, only, pinned }
 import /src/samples { pole_between, portal, tie, v }
 
-fn response_to(frame: Frame, load: Load) -> Response { solve(frame, only([load])).responses[0] }
+fn response_to(frame: Frame, load: Load) -> Response {
+  solve(frame, only([load])).outcomes[0].response
+}
 
 fn deflection(response: Response, pole: Size, along: F64) -> Vector {
   station = response.poles[pole].stations.first_where(each => each.along.is_near(along, 1e-9))

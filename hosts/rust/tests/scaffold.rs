@@ -21,7 +21,7 @@ fn problem(scaffold: &Scaffold) -> Problem {
 #[test]
 fn the_wall_and_the_ground_take_all_of_the_wind() {
     let report = report(&six_stories(Bracing::Cross));
-    let response = &report.responses[PULLING];
+    let response = &report.outcomes[PULLING].response;
     let held: f64 = response.ties.iter().chain(&response.feet).map(|each| each.force.y).sum();
     let wind = 1.5 * 120.0 * 12.0 * 7.0;
     assert!((held + wind).abs() < 1e-4, "{held}");
@@ -30,10 +30,10 @@ fn the_wall_and_the_ground_take_all_of_the_wind() {
 #[test]
 fn a_removed_tie_hands_its_load_to_its_neighbors() {
     let mut scaffold = six_stories(Bracing::Cross);
-    let mut before = report(&scaffold).responses.swap_remove(PULLING).ties;
+    let mut before = report(&scaffold).outcomes.swap_remove(PULLING).response.ties;
     let removed = before.remove(4);
     scaffold.frame.ties.remove(4);
-    let after = report(&scaffold).responses.swap_remove(PULLING).ties;
+    let after = report(&scaffold).outcomes.swap_remove(PULLING).response.ties;
 
     let gains = before.iter().zip(&after).filter(|(_, tie)| {
         (tie.point.x - removed.point.x).hypot(tie.point.z - removed.point.z) < 4.1

@@ -1,0 +1,31 @@
+// Works out all that one combination does to a frame.
+
+import ./frame { Combination, Frame, Loading }
+import ./loads { MeshLoads }
+import ./mesh { Mesh }
+import ./pole_buckling { PoleBuckling }
+import ./response { Response }
+import ./structure { Structure }
+
+// What one combination does to the frame, and how close it brings it to buckling.
+pub data Outcome {
+  response: Response,
+
+  // One for each pole, in order.
+  pole_buckling: List<PoleBuckling>,
+}
+
+pub fn Outcome.new(
+  frame: Frame,
+  mesh: Mesh,
+  structure: Structure,
+  loading: Loading,
+  combination: Combination,
+) -> Outcome {
+  loads = MeshLoads(frame, mesh, loading, combination)
+  response = Response(frame, mesh, structure, loads, structure.motion_under(loads.at_nodes))
+  Outcome {
+    pole_buckling: pole_buckling.of_poles(frame, mesh, structure.connectors.all(), response.poles),
+    response,
+  }
+}

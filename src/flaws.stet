@@ -54,6 +54,8 @@ const end_tolerance = 1e-6
 
 // Fails with the first flaw that it finds.
 pub fn validate(frame: Frame, loading: Loading) fails Flaw {
+  claim if succeeds { frame.poles.size > 0 and loading.combinations.size > 0 }
+
   if frame.poles.is_empty() { refuse(:frame, :no_poles) }
   for i, pole in frame.poles { refuse(:pole(i), pole_mistake(pole)) }
   for i, lashing in frame.lashings { refuse(:lashing(i), lashing_mistake(frame, lashing)) }

@@ -22,6 +22,8 @@ pub fn Outcome.new(
   loading: Loading,
   combination: Combination,
 ) -> Outcome {
+  claim if succeeds { result.pole_buckling.size == frame.poles.size }
+
   loads = MeshLoads(frame, mesh, loading, combination)
   response = Response(frame, mesh, structure, loads, structure.motion_under(loads.at_nodes))
   Outcome {

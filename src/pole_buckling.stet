@@ -33,6 +33,8 @@ pub fn of_poles(
   connectors: [Connector],
   responses: [PoleResponse],
 ) -> List<PoleBuckling> {
+  claim if succeeds { result.size == frame.poles.size }
+
   held_along = held_directions(frame, mesh, connectors)
   List.filled_by(frame.poles.size, index => {
     pole = frame.poles[index]

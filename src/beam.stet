@@ -46,6 +46,23 @@ pub fn elastic_springs(pole: Pole, element: Element) -> List<Spring> {
   springs
 }
 
+// Returns springs against the element's slope, for the stiffness that its tension gives it. They're
+// negative under compression. The tension changes evenly from one end to the other.
+pub fn load_springs(pole: Pole, element: Element, at_start: F64, at_end: F64) -> List<Spring> {
+  (axis, length) = (pole.axis(), element.length())
+  var springs = List<Spring>()
+  for side in square_to(axis) {
+    for (share, weight) in three_points {
+      springs.push(Spring {
+        gauge: sideways(element, axis, side, slopes(share, length)),
+        stiffness: (at_start + (at_end - at_start) * share) * weight * length,
+      })
+    }
+  }
+
+  springs
+}
+
 // Adds the loads at the nodes that stand for a load that's spread between two distances from the
 // pole's butt. They have the same total force and moment.
 pub fn EndLoads.add_spread(
@@ -82,6 +99,12 @@ fn deflections(share: F64, length: F64) -> [F64; 4] {
     share * share * (1.0 + 2.0 * rest),
     -length * share * share * rest,
   ]
+}
+
+fn slopes(share: F64, length: F64) -> [F64; 4] {
+  rest = 1.0 - share
+  from_ends = 6.0 * share * rest / length
+  [-from_ends, rest * (1.0 - 3.0 * share), from_ends, share * (1.0 - 3.0 * rest)]
 }
 
 fn curvatures(share: F64, length: F64) -> [F64; 4] {

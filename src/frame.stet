@@ -86,7 +86,7 @@ pub data Tie {
   // The stiffness in that direction, in N/m.
   stiffness: F64,
 
-  // The stiffness in each direction square to that one, in N/m. It's zero for a wire and a strut.
+  // The stiffness both along the wall and up it, in N/m. It's zero for a wire and a strut.
   sideways: F64 = 0.0,
 }
 

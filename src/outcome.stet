@@ -1,6 +1,7 @@
 // Works out all that one combination does to a frame.
 
 import ./frame { Combination, Frame, Loading }
+import ./frame_buckling { FrameBuckling }
 import ./loads { MeshLoads }
 import ./mesh { Mesh }
 import ./pole_buckling { PoleBuckling }
@@ -13,6 +14,7 @@ pub data Outcome {
 
   // One for each pole, in order.
   pole_buckling: List<PoleBuckling>,
+  frame_buckling: FrameBuckling,
 }
 
 pub fn Outcome.new(
@@ -28,6 +30,7 @@ pub fn Outcome.new(
   response = Response(frame, mesh, structure, loads, structure.motion_under(loads.at_nodes))
   Outcome {
     pole_buckling: pole_buckling.of_poles(frame, mesh, structure.connectors.all(), response.poles),
+    frame_buckling: frame_buckling.of_frame(frame, mesh, structure, response.poles),
     response,
   }
 }

@@ -19,6 +19,7 @@ pub type Structure {
   pub readonly connectors: Connectors,
   pub readonly springs: List<Spring>,
   pub readonly factor: Factor,
+  stiffness: Matrix,
 }
 
 // The frame mustn't be loose. Rounding can give a loose one a factor, so this doesn't tell.
@@ -33,7 +34,15 @@ pub fn Structure.new(frame: Frame, mesh: Mesh, take connectors: Connectors) -> S
   var stiffness = Matrix(mesh.node_count, springs.map(spring => (spring.gauge.a, spring.gauge.b)))
   assemble(edit stiffness, springs, 1.0)
   factor = stiffness.factor() else fail IllConditioned {}
-  Structure { connectors, springs, factor }
+  Structure { connectors, springs, factor, stiffness }
+}
+
+// Factors the stiffness with a multiple of more springs, which may be negative. Returns none if the
+// frame wouldn't then be stable.
+pub fn Structure.factor_with(self, more: [Spring], multiple: F64) -> Factor? {
+  var stiffness = copy @stiffness
+  assemble(edit stiffness, more, multiple)
+  stiffness.factor()
 }
 
 pub fn springs_of(frame: Frame, mesh: Mesh, connector: Connector) -> List<Spring> {

@@ -1,0 +1,88 @@
+// Frames whose buckling loads are in the textbooks.
+
+import math { pi }
+import /bamboo { solve }
+import /src/frame { Combination, Frame, Load, Loading }
+import /src/frame_buckling { FrameBuckling }
+import /src/samples { at, cantilever, ei, fixed, is_close, only, pole_between, portal, tie, v }
+import /src/samples { weight_per_meter }
+
+fn buckling(frame: Frame, loads: [Load]) -> FrameBuckling {
+  solve(frame, only(loads)).outcomes[0].frame_buckling
+}
+
+fn down(pole: Size, along: F64, force: F64) -> Load { :point(at(pole, along), v(0, 0, -force)) }
+
+// A post of 4 m between pins. Its foot has just enough stiffness to keep it from spinning.
+fn pinned_post() -> Frame {
+  var frame = cantilever(v(0, 0, 4))
+  frame.feet[0].rocking = 1e-3
+  frame.ties = [tie(at(0, 4), v(1, 0, 0)), tie(at(0, 4), v(0, 1, 0))]
+  frame
+}
+
+test "a post between pins buckles at Euler's load, in half a sine wave" {
+  found = buckling(pinned_post(), [down(0, 4, 1000)])
+  expect is_close(found.margin, pi * pi * ei / 16.0 / 1000.0, 2e-4)
+
+  mode = found.mode else panic("it buckles")
+  expect mode.peak == at(0, 2)
+  for i, move in mode.moves[0] {
+    expect move.length().is_near((pi * F64(i) / 8.0).sin(), 1e-4)
+  }
+}
+
+test "a flagpole buckles at a quarter of that, whichever way it points" {
+  direction = each(v(0, 0, 1), v(1, 0, 0), v(2, -1, 2) / 3.0)
+  force = each(1e-3, 1000.0, 1e9)
+  found = buckling(cantilever(direction * 4.0), [:point(at(0, 4), direction * -force)])
+  expect is_close(found.margin, pi * pi * ei / 64.0 / force, 2e-4)
+}
+
+test "a flagpole buckles under its own weight at Greenhill's 7.837 EI/L³" {
+  loading = Loading { cases: [], combinations: [Combination { own_weight: 1.0, terms: [] }] }
+  found = solve(cantilever(v(0, 0, 10)), loading).outcomes[0].frame_buckling
+  expect is_close(found.margin, 7.8373 * ei / 1000.0 / weight_per_meter, 2e-4)
+}
+
+test "soft ties at its top let a post fall over straight, at kL" {
+  var frame = pinned_post()
+  for edit each in frame.ties { each.stiffness = 500.0 }
+  expect is_close(buckling(frame, [down(0, 4, 1000)]).margin, 500.0 * 4.0 / 1000.0, 2e-4)
+}
+
+test "ties at mid-height quadruple the load, but only if they hold it both ways" {
+  var frame = pinned_post()
+  frame.ties.push(tie(at(0, 2), v(1, 0, 0)))
+  expect is_close(buckling(frame, [down(0, 4, 1)]).margin, pi * pi * ei / 16.0, 2e-4)
+
+  frame.ties.push(tie(at(0, 2), v(0, 1, 0)))
+  expect is_close(buckling(frame, [down(0, 4, 1)]).margin, pi * pi * ei / 4.0, 1e-3)
+}
+
+test "a portal sways where kL tan kL is its corner's stiffness over EI/L" {
+  scissor = each(50.0, 2000.0, 1e9)
+  margin = buckling(portal(scissor), [down(0, 3, 1), down(1, 3, 1)]).margin
+  corner = 1.0 / (1.0 / scissor + 4.0 / (6.0 * ei))
+  kl = (margin / ei).sqrt() * 3.0
+  expect is_close(kl * kl.tan(), corner * 3.0 / ei, 2e-3)
+}
+
+test "a frame that's only pulled, only bent or not loaded has no limit" {
+  load = each(v(100, 200, 200), v(200, -100, 0), v(0, 0, 0))
+  found = buckling(cantilever(v(1, 2, 2)), [:point(at(0, 3), load)])
+  expect found.margin == F64.infinity() and found.mode is none
+}
+
+test "one lightly pressed pole is found among many that the wind pulls hard" {
+  var frame = cantilever(v(0, 0, 2)), loads: List<Load> = [down(0, 2, 0.01)]
+  for i in 1..25 {
+    frame.poles.push(pole_between(v(F64(i), 0, 0), v(F64(i), 0, 4.0 + F64(i) / 7.0)))
+    frame.feet.push(fixed(at(i, 0)))
+    loads.push(down(i, 4, -500.0 * F64(i)))
+  }
+
+  found = buckling(frame, loads)
+  expect is_close(found.margin, pi * pi * ei / 16.0 / 0.01, 2e-4)
+  expect found.mode?.peak == at(0, 2)
+}

@@ -1,7 +1,8 @@
 // Shows how a bamboo scaffold bends, which poles are closest to buckling, and under which loads.
 
-import ./src/balance { is_balanced }
+import ./src/balance { is_balanced, only_anchors_pull }
 import ./src/connectors { Connectors }
+import ./src/contact { LiftOff, Unsettled }
 import ./src/flaws { Flaw, validate }
 import ./src/frame { Frame, Loading }
 import ./src/looseness { IllConditioned, Looseness }
@@ -11,13 +12,31 @@ import ./src/ranking { Governing, covers_poles, governs, no_pole_under, rank_pol
 import ./src/structure { Structure }
 
 // Why there's no report.
-pub type Problem = invalid(Flaw) | loose(Looseness) | ill_conditioned
+pub type Problem =
+  // The input makes no sense.
+  | invalid(Flaw)
+
+  // The frame can swing freely, even with every foot on the ground.
+  | loose(Looseness)
+
+  // The frame can swing freely once this combination has lifted some of its feet.
+  | lifts_off(combination: Size, lift_off: LiftOff)
+
+  // It couldn't be found which feet this combination lifts.
+  | unsettled(combination: Size)
+
+  // The numbers are too extreme for an answer that can be trusted.
+  | ill_conditioned
 
 pub Problem is Shown {
   fn text(self) -> Text {
     match self {
       :invalid(flaw) => "{flaw}"
       :loose(looseness) => "the frame can swing freely: {looseness}"
+      :lifts_off(combination, LiftOff { feet, looseness }) => {
+        "combination {combination} lifts feet {feet}, and the frame can swing freely: {looseness}"
+      }
+      :unsettled(combination) => "it's unclear which feet combination {combination} lifts"
       :ill_conditioned => "the frame's sizes, stiffnesses or loads are too extreme to solve"
     }
   }
@@ -36,11 +55,13 @@ pub data Report {
 
 // Solves the frame under every combination.
 export fn solve(frame: Frame, loading: Loading) -> Report fails Problem {
-  // Every combination has an outcome, in which the supports balance the loads.
+  // Every combination has an outcome, in which the supports balance the loads, and the ground
+  // holds down only what is anchored.
   claim if succeeds { result.outcomes.size == loading.combinations.size }
   claim if succeeds {
     every i, combination in loading.combinations {
       is_balanced(frame, loading, combination, result.outcomes[i].response)
+        and only_anchors_pull(frame, loading, combination, result.outcomes[i].response)
     }
   }
 
@@ -64,30 +85,46 @@ export fn solve(frame: Frame, loading: Loading) -> Report fails Problem {
   }
 
   validate(frame, loading) catch flaw { fail :invalid(flaw) }
-  outcomes = outcomes_of(frame, loading) catch e {
-    match e {
-      Looseness(found) => fail :loose(found)
-      IllConditioned(_) => fail :ill_conditioned
-    }
-  }
+  connectors = Connectors(frame)
+  swing = looseness.find(frame, connectors.all()) catch _ { fail :ill_conditioned }
+  if swing is some(found) { fail :loose(found) }
 
-  for i, combination in loading.combinations {
-    if not is_balanced(frame, loading, combination, outcomes[i].response) { fail :ill_conditioned }
-  }
+  mesh = Mesh(frame, loading)
+  standing = Frozen.of(Structure(frame, mesh, connectors) catch _ { fail :ill_conditioned })
+  outcomes = List.filled_by(loading.combinations.size, index => {
+    checked_outcome(frame, mesh, standing, loading, index)
+  })
 
   ranking = rank_poles(outcomes, frame.poles.size)
   weakest_pole = if ranking[0].margin.is_finite() { some(ranking[0]) } else { none }
   Report { outcomes, ranking, weakest_pole }
 }
 
-fn outcomes_of(frame: Frame, loading: Loading) -> List<Outcome> {
-  claim if succeeds { result.size == loading.combinations.size }
-  claim if succeeds { covers_poles(result, frame.poles.size) }
+fn checked_outcome(
+  frame: Frame,
+  mesh: Mesh,
+  standing: Frozen<Structure>,
+  loading: Loading,
+  index: Size,
+) -> Outcome fails Problem {
+  require index < loading.combinations.size
 
-  connectors = Connectors(frame)
-  if looseness.find(frame, connectors.all()) is some(found) { fail found }
+  claim if succeeds {
+    result.pole_buckling.size == frame.poles.size
+      and is_balanced(frame, loading, loading.combinations[index], result.response)
+      and only_anchors_pull(frame, loading, loading.combinations[index], result.response)
+  }
 
-  mesh = Mesh(frame, loading)
-  structure = Structure(frame, mesh, connectors)
-  loading.combinations.map(each => Outcome(frame, mesh, structure, loading, each))
+  combination = loading.combinations[index]
+  outcome = Outcome(frame, mesh, standing, loading, combination) catch e {
+    match e {
+      LiftOff(lift_off) => fail :lifts_off(index, lift_off)
+      Unsettled(_) => fail :unsettled(index)
+      IllConditioned(_) => fail :ill_conditioned
+    }
+  }
+
+  if not is_balanced(frame, loading, combination, outcome.response) { fail :ill_conditioned }
+  if not only_anchors_pull(frame, loading, combination, outcome.response) { fail :ill_conditioned }
+  outcome
 }

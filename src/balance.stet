@@ -22,18 +22,38 @@ pub fn is_balanced(
   spots = frame.feet.map(foot => foot.at) + frame.ties.map(tie => tie.at)
   if reactions.map(each => each.point) != spots.map(spot => frame.point_at(spot)) { return false }
 
-  var total = Total { about: frame.poles[0].butt }
-  for pole in frame.poles { total.add_weight(pole, combination.own_weight) }
-  for term in combination.terms {
-    for load in loading.cases[term.case].loads { total.add_load(frame, load, term.factor) }
-  }
-
+  var total = total_load(frame, loading, combination)
   for reaction in reactions { total.add_action(reaction) }
 
   allowed = tolerance * total.load_size
   allowed.is_finite()
     and total.force.length() <= allowed
     and total.moment.length() <= allowed * reach(frame, total.about)
+}
+
+// Whether the ground pulls on no foot that isn't anchored.
+pub fn only_anchors_pull(
+  frame: Frame,
+  loading: Loading,
+  combination: Combination,
+  response: Response,
+) -> Bool {
+  allowed = tolerance * total_load(frame, loading, combination).load_size
+  for i, foot in frame.feet {
+    if not (foot.is_anchored or response.feet[i].force.z >= -allowed) { return false }
+  }
+
+  true
+}
+
+fn total_load(frame: Frame, loading: Loading, combination: Combination) -> Total {
+  var total = Total { about: frame.poles[0].butt }
+  for pole in frame.poles { total.add_weight(pole, combination.own_weight) }
+  for term in combination.terms {
+    for load in loading.cases[term.case].loads { total.add_load(frame, load, term.factor) }
+  }
+
+  total
 }
 
 fn reach(frame: Frame, from: Vector) -> F64 {

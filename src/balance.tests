@@ -36,3 +36,13 @@ test "a cone that tapers to half its size has 7/12 of the weight, 11/28 of the w
   expect samples.is_close(total.force.z, -weight)
   expect samples.is_close(total.moment.y, weight * 2.0 * 11.0 / 28.0)
 }
+
+test "the ground may pull only on a foot that's anchored" {
+  (is_anchored, lift) = (each(false, true), each(-0.001, 0.0, 5.0))
+  var standing = post
+  standing.feet[0].is_anchored = is_anchored
+  feet: List<Action> = [Action { ..right, force: v(0, 0, lift) }]
+  response = Response { poles: [], lashings: [], feet, ties: [] }
+  expect only_anchors_pull(standing, loading, loading.combinations[0], response)
+    == (is_anchored or lift >= 0.0)
+}

@@ -42,6 +42,7 @@ fn of_lashing(frame: Frame, lashing: Lashing) -> Connector {
   }
 }
 
+// A foot's first restraint is the vertical one.
 fn of_foot(frame: Frame, foot: Foot) -> Connector {
   shifts = about(:shift, up, foot.stiffness, foot.stiffness)
   to_ground(frame, foot.at, shifts + about(:turn, up, foot.rocking, foot.rocking))

@@ -74,6 +74,10 @@ pub data Foot {
 
   // The stiffness against turning about any axis, in N·m/rad. Zero is a pin.
   rocking: F64 = 0.0,
+
+  // Whether the ground can hold it down. Otherwise it lifts when it's pulled, and then holds
+  // nothing.
+  is_anchored: Bool = false,
 }
 
 // A tie to the wall, which both pulls and pushes.

@@ -1,5 +1,6 @@
 // Works out all that one combination does to a frame.
 
+import ./contact { Contact, Settled, settle }
 import ./frame { Combination, Frame, Loading }
 import ./frame_buckling { FrameBuckling }
 import ./loads { MeshLoads }
@@ -12,25 +13,31 @@ import ./structure { Structure }
 pub data Outcome {
   response: Response,
 
+  // One for each foot, in order.
+  contacts: List<Contact>,
+
   // One for each pole, in order.
   pole_buckling: List<PoleBuckling>,
   frame_buckling: FrameBuckling,
 }
 
+// `standing` is the frame with every foot planted.
 pub fn Outcome.new(
   frame: Frame,
   mesh: Mesh,
-  structure: Structure,
+  standing: Frozen<Structure>,
   loading: Loading,
   combination: Combination,
 ) -> Outcome {
   claim if succeeds { result.pole_buckling.size == frame.poles.size }
 
   loads = MeshLoads(frame, mesh, loading, combination)
-  response = Response(frame, mesh, structure, loads, structure.motion_under(loads.at_nodes))
+  Settled { contacts, structure, motion } = settle(frame, mesh, standing, loads.at_nodes)
+  response = Response(frame, mesh, structure, loads, motion)
   Outcome {
     pole_buckling: pole_buckling.of_poles(frame, mesh, structure.connectors.all(), response.poles),
     frame_buckling: frame_buckling.of_frame(frame, mesh, structure, response.poles),
     response,
+    contacts,
   }
 }

@@ -29,7 +29,7 @@ pub fn pole_between(butt: Vector, tip: Vector) -> Pole {
   Pole { butt, tip, butt_section: section, tip_section: section, material }
 }
 
-pub fn pinned(spot: Spot) -> Foot { Foot { at: spot, stiffness: rigid } }
+pub fn pinned(spot: Spot) -> Foot { Foot { at: spot, stiffness: rigid, is_anchored: true } }
 
 pub fn fixed(spot: Spot) -> Foot { Foot { ..pinned(spot), rocking: rigid } }
 

@@ -33,7 +33,7 @@ pub fn Structure.new(frame: Frame, mesh: Mesh, take connectors: Connectors) -> S
 
   var stiffness = Matrix(mesh.node_count, springs.map(spring => (spring.gauge.a, spring.gauge.b)))
   assemble(edit stiffness, springs, 1.0)
-  factor = stiffness.factor() else fail IllConditioned {}
+  factor = (copy stiffness).factor() else fail IllConditioned {}
   Structure { connectors, springs, factor, stiffness }
 }
 

@@ -2,9 +2,9 @@
 
 import random
 import /bamboo { solve }
-import /src/frame { Frame, Vector, zero }
+import /src/frame { Frame, Tie, Vector, zero }
 import /src/response { Action }
-import /src/samples { v }
+import /src/samples { at, v }
 import ./crooked { any_loading, crooked_frame }
 
 // The force of some actions, and their moment about the origin.
@@ -64,6 +64,26 @@ test "each pole by itself is in balance with its loads, lashings and supports" (
     for actions in on_pole {
       (force, moment) = total(actions)
       expect force.length() < 1e-4 and moment.length() < 1e-4
+    }
+  }
+}
+
+test "a resting foot either presses on the ground or is clear of it" (seed: u32) {
+  var rng = random.new(seed)
+  var frame = crooked_frame(edit rng)
+  for edit foot in frame.feet { foot.is_anchored = false }
+  for edit tie in frame.ties { tie.sideways = 1e4 }
+  frame.ties.push(Tie { ..frame.ties[0], at: at(2, 2) })
+
+  for outcome in solve(frame, any_loading(edit rng, frame)).outcomes {
+    for foot, contact in outcome.contacts {
+      force = outcome.response.feet[foot].force
+      rise = outcome.response.poles[foot].stations[0].deflection.z
+      expect match contact {
+        :planted => force.z > -1e-3 and rise < 1e-9
+        :sliding => force.z > -1e-3 and rise < 1e-9 and force.x == 0.0 and force.y == 0.0
+        :lifted => force == zero and rise > -1e-9
+      }
     }
   }
 }

@@ -31,7 +31,7 @@ pub fn crooked_frame(edit rng: random.Rng) -> Frame {
   for index, base in [v(0, 0, 0), v(2, 0, 0), v(1, 2, 0)] {
     tip = base + v(0, 0, 3.5) + any_vector(edit rng, 0.1)
     frame.poles.push(any_pole(edit rng, base, tip))
-    frame.feet.push(Foot { at: at(index, 0), stiffness: 1e7 })
+    frame.feet.push(Foot { at: at(index, 0), stiffness: 1e7, is_anchored: true })
   }
 
   for post in 0..3 {

@@ -1,0 +1,65 @@
+// Feet that only rest on the ground.
+
+import math { pi }
+import /bamboo { solve }
+import /src/frame { Foot, Frame, Load }
+import /src/samples { at, cantilever, ei, is_close, multiples_of, only, pinned, portal, rigid, v }
+
+fn resting(foot: Foot) -> Foot { Foot { ..foot, is_anchored: false } }
+
+// A pole that lies along x on resting feet. They have just enough stiffness to keep it from
+// rolling.
+fn lying_on(length: F64, spots: [F64]) -> Frame {
+  feet = spots.map(along => resting(pinned(at(0, along))))
+  var frame = Frame { ..cantilever(v(length, 0, 0)), feet }
+  for edit foot in frame.feet { foot.rocking = 1e-4 }
+  frame
+}
+
+test "a load on one of two spans lifts the far foot, which would otherwise pull by 3P/32" {
+  var frame = lying_on(4, [0.0, 2.0, 4.0])
+  loading = only([:point(at(0, 1), v(0, 0, -320))])
+  outcome = solve(frame, loading).outcomes[0]
+  expect outcome.contacts == [:planted, :planted, :lifted]
+  expect is_close(outcome.response.feet[0].force.z, 160.0)
+  expect outcome.response.feet[2].force == v(0, 0, 0)
+
+  // The span's end turns by PL²/16EI, and the rest stays straight.
+  tip = outcome.response.poles[0].stations.last()?.deflection.z else 0.0
+  expect is_close(tip, 320.0 * 4.0 / (16.0 * ei) * 2.0)
+
+  frame.feet[2].is_anchored = true
+  expect is_close(solve(frame, loading).outcomes[0].response.feet[2].force.z, -30.0)
+}
+
+test "a portal blows over once the wind's moment passes that of its load" {
+  var frame = portal(5000.0)
+  frame.feet = frame.feet.map(resting)
+  weight: Load = :point(at(2, 2), v(0, 0, -300))
+  stands = solve(frame, only([weight, :point(at(2, 0), v(199, 0, 0))]))
+  expect is_close(stands.outcomes[0].response.feet[0].force.z, 0.75, 1e-4)
+  expect solve(frame, only([weight, :point(at(2, 0), v(201, 0, 0))])) fails :lifts_off(0, _)
+}
+
+test "the combination that lifts a frame loose is named, with its feet and poles" {
+  var frame = cantilever(v(0, 0, 3))
+  frame.feet[0].is_anchored = false
+  _ = solve(frame, multiples_of([:point(at(0, 3), v(0, 0, -10))], [1.0, 2.0, -0.1])) catch problem {
+    :lifts_off(combination, lift_off) = problem else panic("{problem}")
+    expect combination == 2 and lift_off.feet == [0] and lift_off.looseness.poles.size == 1
+    return
+  }
+
+  panic("it had margins")
+}
+
+test "a lifted foot hands its load to a fixing above, and no longer steadies its post" {
+  var frame = cantilever(v(0, 0, 4))
+  frame.feet[0] = resting(pinned(at(0, 0)))
+  frame.feet.push(Foot { ..pinned(at(0, 4)), rocking: rigid })
+  outcome = solve(frame, only([:point(at(0, 0), v(0, 0, 100))])).outcomes[0]
+  expect outcome.contacts == [:lifted, :planted]
+  expect is_close(outcome.response.feet[1].force.z, -100.0)
+  expect is_close(outcome.pole_buckling[0].margin, pi * pi * ei / 64.0 / 100.0)
+  expect is_close(outcome.frame_buckling.margin, pi * pi * ei / 64.0 / 100.0, 2e-4)
+}

@@ -8,7 +8,8 @@ import ./src/frame { Frame, Loading }
 import ./src/looseness { IllConditioned, Looseness }
 import ./src/mesh { Mesh }
 import ./src/outcome { Outcome }
-import ./src/ranking { Governing, covers_poles, governs, no_pole_under, rank_poles }
+import ./src/ranking { Governing, Worst, rank_poles, worst_of }
+import ./src/ranking { covers_poles, governs, is_worst, no_pole_under }
 import ./src/structure { Structure }
 
 // Why there's no report.
@@ -51,6 +52,9 @@ pub data Report {
 
   // The first of the ranking, or none if no combination can buckle any pole.
   weakest_pole: Governing?,
+
+  // The combination that's closest to buckling a pole or the whole frame, or none if none can.
+  worst: Worst?,
 }
 
 // Solves the frame under every combination.
@@ -84,6 +88,15 @@ export fn solve(frame: Frame, loading: Loading) -> Report fails Problem {
     }
   }
 
+  // No mix of loads is worse, for a pole or for the whole frame, than the one that's named.
+  claim if succeeds {
+    match result.worst {
+      some(named) => is_worst(named, result.outcomes) and named.margin < F64.infinity()
+      none => result.weakest_pole is none
+        and every outcome in result.outcomes { outcome.frame_buckling.margin == F64.infinity() }
+    }
+  }
+
   validate(frame, loading) catch flaw { fail :invalid(flaw) }
   connectors = Connectors(frame)
   swing = looseness.find(frame, connectors.all()) catch _ { fail :ill_conditioned }
@@ -96,8 +109,10 @@ export fn solve(frame: Frame, loading: Loading) -> Report fails Problem {
   })
 
   ranking = rank_poles(outcomes, frame.poles.size)
+  least = worst_of(outcomes, ranking[0])
   weakest_pole = if ranking[0].margin.is_finite() { some(ranking[0]) } else { none }
-  Report { outcomes, ranking, weakest_pole }
+  worst = if least.margin.is_finite() { some(least) } else { none }
+  Report { outcomes, ranking, weakest_pole, worst }
 }
 
 fn checked_outcome(

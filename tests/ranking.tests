@@ -2,8 +2,10 @@
 
 import math { pi }
 import /bamboo { solve }
-import /src/frame { Frame }
-import /src/samples { at, cantilever, ei, fixed, is_close, multiples_of, pole_between, v }
+import /src/frame { Frame, LoadCase, Term }
+import /src/samples {
+  at, cantilever, ei, fixed, is_close, multiples_of, pole_between, portal, tie, v,
+}
 
 // Two posts that stand apart, of 2 m and 4 m.
 fn two_posts() -> Frame {
@@ -37,6 +39,28 @@ test "of combinations that tie, the first is named" {
 
 test "no pole is named if none is in compression" {
   report = solve(two_posts(), multiples_of([:point(at(1, 4), v(0, 0, -100))], [0.0]))
-  expect report.weakest_pole is none
+  expect report.weakest_pole is none and report.worst is none
   expect report.ranking.map(entry => entry.pole) == [0, 1]
+}
+
+test "the worst combination is the frame's, if it sways before any pole buckles" {
+  // The first combination puts more on one post, and the second more on the two together.
+  var loading = multiples_of([:point(at(0, 3), v(0, 0, -100))], [1.5, 1.0])
+  loading.cases.push(LoadCase { loads: [:point(at(1, 3), v(0, 0, -100))] })
+  loading.combinations[1].terms.push(Term { case: 1, factor: 1.0 })
+  report = solve(portal(50.0), loading)
+  expect report.weakest_pole?.combination == 0
+
+  worst = report.worst else panic("it buckles")
+  expect worst.combination == 1 and worst.buckles == :whole_frame
+  expect is_close(worst.margin, 50.0 / 3.0 / 100.0, 0.01)
+}
+
+test "it's a pole's, if that gives the lower margin" {
+  // The check of a single pole takes no credit for the fixed foot.
+  frame = Frame { ..two_posts(), ties: [tie(at(1, 4), v(1, 0, 0)), tie(at(1, 4), v(0, 1, 0))] }
+  report = solve(frame, multiples_of([:point(at(1, 4), v(0, 0, -100))], [-3.0, 1.0]))
+  worst = report.worst else panic("it buckles")
+  expect worst.combination == 1 and worst.buckles == :pole(1)
+  expect is_close(report.outcomes[1].frame_buckling.margin / worst.margin, 2.0457, 1e-3)
 }

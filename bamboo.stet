@@ -59,6 +59,14 @@ pub data Report {
 
 // Solves the frame under every combination.
 export fn solve(frame: Frame, loading: Loading) -> Report fails Problem {
+  // There's no report unless a search finds no free swing, and the caller is told of one it finds.
+  claim if succeeds { looseness.find(frame, Connectors(frame).all()) is none }
+  claim if validate(frame, loading) succeeds {
+    if looseness.find(frame, Connectors(frame).all()) returns some(found) {
+      fails :loose(told) and identical(told, found)
+    }
+  }
+
   // Every combination has an outcome, in which the supports balance the loads, and the ground
   // holds down only what is anchored.
   claim if succeeds { result.outcomes.size == loading.combinations.size }

@@ -2,9 +2,9 @@
 
 import random
 import /bamboo { solve }
-import /src/frame { Frame, Tie, Vector, zero }
+import /src/frame { Frame, Load, Tie, Vector, zero }
 import /src/response { Action }
-import /src/samples { at, v }
+import /src/samples { at, is_close, v }
 import ./crooked { any_loading, crooked_frame }
 
 // The force of some actions, and their moment about the origin.
@@ -84,6 +84,40 @@ test "a resting foot either presses on the ground or is clear of it" (seed: u32)
         :sliding => force.z > -1e-3 and rise < 1e-9 and force.x == 0.0 and force.y == 0.0
         :lifted => force == zero and rise > -1e-9
       }
+    }
+  }
+}
+
+// A turn of 60° about (1, 1, 1).
+fn turned(p: Vector) -> Vector {
+  v(2.0 * p.x - p.y + 2.0 * p.z, 2.0 * p.x + 2.0 * p.y - p.z, -p.x + 2.0 * p.y + 2.0 * p.z) / 3.0
+}
+
+test "turning and moving a frame with its loads changes no margin" (seed: u32) {
+  var rng = random.new(seed)
+  var frame = crooked_frame(edit rng)
+  var loading = any_loading(edit rng, frame)
+  for edit combination in loading.combinations { combination.own_weight = 0.0 }
+  before = solve(frame, loading)
+
+  for edit pole in frame.poles {
+    (pole.butt, pole.tip) = (turned(pole.butt) + 5000.0, turned(pole.tip) + 5000.0)
+  }
+
+  for edit tie in frame.ties { tie.toward = turned(tie.toward) }
+  for edit case in loading.cases {
+    case.loads = case.loads.map(load => match load {
+      :point(spot, force) => Load.point(spot, turned(force))
+      :line(pole, from, to, per_meter) => Load.line(pole, from, to, turned(per_meter))
+    })
+  }
+
+  // Reciprocals are compared, since a margin may be infinite.
+  for c, after in solve(frame, loading).outcomes {
+    was = before.outcomes[c]
+    expect is_close(1.0 / after.frame_buckling.margin, 1.0 / was.frame_buckling.margin, 2e-4)
+    for i, pole in after.pole_buckling {
+      expect (1.0 / pole.margin).is_near(1.0 / was.pole_buckling[i].margin, 1e-6)
     }
   }
 }

@@ -1,6 +1,7 @@
 #!/bin/sh
-# Builds the crate, and runs the Rust caller's tests. It runs in the package's folder.
+# Builds the crate, and runs the Rust caller and its tests. It runs in the package's folder.
 set -eu
 
 stet build --lib rust bamboo.stet -o dist/rust
 cargo test --offline --quiet --manifest-path hosts/rust/Cargo.toml
+cargo run --offline --quiet --manifest-path hosts/rust/Cargo.toml | grep "weakest pole"

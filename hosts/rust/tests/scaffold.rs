@@ -1,5 +1,5 @@
-use designer::{Bracing, Scaffold};
-use stet_bamboo::{solve, stet, Flaw, Mistake, Part, Problem, Report};
+use designer::{Bracing, Scaffold, COMBINATIONS};
+use stet_bamboo::{solve, stet, Buckler, Flaw, Mistake, Part, Problem, Report};
 
 const PULLING: usize = 3;
 
@@ -63,4 +63,28 @@ fn a_bad_number_is_traced_to_its_part() {
         Problem::Invalid(Flaw { part: Part::Tie(2), mistake: Mistake::OffThePole })
     );
     assert_eq!(problem.to_string(), "tie 2: it's beyond an end of its pole");
+}
+
+#[test]
+fn a_brace_more_than_doubles_the_frames_margin() {
+    let [bare, braced] =
+        [Bracing::None, Bracing::Diagonal].map(|each| report(&six_stories(each)).worst.unwrap());
+    assert_eq!(bare.buckles, Buckler::WholeFrame);
+    assert!(braced.margin > 2.0 * bare.margin, "{bare:?} {braced:?}");
+}
+
+#[test]
+fn a_scaffold_with_no_ties_blows_over() {
+    let mut scaffold = six_stories(Bracing::Cross);
+    scaffold.frame.ties.clear();
+    let Problem::LiftsOff { combination, lift_off } = problem(&scaffold) else { panic!() };
+    assert_eq!(COMBINATIONS[combination].0, "working, wind onto the wall");
+    assert_eq!(lift_off.looseness.poles.len(), scaffold.frame.poles.len());
+}
+
+#[test]
+fn twenty_stories_of_thirty_bays_are_solved() {
+    let report = report(&Scaffold::new(30, 20, Bracing::Cross));
+    assert_eq!(report.ranking.len(), 724);
+    assert!(report.worst.unwrap().margin < report.weakest_pole.unwrap().margin);
 }

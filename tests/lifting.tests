@@ -63,3 +63,17 @@ test "a lifted foot hands its load to a fixing above, and no longer steadies its
   expect is_close(outcome.pole_buckling[0].margin, pi * pi * ei / 64.0 / 100.0)
   expect is_close(outcome.frame_buckling.margin, pi * pi * ei / 64.0 / 100.0, 2e-4)
 }
+
+test "a seesaw whose ends are both pulled at first comes to rest on one of them" {
+  var frame = lying_on(4, [0.0, 2.0, 4.0])
+  frame.feet[1].rocking = 0.0
+  loads: List<Load> = [
+    :point(at(0, 1), v(0, 0, 100)),
+    :point(at(0, 2), v(0, 0, -1000)),
+    :point(at(0, 3), v(0, 0, 60)),
+  ]
+
+  outcome = solve(frame, only(loads)).outcomes[0]
+  expect outcome.contacts == [:lifted, :planted, :planted]
+  expect is_close(outcome.response.feet[2].force.z, (100.0 - 60.0) / 2.0)
+}

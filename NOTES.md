@@ -15,6 +15,25 @@
 2. When I'm told the weakest pole and the combination that governs it, no pole is closer to
    buckling in any combination, including those where the wind lifts or pulls.
 3. If my frame can swing freely, I'm told where it's loose, and I get no margins.
-4. The frame doesn't buckle under a smaller multiple of the loads than the margin I'm given.
+4. The whole frame's margin is for the first way that it buckles, and never a later one.
 5. A foot that only rests on the ground never holds the frame down.
 6. If my input makes no sense, or the numbers can't be trusted, I get an error and not an answer.
+
+## Other rules
+- A span of a pole ends at a lashing, at a planted foot, or where ties hold it in two directions.
+  It's judged by its thinnest section and its greatest compression, and at twice its length if an
+  end is free.
+- A margin of a billion or more is given as infinity. Of equal margins, the first pole and the first
+  combination are named, and a pole is named before the whole frame.
+- Every load grows with a margin, including the poles' own weight.
+- A pole that can only spin about its own length is loose. So is a frame that's within some
+  millionths of its size of being able to swing.
+- If one combination lifts the frame loose, no combination gets margins. The first such is named.
+- A foot that isn't anchored keeps all its grip and its rocking stiffness while it bears, however
+  lightly. If its grip keeps lifting it and it sinks without, it's reported as sliding, and only
+  holds the pole up.
+- Poles that meet at less than about 6° are lapped: they roll about their length, and scissor about
+  both other axes. Poles are joined only by lashings, even where their ends coincide.
+- A lashing's two spots can't be more than twice the two poles' diameters apart.
+- A spot may be a millionth of its pole's length past an end.
+- A spot that's within a pole's radius of an end or of another spot shares that one's station.

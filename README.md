@@ -1,3 +1,98 @@
 # bamboo
 
-A structural library for bamboo scaffolds, which a Rust program calls. SPEC.md says what it's for.
+A structural library for bamboo scaffolds, written in Stet for a Rust program to call. You give it
+tapered poles, lashings, feet, wall ties and load combinations. It gives back deflections, member
+forces, reactions, buckling margins for each pole and for the whole frame, and the combination
+that's worst. If the frame can swing freely, it tells you where instead.
+
+## Try it
+
+    stet release bamboo.stet --lib rust -o dist/rust
+    cargo run --offline --manifest-path hosts/rust/Cargo.toml
+
+That builds the crate, and runs the small caller in hosts/rust. It compares three bracing layouts
+for a six-story scaffold, then removes a tie and shows where the load goes.
+
+## Call it
+
+Add `stet_bamboo = { path = "dist/rust" }` to your dependencies. There's one function, `solve`, and
+it keeps nothing between calls, so to remove a tie, take it out of `frame.ties` and solve again.
+Units are meters, newtons, pascals and kilograms, and z points up. `cargo doc` describes each field.
+
+```rust
+use stet_bamboo::*;
+
+fn main() -> Result<(), Box<dyn std::error::Error>> {
+    let v = |x, y, z| Vector { x, y, z };
+    let post = Pole {
+        butt: v(0.0, 0.0, 0.0),
+        tip: v(0.0, 0.0, 3.0),
+        butt_section: Section { diameter: 0.08, wall: 0.008 },
+        tip_section: Section { diameter: 0.07, wall: 0.007 },
+        material: Material { elastic_modulus: 1e10, shear_modulus: 8e8, density: 750.0 },
+    };
+    let at = |along| Spot { pole: 0, along };
+    let foot = Foot { at: at(0.0), stiffness: 1e7, rocking: 1e5, is_anchored: true };
+    let frame = Frame { poles: vec![post], lashings: vec![], feet: vec![foot], ties: vec![] };
+
+    let worker = Load::Point { at: at(3.0), force: v(0.0, 0.0, -800.0) };
+    let loading = Loading {
+        cases: vec![LoadCase { loads: vec![worker] }],
+        combinations: vec![Combination { own_weight: 1.2, terms: vec![Term { case: 0, factor: 1.5 }] }],
+    };
+
+    let report = solve(&frame, &loading)?;
+    println!("the foot carries {:.0} N", report.outcomes[0].response.feet[0].force.z);
+    if let Some(worst) = report.worst {
+        println!("{:?} has a margin of {:.2}", worst.buckles, worst.margin);
+    }
+    Ok(())
+}
+```
+
+A margin is the factor by which all of a combination's loads could grow before something buckles.
+Read `report.worst` first: the whole frame often sways long before its `weakest_pole` would buckle.
+
+| Problem | Meaning |
+|-|-|
+| `Invalid` | A part of the input makes no sense. It says which, and why. |
+| `Loose` | The frame can swing. It lists the poles that move, how, and the lashings that hinge. |
+| `LiftsOff` | The same, once a combination has lifted some feet. It names those too. |
+| `Unsettled`, `IllConditioned` | No answer could be trusted, as when stiffnesses are absurdly far apart. |
+
+## The model
+
+- **Poles** are elastic beams that stretch, twist and bend, without shear deformation.
+- **A lashing** is a set of springs against slipping, scissoring and rolling, halfway between two
+  poles that may cross side by side.
+- **A pole's margin** is Euler's load over the compression, for its weakest span between lashings.
+- **The frame's margin** is its lowest linear buckling load, from the axial forces in its poles.
+- **The solver** is a sparse Cholesky factorization, with Lanczos's method for buckling. With six
+  combinations, 70 poles take about 0.1 s, 700 take 3 s, and 2,000 take 20 s and 1 GB.
+
+Poles are taken to be straight and deflections small, so a real frame bends more as it nears its
+margin, and gives way sooner. Margins have no safety factor in them. Nothing checks the strength of
+a pole, a lashing or a tie, or the friction under a foot: compare the reported forces with your own.
+
+## What's proved, checked and tested
+
+**Proved,** of every report, from the margins in it:
+- Every combination has an outcome, with a margin for every pole.
+- No pole, in any combination, has a lower margin than the weakest pole that's named, and the named
+  combination gives it that margin. None is named only if all of those margins are infinite.
+- The ranking has every pole once, with its worst combination, the weakest first.
+- No pole's margin and no frame margin is lower than that of the worst combination that's named.
+
+It's also proved that if the search for a free swing finds one, you get that swing and no report.
+The search itself is only tested, and so is working out the margins.
+
+**Checked on every call:**
+- The reactions balance the loads in force and in moment, and the ground pulls on no foot that isn't
+  anchored, to a millionth of the total load. It's proved that no report skips these two checks.
+- The meshed frame is still stable at the margin that's given for it, so that margin isn't a higher
+  mode's.
+
+**Only tested:** deflections, member forces, margins, and which feet lift. The frames in tests/ can
+be checked by hand, and include cantilevers, a cone, portals, a seesaw, and Euler's and Greenhill's
+columns. Random frames are tested for each pole's own balance, and for keeping their margins when
+they're turned and moved. hosts/rust/tests tries whole scaffolds.

@@ -57,7 +57,7 @@ Read `report.worst` first: the whole frame often sways long before its `weakest_
 |-|-|
 | `Invalid` | A part of the input makes no sense. It says which, and why. |
 | `Loose` | The frame can swing. It lists the poles that move, how, and the lashings that hinge. |
-| `LiftsOff` | The same, once a combination has lifted some feet. It names those too. |
+| `LiftsOff` | The same, once a combination has lifted some feet or set them sliding. It names those too, and `contacts` says which did what. |
 | `Unsettled`, `IllConditioned` | No answer could be trusted, as when stiffnesses are absurdly far apart. |
 
 ## The model

@@ -20,7 +20,8 @@ pub type Problem =
   // The frame can swing freely, even with every foot on the ground.
   | loose(Looseness)
 
-  // The frame can swing freely once this combination has lifted some of its feet.
+  // The frame can swing freely once this combination has lifted some of its feet, or set them
+  // sliding.
   | lifts_off(combination: Size, lift_off: LiftOff)
 
   // It couldn't be found which feet this combination lifts.
@@ -34,8 +35,9 @@ pub Problem is Shown {
     match self {
       :invalid(flaw) => "{flaw}"
       :loose(looseness) => "the frame can swing freely: {looseness}"
-      :lifts_off(combination, LiftOff { feet, looseness }) => {
-        "combination {combination} lifts feet {feet}, and the frame can swing freely: {looseness}"
+      :lifts_off(combination, LiftOff { feet, contacts, looseness }) => {
+        let_go = feet.map(foot => "foot {foot} is {contacts[foot].name}").join(", ")
+        "in combination {combination}, {let_go}, and the frame can swing freely: {looseness}"
       }
       :unsettled(combination) => "it's unclear which feet combination {combination} lifts"
       :ill_conditioned => "the frame's sizes, stiffnesses or loads are too extreme to solve"

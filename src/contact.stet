@@ -18,8 +18,15 @@ pub type Contact = planted | sliding | lifted
 // The frame on the feet that stay down, and how it moves.
 pub data Settled { contacts: List<Contact>, structure: Frozen<Structure>, motion: List<F64> }
 
-// The feet that lift leave the frame free to swing.
-pub data LiftOff { feet: List<Size>, looseness: Looseness }
+// The feet that let go leave the frame free to swing.
+pub data LiftOff {
+  // The feet that have lifted or are sliding. There's at least one.
+  feet: List<Size>,
+
+  // One for each of the frame's feet, in order.
+  contacts: List<Contact>,
+  looseness: Looseness,
+}
 
 // The search for the feet that lift didn't end.
 pub data Unsettled {}
@@ -51,7 +58,8 @@ pub fn settle(frame: Frame, mesh: Mesh, standing: Frozen<Structure>, loads: [F64
 
     if wrong.is_empty() {
       looseness = swing else return Settled { contacts, structure, motion }
-      fail LiftOff { feet: feet_where(frame, foot => contacts[foot] is :lifted), looseness }
+      feet = feet_where(frame, foot => contacts[foot] is not :planted)
+      fail LiftOff { feet, contacts, looseness }
     }
 
     if round >= quick_rounds { wrong.truncate(1) }

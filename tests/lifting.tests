@@ -1,8 +1,8 @@
 // Feet that only rest on the ground.
 
 import math { pi }
-import /bamboo { solve }
-import /src/frame { Foot, Frame, Load }
+import /bamboo { Problem, solve }
+import /src/frame { Foot, Frame, Load, Tie }
 import /src/samples { at, cantilever, ei, is_close, multiples_of, only, pinned, portal, rigid, v }
 
 fn resting(foot: Foot) -> Foot { Foot { ..foot, is_anchored: false } }
@@ -76,4 +76,27 @@ test "a seesaw whose ends are both pulled at first comes to rest on one of them"
   outcome = solve(frame, only(loads)).outcomes[0]
   expect outcome.contacts == [:lifted, :planted, :planted]
   expect is_close(outcome.response.feet[2].force.z, (100.0 - 60.0) / 2.0)
+}
+
+// Gripping, the foot is pulled up by way of the slanting tie. Let go, it sinks again.
+fn post_that_slides() -> Frame {
+  var frame = cantilever(v(0, 0, 3))
+  frame.poles[0].material.shear_modulus = 8e8
+  frame.feet = [Foot { at: at(0, 0), stiffness: 1e6, rocking: 1e4 }]
+  frame.ties = [Tie { at: at(0, 1.5), toward: v(1, 0, -1), stiffness: 1e5 }]
+  frame
+}
+
+fn problem_with(frame: Frame, loads: [Load]) -> Problem {
+  _ = solve(frame, only(loads)) catch problem { return problem }
+  panic("it had margins")
+}
+
+test "a foot that sets the frame loose by sliding is named" {
+  problem = problem_with(post_that_slides(), [:point(at(0, 3), v(300, 0, -500))])
+  :lifts_off(0, lift_off) = problem else panic("{problem}")
+  expect lift_off.feet == [0] and lift_off.contacts == [:sliding]
+  expect "{problem}"
+    == "in combination 0, foot 0 is sliding, and the frame can swing freely: "
+      + "poles [0] move, and lashings [] turn"
 }

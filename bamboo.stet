@@ -2,12 +2,12 @@
 
 import ./src/balance { is_balanced, only_anchors_pull }
 import ./src/connectors { Connectors }
-import ./src/contact { LiftOff, Unsettled }
+import ./src/contact { LiftOff, Unsettled, is_standing, is_true_of }
 import ./src/flaws { Flaw, validate }
 import ./src/frame { Frame, Loading }
 import ./src/looseness { IllConditioned, Looseness }
 import ./src/mesh { Mesh }
-import ./src/outcome { Outcome }
+import ./src/outcome { Outcome, has_no_swing }
 import ./src/ranking { Governing, Worst, rank_poles, worst_of }
 import ./src/ranking { covers_poles, governs, is_worst, no_pole_under }
 import ./src/structure { Structure }
@@ -67,6 +67,16 @@ export fn solve(frame: Frame, loading: Loading) -> Report fails Problem {
     if looseness.find(frame, Connectors(frame).all()) returns some(found) {
       fails :loose(told) and identical(told, found)
     }
+  }
+
+  // The same goes for what's left of the frame once a combination has lifted feet or set them
+  // sliding, and the caller is told which feet those are.
+  claim if succeeds {
+    every outcome in result.outcomes { has_no_swing(frame, Connectors(frame), outcome) }
+  }
+
+  claim if fails :lifts_off(combination, told) {
+    combination < loading.combinations.size and is_true_of(told, frame, Connectors(frame))
   }
 
   // Every combination has an outcome, in which the supports balance the loads, and the ground
@@ -133,6 +143,12 @@ fn checked_outcome(
   index: Size,
 ) -> Outcome fails Problem {
   require index < loading.combinations.size
+  proved require is_standing(frame, standing)
+
+  claim if succeeds { has_no_swing(frame, standing.connectors, result) }
+  claim if fails :lifts_off(combination, told) {
+    combination == index and is_true_of(told, frame, standing.connectors)
+  }
 
   claim if succeeds {
     result.pole_buckling.size == frame.poles.size

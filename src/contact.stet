@@ -3,7 +3,7 @@
 // again.
 
 import math
-import ./connectors { Connectors, Movement }
+import ./connectors { Connector, Connectors, Movement }
 import ./frame { Frame, Pole }
 import ./looseness { IllConditioned, Looseness }
 import ./mesh { Mesh }
@@ -31,6 +31,22 @@ pub data LiftOff {
 // The search for the feet that lift didn't end.
 pub data Unsettled {}
 
+// The structure is the frame with every foot planted, in which no swing was found.
+pub spec fn is_standing(frame: Frame, structure: Structure) -> Bool {
+  structure.connectors.feet.size == frame.feet.size
+    and looseness.find(frame, structure.connectors.all()) returns none
+}
+
+// It names just the feet that have let go, and the swing that's found without their hold.
+pub spec fn is_true_of(told: LiftOff, frame: Frame, all: Connectors) -> Bool {
+  told.contacts.size == frame.feet.size
+    and told.feet.size > 0
+    and (every foot in told.feet { foot < frame.feet.size })
+    and (every foot, contact in told.contacts { told.feet.has(foot) == (contact is not :planted) })
+    and looseness.find(frame, remaining(all, told.contacts).all()) returns some(found)
+    and identical(found, told.looseness)
+}
+
 // A pull that's less than this share of all the loads is rounding error.
 const least_pull = 1e-7
 
@@ -44,12 +60,30 @@ const rounds_per_foot = 20
 
 // `standing` is the frame with every foot planted.
 pub fn settle(frame: Frame, mesh: Mesh, standing: Frozen<Structure>, loads: [F64]) -> Settled {
+  proved require is_standing(frame, standing)
+
+  // The frame is solved on just what's left of its feet, and only if no swing is found there.
+  claim if succeeds {
+    result.contacts.size == frame.feet.size
+      and identical(result.structure.connectors, remaining(standing.connectors, result.contacts))
+      and looseness.find(frame, result.structure.connectors.all()) is none
+  }
+
+  claim if fails LiftOff(told) { is_true_of(told, frame, standing.connectors) }
+
   var contacts = List.filled(frame.feet.size, Contact.planted)
   var lift_counts = List.filled(frame.feet.size, 0)
   var structure = standing, swing: Looseness? = none
   tolerance = least_pull * total_force(loads)
 
+  prove identical(remaining(standing.connectors, contacts), standing.connectors)
   for round in 0..quick_rounds + rounds_per_foot * frame.feet.size {
+    invariant contacts.size == frame.feet.size
+    invariant looseness.find(frame, remaining(standing.connectors, contacts).all()) returns found
+      and identical(found, swing)
+    invariant swing is not none
+      or identical(structure.connectors, remaining(standing.connectors, contacts))
+
     motion = structure.motion_under(loads)
     var wrong = feet_where(frame, foot => {
       pull = springs_of(frame, mesh, standing.connectors.feet[foot])[0].tension(motion)
@@ -58,8 +92,7 @@ pub fn settle(frame: Frame, mesh: Mesh, standing: Frozen<Structure>, loads: [F64
 
     if wrong.is_empty() {
       looseness = swing else return Settled { contacts, structure, motion }
-      feet = feet_where(frame, foot => contacts[foot] is not :planted)
-      fail LiftOff { feet, contacts, looseness }
+      fail LiftOff { feet: let_go(contacts), contacts, looseness }
     }
 
     if round >= quick_rounds { wrong.truncate(1) }
@@ -69,8 +102,9 @@ pub fn settle(frame: Frame, mesh: Mesh, standing: Frozen<Structure>, loads: [F64
     }
 
     // If it's loose now, it may yet rock back onto a lifted foot. Tethers show which way it goes.
-    swing = looseness.find(frame, released(frame, standing.connectors, contacts, false).all())
-    connectors = released(frame, standing.connectors, contacts, swing is not none)
+    var connectors = remaining(standing.connectors, contacts)
+    swing = looseness.find(frame, connectors.all())
+    if swing is not none { connectors = tethered(frame, standing.connectors, contacts) }
     structure = Frozen.of(Structure(frame, mesh, connectors))
   }
 
@@ -93,25 +127,58 @@ fn opposite(contact: Contact, lift_count: Int) -> Contact {
   }
 }
 
-// Returns the connectors without the restraints that the feet have lost, or with tethers for them.
-fn released(frame: Frame, all: Connectors, contacts: [Contact], is_tethered: Bool) -> Connectors {
+// Returns the connectors without the restraints that the feet have lost.
+pub fn remaining(all: Connectors, contacts: [Contact]) -> Connectors {
+  require contacts.size == all.feet.size
+
+  claim never panics
+  claim identical(result.lashings, all.lashings) and identical(result.ties, all.ties)
+  claim result.feet.size == all.feet.size
+  claim every foot, contact in contacts { is_left_of(result.feet[foot], all.feet[foot], contact) }
+  claim if every contact in contacts { contact is :planted } { identical(result, all) }
+
+  feet = List.filled_by(contacts.size, foot => {
+    connector = all.feet[foot]
+    Connector {
+      ..connector,
+      restraints: connector.restraints.first_items(kept_count(connector, contacts[foot])),
+    }
+  })
+
+  Connectors { ..all, feet }
+}
+
+spec fn is_left_of(left: Connector, whole: Connector, contact: Contact) -> Bool {
+  identical(left, Connector { ..whole, restraints: left.restraints }) and match contact {
+    :planted => identical(left.restraints, whole.restraints)
+    :sliding => identical(left.restraints, whole.restraints.first_items(1))
+    :lifted => left.restraints.size == 0
+  }
+}
+
+// Returns the connectors with a tether in place of each restraint that the feet have lost.
+fn tethered(frame: Frame, all: Connectors, contacts: [Contact]) -> Connectors {
   var connectors = copy all
   for foot, contact in contacts {
     edit connector = connectors.feet[foot]
-    kept = match contact {
-      :planted => connector.restraints.size
-      :sliding => 1
-      :lifted => 0
-    }
-
     pole = frame.poles[connector.first.pole]
+    kept = kept_count(connector, contact)
     for edit restraint in connector.restraints[kept..] {
-      tether = if is_tethered { tether_stiffness(pole, restraint.movement) } else { 0.0 }
-      restraint.stiffness = min(restraint.stiffness / 1000.0, tether)
+      restraint.stiffness =
+        min(restraint.stiffness / 1000.0, tether_stiffness(pole, restraint.movement))
     }
   }
 
   connectors
+}
+
+// How many of its restraints a foot keeps, from the first, which is the vertical one.
+fn kept_count(foot: Connector, contact: Contact) -> Size {
+  match contact {
+    :planted => foot.restraints.size
+    :sliding => 1
+    :lifted => 0
+  }
 }
 
 // A tether is far softer than the whole length of its pole is in bending.
@@ -121,6 +188,18 @@ fn tether_stiffness(pole: Pole, movement: Movement) -> F64 {
     :shift => turning / pole.length().powi(2)
     :turn => turning
   }
+}
+
+fn let_go(contacts: [Contact]) -> List<Size> {
+  claim every foot in result { foot < contacts.size }
+  claim every foot, contact in contacts { result.has(foot) == (contact is not :planted) }
+
+  var feet = List<Size>()
+  for foot, contact in contacts {
+    if contact is not :planted { feet.push(foot) }
+  }
+
+  feet
 }
 
 fn feet_where(frame: Frame, is_wanted: fn(Size) -> Bool) -> List<Size> {

@@ -1,9 +1,11 @@
 // Works out all that one combination does to a frame.
 
-import ./contact { Contact, Settled, settle }
+import ./connectors { Connectors }
+import ./contact { Contact, LiftOff, Settled, is_standing, is_true_of, remaining, settle }
 import ./frame { Combination, Frame, Loading }
 import ./frame_buckling { FrameBuckling }
 import ./loads { MeshLoads }
+import ./looseness
 import ./mesh { Mesh }
 import ./pole_buckling { PoleBuckling }
 import ./response { Response }
@@ -21,6 +23,12 @@ pub data Outcome {
   frame_buckling: FrameBuckling,
 }
 
+// The search finds no swing in what's left of the frame once its feet have lifted or slid.
+pub spec fn has_no_swing(frame: Frame, all: Connectors, outcome: Outcome) -> Bool {
+  outcome.contacts.size == frame.feet.size
+    and looseness.find(frame, remaining(all, outcome.contacts).all()) returns none
+}
+
 // `standing` is the frame with every foot planted.
 pub fn Outcome.new(
   frame: Frame,
@@ -29,7 +37,11 @@ pub fn Outcome.new(
   loading: Loading,
   combination: Combination,
 ) -> Outcome {
+  proved require is_standing(frame, standing)
+
   claim if succeeds { result.pole_buckling.size == frame.poles.size }
+  claim if succeeds { has_no_swing(frame, standing.connectors, result) }
+  claim if fails LiftOff(told) { is_true_of(told, frame, standing.connectors) }
 
   loads = MeshLoads(frame, mesh, loading, combination)
   Settled { contacts, structure, motion } = settle(frame, mesh, standing, loads.at_nodes)

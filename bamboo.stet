@@ -7,7 +7,7 @@ import ./src/flaws { Flaw, validate }
 import ./src/frame { Frame, Loading }
 import ./src/looseness { IllConditioned, Looseness }
 import ./src/mesh { Mesh }
-import ./src/outcome { Outcome, has_no_swing }
+import ./src/outcome { Outcome, has_no_swing, reactions_fit_contacts }
 import ./src/ranking { Governing, Worst, rank_poles, worst_of }
 import ./src/ranking { covers_poles, governs, is_worst, no_pole_under }
 import ./src/structure { Structure }
@@ -89,6 +89,12 @@ export fn solve(frame: Frame, loading: Loading) -> Report fails Problem {
     }
   }
 
+  // Only a foot that isn't anchored lets go. If it has lifted it holds nothing, and if it's sliding
+  // it has only a vertical force, which by the claim above doesn't pull.
+  claim if succeeds {
+    every outcome in result.outcomes { reactions_fit_contacts(frame, outcome) }
+  }
+
   // Each pole is ranked by its worst combination, and nothing is weaker than the one that's named.
   claim if succeeds { covers_poles(result.outcomes, frame.poles.size) }
   claim if succeeds {
@@ -146,6 +152,7 @@ fn checked_outcome(
   proved require is_standing(frame, standing)
 
   claim if succeeds { has_no_swing(frame, standing.connectors, result) }
+  claim if succeeds { reactions_fit_contacts(frame, result) }
   claim if fails :lifts_off(combination, told) {
     combination == index and is_true_of(told, frame, standing.connectors)
   }

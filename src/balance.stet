@@ -2,7 +2,7 @@
 // response, and knows nothing of the mesh, so that a mistake there can't cancel out here.
 
 import ./frame { Combination, Frame, Load, Loading, Pole, Vector, zero }
-import ./response { Action, Response }
+import ./response { Action, Response, has_finite_forces }
 
 // What's left over may be this share of all the loads' sizes added up. For moments, that total is
 // multiplied by the frame's reach.
@@ -18,12 +18,18 @@ pub fn is_balanced(
   combination: Combination,
   response: Response,
 ) -> Bool {
+  claim if result { has_finite_forces(response.feet) }
+
   reactions = response.feet + response.ties
   spots = frame.feet.map(foot => foot.at) + frame.ties.map(tie => tie.at)
   if reactions.map(each => each.point) != spots.map(spot => frame.point_at(spot)) { return false }
 
   var total = total_load(frame, loading, combination)
-  for reaction in reactions { total.add_action(reaction) }
+  for i, reaction in reactions {
+    invariant if total.force.is_finite() { has_finite_forces(reactions[..i]) }
+
+    total.add_action(reaction)
+  }
 
   allowed = tolerance * total.load_size
   allowed.is_finite()
@@ -38,6 +44,13 @@ pub fn only_anchors_pull(
   combination: Combination,
   response: Response,
 ) -> Bool {
+  // The limit is written out, so that it can't be loosened unnoticed.
+  claim if response.feet.size == frame.feet.size {
+    millionth = 1e-6 * total_load(frame, loading, combination).load_size
+    result
+      == every i, foot in frame.feet { foot.is_anchored or response.feet[i].force.z >= -millionth }
+  }
+
   allowed = tolerance * total_load(frame, loading, combination).load_size
   for i, foot in frame.feet {
     if not (foot.is_anchored or response.feet[i].force.z >= -allowed) { return false }

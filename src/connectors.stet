@@ -42,8 +42,18 @@ fn of_lashing(frame: Frame, lashing: Lashing) -> Connector {
   }
 }
 
-// A foot's first restraint is the vertical one.
+// A foot that slides keeps only its first restraint, so that has to be the vertical one.
+pub spec fn is_vertical_first(foot: Connector) -> Bool {
+  foot.restraints.size > 0 and is_vertical(foot.restraints[0])
+}
+
+pub spec fn is_vertical(restraint: Restraint) -> Bool {
+  restraint.movement is :shift and identical(restraint.axis, up)
+}
+
 fn of_foot(frame: Frame, foot: Foot) -> Connector {
+  claim is_vertical_first(result)
+
   shifts = about(:shift, up, foot.stiffness, foot.stiffness)
   to_ground(frame, foot.at, shifts + about(:turn, up, foot.rocking, foot.rocking))
 }
@@ -54,6 +64,9 @@ fn of_tie(frame: Frame, tie: Tie) -> Connector {
 }
 
 pub fn Connectors.new(frame: Frame) -> Connectors {
+  claim result.feet.size == frame.feet.size
+  claim every foot in result.feet { is_vertical_first(foot) }
+
   Connectors {
     lashings: frame.lashings.map(lashing => of_lashing(frame, lashing)),
     feet: frame.feet.map(foot => of_foot(frame, foot)),

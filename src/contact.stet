@@ -3,7 +3,7 @@
 // again.
 
 import math
-import ./connectors { Connector, Connectors, Movement }
+import ./connectors { Connector, Connectors, Movement, is_vertical_first }
 import ./frame { Frame, Pole }
 import ./looseness { IllConditioned, Looseness }
 import ./mesh { Mesh }
@@ -34,12 +34,20 @@ pub data Unsettled {}
 // The structure is the frame with every foot planted, in which no swing was found.
 pub spec fn is_standing(frame: Frame, structure: Structure) -> Bool {
   structure.connectors.feet.size == frame.feet.size
+    and (every foot in structure.connectors.feet { is_vertical_first(foot) })
     and looseness.find(frame, structure.connectors.all()) returns none
+}
+
+// Each foot has a contact, and one that's anchored is planted.
+pub spec fn anchors_hold(frame: Frame, contacts: [Contact]) -> Bool {
+  contacts.size == frame.feet.size and every i, foot in frame.feet {
+    if foot.is_anchored { contacts[i] is :planted }
+  }
 }
 
 // It names just the feet that have let go, and the swing that's found without their hold.
 pub spec fn is_true_of(told: LiftOff, frame: Frame, all: Connectors) -> Bool {
-  told.contacts.size == frame.feet.size
+  anchors_hold(frame, told.contacts)
     and told.feet.size > 0
     and (every foot in told.feet { foot < frame.feet.size })
     and (every foot, contact in told.contacts { told.feet.has(foot) == (contact is not :planted) })
@@ -64,7 +72,7 @@ pub fn settle(frame: Frame, mesh: Mesh, standing: Frozen<Structure>, loads: [F64
 
   // The frame is solved on just what's left of its feet, and only if no swing is found there.
   claim if succeeds {
-    result.contacts.size == frame.feet.size
+    anchors_hold(frame, result.contacts)
       and identical(result.structure.connectors, remaining(standing.connectors, result.contacts))
       and looseness.find(frame, result.structure.connectors.all()) is none
   }
@@ -78,16 +86,16 @@ pub fn settle(frame: Frame, mesh: Mesh, standing: Frozen<Structure>, loads: [F64
 
   prove identical(remaining(standing.connectors, contacts), standing.connectors)
   for round in 0..quick_rounds + rounds_per_foot * frame.feet.size {
-    invariant contacts.size == frame.feet.size
+    invariant anchors_hold(frame, contacts)
     invariant looseness.find(frame, remaining(standing.connectors, contacts).all()) returns found
       and identical(found, swing)
     invariant swing is not none
       or identical(structure.connectors, remaining(standing.connectors, contacts))
 
     motion = structure.motion_under(loads)
-    var wrong = feet_where(frame, foot => {
+    var wrong = resting_feet(frame).filter(foot => {
       pull = springs_of(frame, mesh, standing.connectors.feet[foot])[0].tension(motion)
-      not frame.feet[foot].is_anchored and is_wrong(contacts[foot], pull, tolerance)
+      is_wrong(contacts[foot], pull, tolerance)
     })
 
     if wrong.is_empty() {
@@ -97,6 +105,8 @@ pub fn settle(frame: Frame, mesh: Mesh, standing: Frozen<Structure>, loads: [F64
 
     if round >= quick_rounds { wrong.truncate(1) }
     for foot in wrong {
+      invariant anchors_hold(frame, contacts)
+
       if contacts[foot] is not :lifted { lift_counts[foot] += 1 }
       contacts[foot] = opposite(contacts[foot], lift_counts[foot])
     }
@@ -202,10 +212,12 @@ fn let_go(contacts: [Contact]) -> List<Size> {
   feet
 }
 
-fn feet_where(frame: Frame, is_wanted: fn(Size) -> Bool) -> List<Size> {
+fn resting_feet(frame: Frame) -> List<Size> {
+  claim every foot in result { foot < frame.feet.size and not frame.feet[foot].is_anchored }
+
   var feet = List<Size>()
-  for foot in 0..frame.feet.size {
-    if is_wanted(foot) { feet.push(foot) }
+  for index, foot in frame.feet {
+    if not foot.is_anchored { feet.push(index) }
   }
 
   feet

@@ -1,14 +1,16 @@
 // Works out all that one combination does to a frame.
 
 import ./connectors { Connectors }
-import ./contact { Contact, LiftOff, Settled, is_standing, is_true_of, remaining, settle }
+import ./contact {
+  Contact, LiftOff, Settled, anchors_hold, is_standing, is_true_of, remaining, settle,
+}
 import ./frame { Combination, Frame, Loading }
 import ./frame_buckling { FrameBuckling }
 import ./loads { MeshLoads }
 import ./looseness
 import ./mesh { Mesh }
 import ./pole_buckling { PoleBuckling }
-import ./response { Response }
+import ./response { Response, has_finite_forces, is_nothing, is_only_vertical }
 import ./structure { Structure }
 
 // What one combination does to the frame, and how close it brings it to buckling.
@@ -29,6 +31,19 @@ pub spec fn has_no_swing(frame: Frame, all: Connectors, outcome: Outcome) -> Boo
     and looseness.find(frame, remaining(all, outcome.contacts).all()) returns none
 }
 
+// An anchored foot stays planted, a lifted one holds nothing, and a sliding one has no grip.
+pub spec fn reactions_fit_contacts(frame: Frame, outcome: Outcome) -> Bool {
+  anchors_hold(frame, outcome.contacts)
+    and outcome.response.feet.size == frame.feet.size
+    and every foot, reaction in outcome.response.feet {
+      match outcome.contacts[foot] {
+        :planted => true
+        :sliding => is_only_vertical(reaction)
+        :lifted => is_nothing(reaction)
+      }
+    }
+}
+
 // `standing` is the frame with every foot planted.
 pub fn Outcome.new(
   frame: Frame,
@@ -41,6 +56,10 @@ pub fn Outcome.new(
 
   claim if succeeds { result.pole_buckling.size == frame.poles.size }
   claim if succeeds { has_no_swing(frame, standing.connectors, result) }
+  claim if succeeds and has_finite_forces(result.response.feet) {
+    reactions_fit_contacts(frame, result)
+  }
+
   claim if fails LiftOff(told) { is_true_of(told, frame, standing.connectors) }
 
   loads = MeshLoads(frame, mesh, loading, combination)

@@ -1,7 +1,7 @@
 // Reads deflections and forces out of a solved structure. Vectors are in the frame's own axes.
 
 import ./beam
-import ./connectors { Connector }
+import ./connectors { Connector, is_vertical }
 import ./frame { Frame, Pole, Vector, zero }
 import ./loads { MeshLoads }
 import ./mesh { Element, Mesh }
@@ -42,6 +42,25 @@ pub data Response {
   ties: List<Action>,
 }
 
+// With no restraints there's no action, and with just a vertical one there's only a vertical force.
+pub spec fn can_exert(connector: Connector, action: Action) -> Bool {
+  restraints = connector.restraints
+  (if restraints.size == 0 { is_nothing(action) })
+    and (if restraints.size == 1 and is_vertical(restraints[0]) and action.force.is_finite() {
+      is_only_vertical(action)
+    })
+}
+
+pub spec fn is_nothing(action: Action) -> Bool { action.force == zero and action.moment == zero }
+
+pub spec fn is_only_vertical(action: Action) -> Bool {
+  action.force.x == 0.0 and action.force.y == 0.0 and action.moment == zero
+}
+
+pub spec fn has_finite_forces(actions: [Action]) -> Bool {
+  every action in actions { action.force.is_finite() }
+}
+
 pub fn Response.new(
   frame: Frame,
   mesh: Mesh,
@@ -49,6 +68,10 @@ pub fn Response.new(
   loads: MeshLoads,
   motion: [F64],
 ) -> Response {
+  claim result.poles.size == frame.poles.size
+  claim result.feet.size == structure.connectors.feet.size
+  claim every i, foot in structure.connectors.feet { can_exert(foot, result.feet[i]) }
+
   connectors = structure.connectors
   Response {
     poles: List.filled_by(
@@ -62,8 +85,15 @@ pub fn Response.new(
 }
 
 fn action_of(frame: Frame, mesh: Mesh, connector: Connector, motion: [F64]) -> Action {
+  claim can_exert(connector, result)
+
   var action = Action { point: connector.point, force: zero, moment: zero }
   for i, spring in springs_of(frame, mesh, connector) {
+    invariant if i == 0 { is_nothing(action) }
+    invariant if i == 1 and is_vertical(connector.restraints[0]) and action.force.is_finite() {
+      is_only_vertical(action)
+    }
+
     restraint = connector.restraints[i]
     match restraint.movement {
       :shift => action.force -= restraint.axis * spring.tension(motion)

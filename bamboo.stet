@@ -7,7 +7,7 @@ import ./src/flaws { Flaw, validate }
 import ./src/frame { Frame, Loading }
 import ./src/looseness { IllConditioned, Looseness }
 import ./src/mesh { Mesh }
-import ./src/outcome { Outcome, has_no_swing, reactions_fit_contacts }
+import ./src/outcome { Outcome, has_no_swing, margins_fit_forces, reactions_fit_contacts }
 import ./src/ranking { Governing, Worst, rank_poles, worst_of }
 import ./src/ranking { covers_poles, governs, is_worst, no_pole_under }
 import ./src/structure { Structure }
@@ -95,6 +95,13 @@ export fn solve(frame: Frame, loading: Loading) -> Report fails Problem {
     every outcome in result.outcomes { reactions_fit_contacts(frame, outcome) }
   }
 
+  // A pole's margin in a combination comes from the forces that are reported for that combination.
+  claim if succeeds {
+    every outcome in result.outcomes {
+      margins_fit_forces(frame, Mesh(frame, loading), Connectors(frame), outcome)
+    }
+  }
+
   // Each pole is ranked by its worst combination, and nothing is weaker than the one that's named.
   claim if succeeds { covers_poles(result.outcomes, frame.poles.size) }
   claim if succeeds {
@@ -153,6 +160,7 @@ fn checked_outcome(
 
   claim if succeeds { has_no_swing(frame, standing.connectors, result) }
   claim if succeeds { reactions_fit_contacts(frame, result) }
+  claim if succeeds { margins_fit_forces(frame, mesh, standing.connectors, result) }
   claim if fails :lifts_off(combination, told) {
     combination == index and is_true_of(told, frame, standing.connectors)
   }

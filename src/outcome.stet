@@ -9,8 +9,9 @@ import ./frame_buckling { FrameBuckling }
 import ./loads { MeshLoads }
 import ./looseness
 import ./mesh { Mesh }
-import ./pole_buckling { PoleBuckling }
+import ./pole_buckling { PoleBuckling, held_stations }
 import ./response { Response, has_finite_forces, is_nothing, is_only_vertical }
+import ./spans { is_weakest_span }
 import ./structure { Structure }
 
 // What one combination does to the frame, and how close it brings it to buckling.
@@ -44,6 +45,30 @@ pub spec fn reactions_fit_contacts(frame: Frame, outcome: Outcome) -> Bool {
     }
 }
 
+// Each pole has the margin of its weakest span, under this outcome's own forces and on the feet
+// that are left.
+pub spec fn margins_fit_forces(
+  frame: Frame,
+  mesh: Mesh,
+  all: Connectors,
+  outcome: Outcome,
+) -> Bool {
+  require outcome.contacts.size == all.feet.size
+
+  is_held = held_stations(frame, mesh, remaining(all, outcome.contacts).all())
+  outcome.pole_buckling.size == frame.poles.size
+    and outcome.response.poles.size == frame.poles.size
+    and is_held.size == frame.poles.size
+    and every i, pole in frame.poles {
+      is_weakest_span(
+        outcome.pole_buckling[i],
+        pole,
+        outcome.response.poles[i].segments,
+        is_held[i],
+      )
+    }
+}
+
 // `standing` is the frame with every foot planted.
 pub fn Outcome.new(
   frame: Frame,
@@ -60,13 +85,15 @@ pub fn Outcome.new(
     reactions_fit_contacts(frame, result)
   }
 
+  claim if succeeds { margins_fit_forces(frame, mesh, standing.connectors, result) }
   claim if fails LiftOff(told) { is_true_of(told, frame, standing.connectors) }
 
   loads = MeshLoads(frame, mesh, loading, combination)
   Settled { contacts, structure, motion } = settle(frame, mesh, standing, loads.at_nodes)
   response = Response(frame, mesh, structure, loads, motion)
+  is_held = held_stations(frame, mesh, structure.connectors.all())
   Outcome {
-    pole_buckling: pole_buckling.of_poles(frame, mesh, structure.connectors.all(), response.poles),
+    pole_buckling: pole_buckling.of_poles(frame, is_held, response.poles),
     frame_buckling: frame_buckling.of_frame(frame, mesh, structure, response.poles),
     response,
     contacts,

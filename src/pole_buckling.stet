@@ -7,6 +7,10 @@ import ./frame { Frame, Pole, Vector }
 import ./margin { Margin }
 import ./mesh { Mesh }
 import ./response { PoleResponse, Segment }
+import ./spans {
+  describes, ends_span, euler_load, greatest_compression, is_a_span, is_weakest_span,
+}
+import ./spans { least_inertia, margin_of, margin_under, start_of }
 
 // The span of a pole that's closest to buckling, between two distances from the butt.
 pub data PoleBuckling {
@@ -26,21 +30,33 @@ pub data PoleBuckling {
 // Two directions that cross a pole at less than this sine to each other hold it only one way.
 const least_sine = 1e-3
 
-// Returns the weakest span of each pole.
+// Returns the weakest span of each pole. `is_held` comes from `held_stations`.
 pub fn of_poles(
   frame: Frame,
-  mesh: Mesh,
-  connectors: [Connector],
+  is_held: [List<Bool>],
   responses: [PoleResponse],
 ) -> List<PoleBuckling> {
-  claim if succeeds { result.size == frame.poles.size }
+  require is_held.size == frame.poles.size, responses.size == frame.poles.size
 
+  claim if succeeds { result.size == frame.poles.size }
+  claim if succeeds {
+    every i, pole in frame.poles {
+      is_weakest_span(result[i], pole, responses[i].segments, is_held[i])
+    }
+  }
+
+  List.filled_by(
+    frame.poles.size,
+    i => weakest_span(frame.poles[i], responses[i].segments, is_held[i]),
+  )
+}
+
+// Returns whether each station of each pole is held against bowing in every direction.
+pub fn held_stations(frame: Frame, mesh: Mesh, connectors: [Connector]) -> List<List<Bool>> {
   held_along = held_directions(frame, mesh, connectors)
   List.filled_by(frame.poles.size, index => {
-    pole = frame.poles[index]
-    segments = responses[index].segments
-    nodes = held_along[mesh.first_node[index]..][..segments.size + 1]
-    weakest_span(pole, segments, nodes.map(directions => holds_all_round(pole, directions)))
+    nodes = held_along[mesh.first_node[index]..][..mesh.stations[index].size]
+    nodes.map(directions => holds_all_round(frame.poles[index], directions))
   })
 }
 
@@ -63,8 +79,20 @@ fn holds_all_round(pole: Pole, directions: [Vector]) -> Bool {
 }
 
 fn weakest_span(pole: Pole, segments: [Segment], is_held: [Bool]) -> PoleBuckling {
+  require is_held.size == segments.size + 1
+
+  claim if succeeds { is_weakest_span(result, pole, segments, is_held) }
+
   var spans = List<PoleBuckling>(), start = 0
-  for end in 1..=segments.size {
+  for end in 1..is_held.size {
+    invariant if end < is_held.size { start == start_of(is_held, end) }
+    invariant every span in spans { is_a_span(span, pole, segments, is_held) }
+    invariant every done in 1..end {
+      if ends_span(is_held, done) {
+        any span in spans { span.margin == margin_of(pole, segments, is_held, done) }
+      }
+    }
+
     if is_held[end] or end == segments.size {
       spans.push(span_buckling(pole, segments[start..end], is_held[start] and is_held[end]))
       start = end
@@ -76,12 +104,24 @@ fn weakest_span(pole: Pole, segments: [Segment], is_held: [Bool]) -> PoleBucklin
 
 // A span with a free end buckles as one of twice its length.
 fn span_buckling(pole: Pole, segments: [Segment], is_held_at_both_ends: Bool) -> PoleBuckling {
+  require segments.size > 0
+
+  claim if succeeds {
+    identical(result.from, segments[0].from)
+      and identical(result.to, segments[segments.size - 1].to)
+      and identical(result.compression, greatest_compression(segments))
+      and identical(result.capacity, euler_load(pole, segments, is_held_at_both_ends))
+      and result.margin == margin_under(result.compression, result.capacity)
+  }
+
   var compression = 0.0, inertia = F64.infinity()
-  for segment in segments {
+  for i, segment in segments {
+    invariant identical(compression, greatest_compression(segments[..i]))
+    invariant identical(inertia, least_inertia(pole, segments[..i]))
+
     compression = max(compression, -min(segment.start.axial, segment.end.axial))
-    for along in [segment.from, segment.to] {
-      inertia = min(inertia, pole.section_at(along).inertia())
-    }
+    inertia = min(inertia, pole.section_at(segment.from).inertia())
+    inertia = min(inertia, pole.section_at(segment.to).inertia())
   }
 
   (from, to) = (segments[0].from, segments[segments.size - 1].to)

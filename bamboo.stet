@@ -7,7 +7,9 @@ import ./src/flaws { Flaw, validate }
 import ./src/frame { Frame, Loading }
 import ./src/looseness { IllConditioned, Looseness }
 import ./src/mesh { Mesh }
-import ./src/outcome { Outcome, has_no_swing, margins_fit_forces, reactions_fit_contacts }
+import ./src/outcome {
+  Outcome, has_no_swing, is_stable_at_margin, margins_fit_forces, reactions_fit_contacts,
+}
 import ./src/ranking { Governing, Worst, rank_poles, worst_of }
 import ./src/ranking { covers_poles, governs, is_worst, no_pole_under }
 import ./src/structure { Structure }
@@ -102,6 +104,13 @@ export fn solve(frame: Frame, loading: Loading) -> Report fails Problem {
     }
   }
 
+  // The whole frame's margin is never one at which it wasn't found to be stable.
+  claim if succeeds {
+    every outcome in result.outcomes {
+      is_stable_at_margin(frame, Mesh(frame, loading), Connectors(frame), outcome)
+    }
+  }
+
   // Each pole is ranked by its worst combination, and nothing is weaker than the one that's named.
   claim if succeeds { covers_poles(result.outcomes, frame.poles.size) }
   claim if succeeds {
@@ -156,10 +165,14 @@ fn checked_outcome(
   index: Size,
 ) -> Outcome fails Problem {
   require index < loading.combinations.size
-  proved require is_standing(frame, standing)
+  proved require is_standing(frame, mesh, standing)
 
   claim if succeeds { has_no_swing(frame, standing.connectors, result) }
   claim if succeeds { reactions_fit_contacts(frame, result) }
+  claim if succeeds {
+    is_stable_at_margin(frame, mesh, standing.connectors, result)
+  }
+
   claim if succeeds { margins_fit_forces(frame, mesh, standing.connectors, result) }
   claim if fails :lifts_off(combination, told) {
     combination == index and is_true_of(told, frame, standing.connectors)

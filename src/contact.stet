@@ -9,7 +9,7 @@ import ./looseness { IllConditioned, Looseness }
 import ./mesh { Mesh }
 import ./sparse { part_at }
 import ./springs { linear }
-import ./structure { Structure, springs_of }
+import ./structure { Structure, is_built, springs_of }
 
 // A foot that's `sliding` touches the ground, but so lightly that any grip would lift it. It's held
 // up and nothing more.
@@ -32,8 +32,9 @@ pub data LiftOff {
 pub data Unsettled {}
 
 // The structure is the frame with every foot planted, in which no swing was found.
-pub spec fn is_standing(frame: Frame, structure: Structure) -> Bool {
-  structure.connectors.feet.size == frame.feet.size
+pub spec fn is_standing(frame: Frame, mesh: Mesh, structure: Structure) -> Bool {
+  is_built(frame, mesh, structure)
+    and structure.connectors.feet.size == frame.feet.size
     and (every foot in structure.connectors.feet { is_vertical_first(foot) })
     and looseness.find(frame, structure.connectors.all()) returns none
 }
@@ -68,11 +69,12 @@ const rounds_per_foot = 20
 
 // `standing` is the frame with every foot planted.
 pub fn settle(frame: Frame, mesh: Mesh, standing: Frozen<Structure>, loads: [F64]) -> Settled {
-  proved require is_standing(frame, standing)
+  proved require is_standing(frame, mesh, standing)
 
   // The frame is solved on just what's left of its feet, and only if no swing is found there.
   claim if succeeds {
     anchors_hold(frame, result.contacts)
+      and is_built(frame, mesh, result.structure)
       and identical(result.structure.connectors, remaining(standing.connectors, result.contacts))
       and looseness.find(frame, result.structure.connectors.all()) is none
   }
@@ -87,6 +89,7 @@ pub fn settle(frame: Frame, mesh: Mesh, standing: Frozen<Structure>, loads: [F64
   prove identical(remaining(standing.connectors, contacts), standing.connectors)
   for round in 0..quick_rounds + rounds_per_foot * frame.feet.size {
     invariant anchors_hold(frame, contacts)
+    invariant is_built(frame, mesh, structure)
     invariant looseness.find(frame, remaining(standing.connectors, contacts).all()) returns found
       and identical(found, swing)
     invariant swing is not none

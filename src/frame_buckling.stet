@@ -29,24 +29,42 @@ pub data FrameBuckling { margin: Margin, mode: Mode? }
 const precision = 1e-4
 const max_trials = 200
 
+// The stiffness was factored under at least this multiple of the forces, unless they soften
+// nothing. An infinite margin stands for a billion or more.
+pub spec fn is_stable_at(margin: F64, structure: Structure, from_loads: [Spring]) -> Bool {
+  (every spring in from_loads { spring.stiffness >= 0.0 }) or any multiple: F64 {
+    multiple >= min(margin, 1e9) and structure.factor_with(from_loads, multiple) is not none
+  }
+}
+
 pub fn of_frame(
   frame: Frame,
   mesh: Mesh,
   structure: Structure,
   responses: [PoleResponse],
 ) -> FrameBuckling fails IllConditioned {
-  var from_loads = List<Spring>()
-  for index, pole in frame.poles {
-    for i, element in mesh.elements(index) {
-      segment = responses[index].segments[i]
-      from_loads.append(beam.load_springs(pole, element, segment.start.axial, segment.end.axial))
-    }
+  claim if succeeds {
+    is_stable_at(result.margin, structure, load_springs(frame, mesh, responses))
   }
 
+  from_loads = load_springs(frame, mesh, responses)
   (multiple, shape) = least_multiple(structure, from_loads, 6 * mesh.node_count)
     else return FrameBuckling { margin: F64.infinity(), mode: none }
 
   FrameBuckling { margin: margin.from_ratio(multiple), mode: mode_of(mesh, shape) }
+}
+
+// Returns the stiffness that the poles gain or lose from their axial forces.
+pub fn load_springs(frame: Frame, mesh: Mesh, responses: [PoleResponse]) -> List<Spring> {
+  var springs = List<Spring>()
+  for index, pole in frame.poles {
+    for i, element in mesh.elements(index) {
+      segment = responses[index].segments[i]
+      springs.append(beam.load_springs(pole, element, segment.start.axial, segment.end.axial))
+    }
+  }
+
+  springs
 }
 
 // Returns the margin and the shape, or none if the frame doesn't buckle.
@@ -56,11 +74,23 @@ pub fn of_frame(
 // so are all smaller ones. Usually the first proposal passes.
 fn least_multiple(structure: Structure, from_loads: [Spring], size: Size) -> (F64, List<F64>)?
     fails IllConditioned {
+  claim if succeeds {
+    match result {
+      some((multiple, _)) => if multiple > 0.0 {
+        multiple < unlimited and is_stable_at(multiple, structure, from_loads)
+      }
+      none => is_stable_at(F64.infinity(), structure, from_loads)
+    }
+  }
+
   if from_loads.all(spring => spring.stiffness >= 0.0) { return none }
 
   var shape = softest_shape(structure.factor, from_loads, size)
   var stable = 0.0, unstable = multiple_for(structure, from_loads, shape), step = 1.0 - precision
   for _ in 0..max_trials {
+    invariant stable == 0.0 or structure.factor_with(from_loads, stable) is not none
+    invariant not stable >= unlimited
+
     trial = min(unlimited, max(unstable * step, (stable * unstable).sqrt()))
     if structure.factor_with(from_loads, trial) is some(factor) {
       if trial == unlimited { return none }

@@ -5,7 +5,7 @@ import ./contact {
   Contact, LiftOff, Settled, anchors_hold, is_standing, is_true_of, remaining, settle,
 }
 import ./frame { Combination, Frame, Loading }
-import ./frame_buckling { FrameBuckling }
+import ./frame_buckling { FrameBuckling, is_stable_at, load_springs }
 import ./loads { MeshLoads }
 import ./looseness
 import ./mesh { Mesh }
@@ -69,6 +69,24 @@ pub spec fn margins_fit_forces(
     }
 }
 
+// The frame passed the check for stability at its margin, under this outcome's own forces and on
+// the feet that are left.
+pub spec fn is_stable_at_margin(
+  frame: Frame,
+  mesh: Mesh,
+  all: Connectors,
+  outcome: Outcome,
+) -> Bool {
+  require outcome.contacts.size == all.feet.size
+
+  Structure(frame, mesh, remaining(all, outcome.contacts)) returns structure
+    and is_stable_at(
+      outcome.frame_buckling.margin,
+      structure,
+      load_springs(frame, mesh, outcome.response.poles),
+    )
+}
+
 // `standing` is the frame with every foot planted.
 pub fn Outcome.new(
   frame: Frame,
@@ -77,7 +95,7 @@ pub fn Outcome.new(
   loading: Loading,
   combination: Combination,
 ) -> Outcome {
-  proved require is_standing(frame, standing)
+  proved require is_standing(frame, mesh, standing)
 
   claim if succeeds { result.pole_buckling.size == frame.poles.size }
   claim if succeeds { has_no_swing(frame, standing.connectors, result) }
@@ -86,6 +104,10 @@ pub fn Outcome.new(
   }
 
   claim if succeeds { margins_fit_forces(frame, mesh, standing.connectors, result) }
+  claim if succeeds {
+    is_stable_at_margin(frame, mesh, standing.connectors, result)
+  }
+
   claim if fails LiftOff(told) { is_true_of(told, frame, standing.connectors) }
 
   loads = MeshLoads(frame, mesh, loading, combination)

@@ -22,9 +22,16 @@ pub type Structure {
   stiffness: Matrix,
 }
 
+// The structure is this frame's, on the connectors that it says it has.
+pub spec fn is_built(frame: Frame, mesh: Mesh, structure: Structure) -> Bool {
+  Structure(frame, mesh, structure.connectors) returns built and identical(built, structure)
+}
+
 // The frame mustn't be loose. Rounding can give a loose one a factor, so this doesn't tell.
 pub fn Structure.new(frame: Frame, mesh: Mesh, take connectors: Connectors) -> Structure
     fails IllConditioned {
+  claim if succeeds { identical(result.connectors, connectors) }
+
   var springs = connectors.all().flat_map(connector => springs_of(frame, mesh, connector))
   springs.retain(spring => spring.stiffness != 0.0)
   for index, pole in frame.poles {

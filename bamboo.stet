@@ -12,6 +12,7 @@ import ./src/outcome {
 }
 import ./src/ranking { Governing, Worst, rank_poles, worst_of }
 import ./src/ranking { covers_poles, governs, is_worst, no_pole_under }
+import ./src/sense { makes_sense }
 import ./src/structure { Structure }
 
 // Why there's no report.
@@ -63,6 +64,9 @@ pub data Report {
 
 // Solves the frame under every combination.
 export fn solve(frame: Frame, loading: Loading) -> Report fails Problem {
+  // Input is refused as invalid just when it makes no sense.
+  claim (fails :invalid(_)) == not makes_sense(frame, loading)
+
   // There's no report unless a search finds no free swing, and the caller is told of one it finds.
   claim if succeeds { looseness.find(frame, Connectors(frame).all()) is none }
   claim if validate(frame, loading) succeeds {
@@ -167,6 +171,7 @@ fn checked_outcome(
   require index < loading.combinations.size
   proved require is_standing(frame, mesh, standing)
 
+  claim never fails :invalid(_)
   claim if succeeds { has_no_swing(frame, standing.connectors, result) }
   claim if succeeds { reactions_fit_contacts(frame, result) }
   claim if succeeds {

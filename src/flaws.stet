@@ -1,6 +1,7 @@
 // Finds what makes no sense in the designer's input, before anything is worked out from it.
 
 import ./frame { Combination, Foot, Frame, Lashing, Load, Loading, Pole, Section, Spot, Tie }
+import ./sense { is_combination, is_foot, is_lashing, is_load, is_pole, is_tie, makes_sense }
 
 // A part of the input, by its position in its list.
 pub type Part =
@@ -54,7 +55,7 @@ const end_tolerance = 1e-6
 
 // Fails with the first flaw that it finds.
 pub fn validate(frame: Frame, loading: Loading) fails Flaw {
-  claim if succeeds { frame.poles.size > 0 and loading.combinations.size > 0 }
+  claim succeeds == makes_sense(frame, loading)
 
   if frame.poles.is_empty() { refuse(:frame, :no_poles) }
   for i, pole in frame.poles { refuse(:pole(i), pole_mistake(pole)) }
@@ -85,6 +86,8 @@ fn is_tube(section: Section) -> Bool {
 }
 
 fn pole_mistake(pole: Pole) -> Mistake? {
+  claim (result is none) == is_pole(pole)
+
   if not is_positive(pole.length()) { return :bad_ends }
   if not (is_tube(pole.butt_section) and is_tube(pole.tip_section)) { return :bad_section }
 
@@ -104,6 +107,8 @@ fn stiffness_mistake(main: F64, others: [F64]) -> Mistake? {
 }
 
 fn lashing_mistake(frame: Frame, lashing: Lashing) -> Mistake? {
+  claim (result is none) == is_lashing(frame, lashing)
+
   (first, second) = (lashing.first, lashing.second)
   if (spot_mistake(frame, first) else spot_mistake(frame, second)) is some(found) { return found }
   if first.pole == second.pole { return :lashed_to_itself }
@@ -122,15 +127,21 @@ fn diameter_at(frame: Frame, spot: Spot) -> F64 {
 }
 
 fn foot_mistake(frame: Frame, foot: Foot) -> Mistake? {
+  claim (result is none) == is_foot(frame, foot)
+
   spot_mistake(frame, foot.at) else stiffness_mistake(foot.stiffness, [foot.rocking])
 }
 
 fn tie_mistake(frame: Frame, tie: Tie) -> Mistake? {
+  claim (result is none) == is_tie(frame, tie)
+
   if tie.toward.normalize() is none { return :bad_direction }
   spot_mistake(frame, tie.at) else stiffness_mistake(tie.stiffness, [tie.sideways])
 }
 
 fn load_mistake(frame: Frame, load: Load) -> Mistake? {
+  claim (result is none) == is_load(frame, load)
+
   match load {
     :point(at, force) => if force.is_finite() { spot_mistake(frame, at) } else { :not_finite }
     :line(pole, from, to, per_meter) => {
@@ -143,6 +154,8 @@ fn load_mistake(frame: Frame, load: Load) -> Mistake? {
 }
 
 fn combination_mistake(loading: Loading, combination: Combination) -> Mistake? {
+  claim (result is none) == is_combination(loading, combination)
+
   if combination.terms.any(term => term.case >= loading.cases.size) { return :no_such_case }
   if combination.terms.any(term => not term.factor.is_finite()) { return :not_finite }
   if combination.own_weight.is_finite() { none } else { :not_finite }

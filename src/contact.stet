@@ -8,7 +8,7 @@ import ./frame { Frame, Pole }
 import ./looseness { IllConditioned, Looseness }
 import ./mesh { Mesh }
 import ./sparse { part_at }
-import ./springs { linear }
+import ./springs { Spring, add_at, linear }
 import ./structure { Structure, is_built, springs_of }
 
 // A foot that's `sliding` touches the ground, but so lightly that any grip would lift it. It's held
@@ -59,6 +59,9 @@ pub spec fn is_true_of(told: LiftOff, frame: Frame, all: Connectors) -> Bool {
 // A pull that's less than this share of all the loads is rounding error.
 const least_pull = 1e-7
 
+// A drop that's less than this share of the rising foot's move is rounding error.
+const least_drop = 1e-6
+
 // A foot that has lifted this often comes back without its grip, or it could rock forever.
 const lifts_before_sliding = 3
 
@@ -83,12 +86,19 @@ pub fn settle(frame: Frame, mesh: Mesh, standing: Frozen<Structure>, loads: [F64
 
   var contacts = List.filled(frame.feet.size, Contact.planted)
   var lift_counts = List.filled(frame.feet.size, 0)
-  var structure = standing, swing: Looseness? = none
+  var structure = standing, swing: Looseness? = none, landing: Size? = none
   tolerance = least_pull * total_force(loads)
+
+  // Each foot's vertical spring, as if it were planted.
+  props = standing.connectors.feet.map(foot => springs_of(frame, mesh, foot)[0])
 
   prove identical(remaining(standing.connectors, contacts), standing.connectors)
   for round in 0..quick_rounds + rounds_per_foot * frame.feet.size {
     invariant anchors_hold(frame, contacts)
+    invariant if landing is some(foot) {
+      foot < frame.feet.size and not frame.feet[foot].is_anchored
+    }
+
     invariant is_built(frame, mesh, structure)
     invariant looseness.find(frame, remaining(standing.connectors, contacts).all()) returns found
       and identical(found, swing)
@@ -97,16 +107,17 @@ pub fn settle(frame: Frame, mesh: Mesh, standing: Frozen<Structure>, loads: [F64
 
     motion = structure.motion_under(loads)
     var wrong = resting_feet(frame).filter(foot => {
-      pull = springs_of(frame, mesh, standing.connectors.feet[foot])[0].tension(motion)
-      is_wrong(contacts[foot], pull, tolerance)
+      is_wrong(contacts[foot], props[foot].tension(motion), tolerance)
     })
 
+    if landing.take() is some(foot) { wrong = [foot] }
     if wrong.is_empty() {
       looseness = swing else return Settled { contacts, structure, motion }
       fail LiftOff { feet: let_go(contacts), contacts, looseness }
     }
 
     if round >= quick_rounds { wrong.truncate(1) }
+    is_losing_a_prop = round >= quick_rounds and swing is none and contacts[wrong[0]] is :sliding
     for foot in wrong {
       invariant anchors_hold(frame, contacts)
 
@@ -117,11 +128,41 @@ pub fn settle(frame: Frame, mesh: Mesh, standing: Frozen<Structure>, loads: [F64
     // If it's loose now, it may yet rock back onto a lifted foot. Tethers show which way it goes.
     var connectors = remaining(standing.connectors, contacts)
     swing = looseness.find(frame, connectors.all())
-    if swing is not none { connectors = tethered(frame, standing.connectors, contacts) }
+    if swing is some(looseness) {
+      // Tethers bend the frame too, and could bring that same foot down again and again.
+      if is_losing_a_prop {
+        landing = first_to_land(structure, props, contacts, wrong[0], motion)
+        if landing is none { fail LiftOff { feet: let_go(contacts), contacts, looseness } }
+      }
+
+      connectors = tethered(frame, standing.connectors, contacts)
+    }
+
     structure = Frozen.of(Structure(frame, mesh, connectors))
   }
 
   fail Unsettled {}
+}
+
+// The structure is sound, but only because of one sliding foot, which the ground is pulling down.
+// Returns the lifted foot that lands first as that one rises, or none if the frame swings clear.
+fn first_to_land(
+  structure: Structure,
+  props: [Spring],
+  contacts: [Contact],
+  rising: Size,
+  motion: [F64],
+) -> Size? {
+  claim if succeeds and result is some(foot) { foot < contacts.size and contacts[foot] is :lifted }
+
+  // Nothing but that foot's own spring resists a force there, so the frame moves just as it swings.
+  var lift = List.filled(motion.size, 0.0)
+  add_at(edit lift, props[rising].gauge.a, props[rising].gauge.on_a, 1.0)
+  swing = structure.motion_under(lift)
+  drops = props.map(prop => -prop.gauge.reading(swing) / props[rising].gauge.reading(swing))
+
+  falling = let_go(contacts).filter(foot => contacts[foot] is :lifted and drops[foot] > least_drop)
+  falling.min_by(foot => props[foot].gauge.reading(motion) / drops[foot])
 }
 
 // `pull` is how hard the ground would pull the foot down, if it were attached where the foot is

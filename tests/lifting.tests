@@ -2,8 +2,9 @@
 
 import math { pi }
 import /bamboo { Problem, solve }
-import /src/frame { Foot, Frame, Load, Tie }
+import /src/frame { Foot, Frame, Lashing, Load, Tie }
 import /src/samples { at, cantilever, ei, is_close, multiples_of, only, pinned, portal, rigid, v }
+import /src/samples { pole_between }
 
 fn resting(foot: Foot) -> Foot { Foot { ..foot, is_anchored: false } }
 
@@ -99,4 +100,32 @@ test "a foot that sets the frame loose by sliding is named" {
   expect "{problem}"
     == "in combination 0, foot 0 is sliding, and the frame can swing freely: "
       + "poles [0] move, and lashings [] turn"
+}
+
+test "a frame that tips over about its two ties is said to lift off, and not to be unsettled" {
+  leg = pole_between(v(0, -0.1, -0.1), v(0, 3.9, 1.9))
+  arm = pole_between(v(0.1, 4, 1.9), v(0.1, 2, 3.9))
+  frame = Frame {
+    poles: [leg, arm],
+    lashings: [
+      Lashing {
+        first: at(1, 0),
+        second: at(0, leg.length()),
+        slip: 2e5,
+        scissor: 3000.0,
+        roll: 150.0,
+      },
+    ],
+    feet: [Foot { at: at(0, 0), stiffness: 1e6 }],
+    ties: [0.0, arm.length()].map(along => Tie {
+      at: at(1, along),
+      toward: v(1, 0, 0),
+      stiffness: 5e4,
+      sideways: 5e4,
+    }),
+  }
+
+  problem = problem_with(frame, [:point(at(0, leg.length() / 2.0), v(0, 100, 0))])
+  :lifts_off(0, lift_off) = problem else panic("{problem}")
+  expect lift_off.contacts == [:lifted] and lift_off.looseness.poles.size == 2
 }

@@ -7,7 +7,7 @@
 import random
 import ./connectors { Connector, Node }
 import ./frame { Frame, Pole, Vector }
-import ./sparse { Matrix, add_scaled, part_at }
+import ./sparse { Factor, Matrix, add_scaled, part_at }
 import ./springs { Spring, angular, assemble, holding_loads, linear }
 
 // How a pole moves as the frame swings. The whole swing is scaled so that its largest move is 1.
@@ -54,18 +54,36 @@ pub fn find(frame: Frame, connectors: [Connector]) -> Looseness? fails IllCondit
   var matrix = Matrix(frame.poles.size, springs.map(spring => (spring.gauge.a, spring.gauge.b)))
   assemble(edit matrix, springs, 1.0)
 
-  // A random motion includes some of every free one. Tethers give the matrix a factor.
-  var rng = random.new(1), motion = List<F64>()
+  // Tethers give the matrix a factor.
   for index, pole in frame.poles {
     for freedom in 0..6 {
       var part = [0.0; 6]
-      part[freedom] = if freedom < 3 { 1.0 } else { pole.length() }
+      part[freedom] = scale_of(pole, freedom)
       matrix.add_square(index, part, free_strain)
-      motion.push(rng.normal() / part[freedom])
     }
   }
 
   factor = matrix.factor() else fail IllConditioned {}
+  first = try free_part(frame, springs, factor, 1)
+
+  // By chance, one random motion may have too little of some swing for its poles to be named.
+  second = free_part(frame, springs, factor, 2) else return first
+  if second.poles.size + second.hinges.size > first.poles.size + first.hinges.size {
+    second
+  } else {
+    first
+  }
+}
+
+// A random motion includes some of every free one. Returns what's left of it once all that the
+// springs resist is taken out.
+fn free_part(frame: Frame, springs: [Spring], factor: Factor, seed: u64) -> Looseness?
+    fails IllConditioned {
+  var rng = random.new(seed), motion = List<F64>()
+  for pole in frame.poles {
+    for freedom in 0..6 { motion.push(rng.normal() / scale_of(pole, freedom)) }
+  }
+
   var largest = 0.0
   for _ in 0..rounds {
     resisted = factor.solve(holding_loads(springs, motion))
@@ -76,6 +94,11 @@ pub fn find(frame: Frame, connectors: [Connector]) -> Looseness? fails IllCondit
   }
 
   describe(frame, motion.map(x => x / largest))
+}
+
+// How far a pole's ends move for each unit of one of its three shifts and three turns.
+fn scale_of(pole: Pole, freedom: Int) -> F64 {
+  if freedom < 3 { 1.0 } else { pole.length() }
 }
 
 // Each spring that exists gets the same stiffness. A turn counts as the shift that it would cause

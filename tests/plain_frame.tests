@@ -1,0 +1,298 @@
+// Solves a frame the slow way, from a textbook's matrices for a beam with no taper. It uses none of
+// the library's code, and has to stay that way.
+
+import math { pi }
+import /src/contact { Contact }
+import /src/frame { Combination, Frame, Loading, Pole, Spot, Vector, zero }
+import /src/samples { v }
+import ./dense { Dense, eliminated, solved, zeros }
+
+// A movement, as a sum of unknowns and their factors.
+type Sum = List<(Int, F64)>
+
+// Element `index` of a pole joins stations `index` and `index + 1`.
+type Element { pole: Size, index: Size, from: F64, to: F64 }
+
+pub type PlainFrame {
+  frame: Frame,
+  stations: List<List<F64>>,
+  stiffness: Dense,
+  loads: List<F64>,
+
+  // For each element of each pole, the lengthwise load along it that was put on each of its ends.
+  end_loads: List<List<(F64, F64)>>,
+  motion: List<F64> = [],
+}
+
+const axes = [v(1, 0, 0), v(0, 1, 0), v(0, 0, 1)]
+
+// `stations` has the distances along each pole at which to divide it.
+pub fn PlainFrame.new(
+  frame: Frame,
+  stations: [List<F64>],
+  contacts: [Contact],
+  loading: Loading,
+  combination: Combination,
+) -> PlainFrame {
+  size = 6 * stations.sum(each => each.size)
+  end_loads = stations.map(each => List.filled(each.size - 1, (0.0, 0.0)))
+  var plain = PlainFrame {
+    frame,
+    stations,
+    stiffness: zeros(size),
+    loads: List.filled(size, 0.0),
+    end_loads,
+  }
+
+  plain.add_poles()
+  plain.add_lashings()
+  plain.add_supports(contacts)
+  plain.add_loads(loading, combination)
+  plain.motion = solved(plain.stiffness, plain.loads)
+  plain
+}
+
+pub fn PlainFrame.deflection(self, pole: Size, station: Size) -> Vector {
+  first = @first_unknown(pole, station)
+  v(@motion[first], @motion[first + 1], @motion[first + 2])
+}
+
+// The tension at each end of an element.
+pub fn PlainFrame.tensions(self, pole: Size, index: Size) -> (F64, F64) {
+  (from, to, whole) = (@stations[pole][index], @stations[pole][index + 1], @frame.poles[pole])
+  stretch = (@deflection(pole, index + 1) - @deflection(pole, index)).dot(axis_of(whole))
+  mean = whole.material.elastic_modulus * area_at(whole, (from + to) / 2.0) * stretch / (to - from)
+  (mean + @end_loads[pole][index].0, mean - @end_loads[pole][index].1)
+}
+
+// Whether the frame would still stand with all of its loads multiplied by this.
+pub fn PlainFrame.is_stable(self, multiple: F64) -> Bool {
+  var matrix = copy @stiffness
+  for element in @elements() {
+    l = element.to - element.from
+    (at_start, at_end) = @tensions(element.pole, element.index)
+    for bow in @bows(element) {
+      add(edit matrix, bow, multiple * at_start / (60.0 * l), [
+        [36.0, 0.0, -36.0, 6.0 * l],
+        [0.0, 6.0 * l * l, 0.0, -l * l],
+        [-36.0, 0.0, 36.0, -6.0 * l],
+        [6.0 * l, -l * l, -6.0 * l, 2.0 * l * l],
+      ])
+      add(edit matrix, bow, multiple * at_end / (60.0 * l), [
+        [36.0, 6.0 * l, -36.0, 0.0],
+        [6.0 * l, 2.0 * l * l, -6.0 * l, -l * l],
+        [-36.0, -6.0 * l, 36.0, 0.0],
+        [0.0, -l * l, 0.0, 6.0 * l * l],
+      ])
+    }
+  }
+
+  eliminated(matrix) is not none
+}
+
+fn PlainFrame.add_poles(edit self) {
+  for element in @elements() {
+    (pole, l) = (@frame.poles[element.pole], element.to - element.from)
+    (axis, middle, material) = (axis_of(pole), element.from + l / 2.0, pole.material)
+    first = @first_unknown(element.pole, element.index)
+    stretch = along(first + 6, axis) + along(first, -axis)
+    twist = along(first + 9, axis) + along(first + 3, -axis)
+    add(edit @stiffness, [stretch], material.elastic_modulus * area_at(pole, middle) / l, [[1.0]])
+    add(edit @stiffness, [twist], material.shear_modulus * 2.0 * inertia_at(pole, middle) / l, [
+      [1.0],
+    ])
+    for bow in @bows(element) {
+      add(edit @stiffness, bow, material.elastic_modulus * inertia_at(pole, middle) / (l * l * l), [
+        [12.0, 6.0 * l, -12.0, 6.0 * l],
+        [6.0 * l, 4.0 * l * l, -6.0 * l, 2.0 * l * l],
+        [-12.0, -6.0 * l, 12.0, -6.0 * l],
+        [6.0 * l, 2.0 * l * l, -6.0 * l, 4.0 * l * l],
+      ])
+    }
+  }
+}
+
+fn PlainFrame.add_lashings(edit self) {
+  for lashing in @frame.lashings {
+    (first, second) = (lashing.first, lashing.second)
+    point = (@place_of(first) + @place_of(second)) / 2.0
+    slips = axes.map(axis => @shift(first, point, axis) + @shift(second, point, -axis))
+    turns = axes.map(axis => @turn(first, axis) + @turn(second, -axis))
+    (a, b) = (axis_of(@frame.poles[first.pole]), axis_of(@frame.poles[second.pole]))
+    add_spring(edit @stiffness, slips, a, lashing.slip, lashing.slip)
+    if a.cross(b).length() < 0.1 {
+      add_spring(edit @stiffness, turns, a, lashing.roll, lashing.scissor)
+    } else {
+      add_spring(edit @stiffness, turns, a.cross(b), lashing.scissor, lashing.roll)
+    }
+  }
+}
+
+fn PlainFrame.add_supports(edit self, contacts: [Contact]) {
+  for i, foot in @frame.feet {
+    (bearing, grip, rocking) = match contacts[i] {
+      :planted => (foot.stiffness, foot.stiffness, foot.rocking)
+      :sliding => (foot.stiffness, 0.0, 0.0)
+      :lifted => (0.0, 0.0, 0.0)
+    }
+
+    (shifts, turns) = (@shifts(foot.at), axes.map(axis => @turn(foot.at, axis)))
+    add_spring(edit @stiffness, shifts, v(0, 0, 1), bearing, grip)
+    add_spring(edit @stiffness, turns, v(0, 0, 1), rocking, rocking)
+  }
+
+  for tie in @frame.ties {
+    shifts = @shifts(tie.at)
+    add_spring(edit @stiffness, shifts, tie.toward, tie.stiffness, tie.sideways)
+  }
+}
+
+fn PlainFrame.add_loads(edit self, loading: Loading, combination: Combination) {
+  for element in @elements() {
+    pole = @frame.poles[element.pole]
+    weight = 9.80665 * pole.material.density * area_at(pole, (element.from + element.to) / 2.0)
+    @add_spread(element, element.from, element.to, v(0, 0, -weight * combination.own_weight))
+  }
+
+  for term in combination.terms {
+    for load in loading.cases[term.case].loads {
+      match load {
+        :point(at, force) => @add_load(@shift(at, @place_of(at), force), term.factor)
+        :line(pole, from, to, per_meter) => {
+          for element in @elements()
+              .filter(each => each.pole == pole and each.from < to and from < each.to) {
+            @add_spread(
+              element,
+              max(from, element.from),
+              min(to, element.to),
+              per_meter * term.factor,
+            )
+          }
+        }
+      }
+    }
+  }
+}
+
+// Simpson's rule, on the reactions of a beam with fixed ends to a load at one point.
+fn PlainFrame.add_spread(edit self, element: Element, from: F64, to: F64, per_meter: Vector) {
+  (first, l) = (@first_unknown(element.pole, element.index), element.to - element.from)
+  axis = axis_of(@frame.poles[element.pole])
+  for (at, weight) in [(from, 1.0), ((from + to) / 2.0, 4.0), (to, 1.0)] {
+    (a, b, force) = (at - element.from, element.to - at, per_meter * (weight * (to - from) / 6.0))
+    (pull, across) = (force.dot(axis), force - axis * force.dot(axis))
+    @end_loads[element.pole][element.index].0 += pull * b / l
+    @end_loads[element.pole][element.index].1 += pull * a / l
+    @add_load(along(first, axis * (b / l)) + along(first + 6, axis * (a / l)), pull)
+    @add_load(along(first, across), b * b * (3.0 * a + b) / (l * l * l))
+    @add_load(along(first + 6, across), a * a * (a + 3.0 * b) / (l * l * l))
+    @add_load(along(first + 3, axis.cross(force)), a * b * b / (l * l))
+    @add_load(along(first + 9, axis.cross(force)), -a * a * b / (l * l))
+  }
+}
+
+fn PlainFrame.add_load(edit self, sum: Sum, amount: F64) {
+  for (unknown, factor) in sum { @loads[unknown] += factor * amount }
+}
+
+fn PlainFrame.elements(self) -> List<Element> {
+  var all = List<Element>()
+  for pole, stations in @stations {
+    for index in 0..stations.size - 1 {
+      all.push(Element { pole, index, from: stations[index], to: stations[index + 1] })
+    }
+  }
+
+  all
+}
+
+// For each of two sides, the deflection and the slope at an element's start, and then at its end.
+fn PlainFrame.bows(self, element: Element) -> List<List<Sum>> {
+  (axis, first) = (axis_of(@frame.poles[element.pole]), @first_unknown(element.pole, element.index))
+  side = unit(axis.cross(if axis.z.abs() < 0.5 { v(0, 0, 1) } else { v(1, 0, 0) }))
+  [side, axis.cross(side)].map(toward => {
+    tilt = axis.cross(toward)
+    bow: List<Sum> = [
+      along(first, toward),
+      along(first + 3, tilt),
+      along(first + 6, toward),
+      along(first + 9, tilt),
+    ]
+    bow
+  })
+}
+
+// A station has six unknowns: its shift, and then its turn.
+fn PlainFrame.first_unknown(self, pole: Size, station: Size) -> Int {
+  6 * (@stations[..pole].sum(each => each.size) + station)
+}
+
+pub fn PlainFrame.station_of(self, spot: Spot) -> Size {
+  @stations[spot.pole].find_min_by(each => (each - spot.along).abs()) else panic("a pole has ends")
+}
+
+fn PlainFrame.place_of(self, spot: Spot) -> Vector {
+  @frame.poles[spot.pole].butt + axis_of(@frame.poles[spot.pole]) * spot.along
+}
+
+// The shift in one direction of a point that's fixed to the station nearest to a spot.
+fn PlainFrame.shift(self, spot: Spot, point: Vector, direction: Vector) -> Sum {
+  station = @station_of(spot)
+  arm = point - @place_of(Spot { ..spot, along: @stations[spot.pole][station] })
+  along(@first_unknown(spot.pole, station), direction) + @turn(spot, arm.cross(direction))
+}
+
+fn PlainFrame.shifts(self, spot: Spot) -> List<Sum> {
+  axes.map(axis => @shift(spot, @place_of(spot), axis))
+}
+
+fn PlainFrame.turn(self, spot: Spot, axis: Vector) -> Sum {
+  along(@first_unknown(spot.pole, @station_of(spot)) + 3, axis)
+}
+
+fn along(first: Int, direction: Vector) -> Sum {
+  [(first, direction.x), (first + 1, direction.y), (first + 2, direction.z)]
+}
+
+// Adds a multiple of a small matrix, which has a row and a column for each of some movements.
+fn add(edit matrix: Dense, sums: [Sum], multiple: F64, entries: [List<F64>]) {
+  for i, down in sums {
+    for j, across in sums {
+      for (row, a) in down {
+        for (column, b) in across { matrix[row][column] += multiple * entries[i][j] * a * b }
+      }
+    }
+  }
+}
+
+// Resists a movement that's given along x, y and z, by one stiffness on an axis and another off it.
+fn add_spring(edit matrix: Dense, parts: [Sum], axis: Vector, on_axis: F64, off_axis: F64) {
+  entries = axes.map(a => axes.map(b => {
+    share = a.dot(unit(axis)) * b.dot(unit(axis))
+    on_axis * share + off_axis * (a.dot(b) - share)
+  }))
+
+  add(edit matrix, parts, 1.0, entries)
+}
+
+fn unit(vector: Vector) -> Vector { vector / vector.length() }
+
+pub fn axis_of(pole: Pole) -> Vector { unit(pole.tip - pole.butt) }
+
+// The outside diameter and the inside one.
+fn diameters_at(pole: Pole, at: F64) -> (F64, F64) {
+  share = at / (pole.tip - pole.butt).length()
+  outside = pole.butt_section.diameter * (1.0 - share) + pole.tip_section.diameter * share
+  wall = pole.butt_section.wall * (1.0 - share) + pole.tip_section.wall * share
+  (outside, outside - 2.0 * wall)
+}
+
+fn area_at(pole: Pole, at: F64) -> F64 {
+  (outside, inside) = diameters_at(pole, at)
+  pi / 4.0 * (outside.powi(2) - inside.powi(2))
+}
+
+pub fn inertia_at(pole: Pole, at: F64) -> F64 {
+  (outside, inside) = diameters_at(pole, at)
+  pi / 64.0 * (outside.powi(4) - inside.powi(4))
+}

@@ -56,6 +56,10 @@ pub fn rank_poles(outcomes: [Outcome], pole_count: Size) -> List<Governing> {
   claim every pole in 0..pole_count { result.any(entry => entry.pole == pole) }
   claim every entry in result { governs(entry, outcomes) }
   claim every i in 1..result.size { result[i - 1].margin <= result[i].margin }
+  claim every i in 1..result.size {
+    if result[i - 1].margin == result[i].margin { result[i - 1].pole < result[i].pole }
+  }
+
   claim if pole_count > 0 { no_pole_under(result[0].margin, outcomes) }
 
   var ranking = List.filled_by(pole_count, pole => governing(outcomes, pole))
@@ -69,6 +73,9 @@ pub fn worst_of(outcomes: [Outcome], weakest: Governing) -> Worst {
 
   claim is_worst(result, outcomes)
 
+  // Of equal margins, the pole's is named.
+  claim if result.buckles is :whole_frame { result.margin < weakest.margin }
+
   combination = outcomes.find_min_by(outcome => outcome.frame_buckling.margin)
     else panic("there's a combination")
   margin = outcomes[combination].frame_buckling.margin
@@ -80,6 +87,9 @@ fn governing(outcomes: [Outcome], pole: Size) -> Governing {
   proved require outcomes.size > 0, every outcome in outcomes { pole < outcome.pole_buckling.size }
 
   claim result.pole == pole and governs(result, outcomes)
+  claim every earlier in outcomes[..result.combination] {
+    earlier.pole_buckling[pole].margin > result.margin
+  }
 
   combination = outcomes.find_min_by(outcome => outcome.pole_buckling[pole].margin)
     else panic("there's a combination")

@@ -22,6 +22,15 @@ test "a reaction that's slightly off in any direction is refused" {
   expect not accepts([Action { ..right, point: error }])
 }
 
+test "what's left over may be a millionth of the loads, and no more" {
+  // The loads come to 110 N, and the post reaches 2 m.
+  share = each(0.9e-6, 1.1e-6)
+  expect accepts([Action { ..right, force: right.force + v(0, 110.0 * share, 0) }])
+    == (share < 1e-6)
+  expect accepts([Action { ..right, moment: right.moment + v(220.0 * share, 0, 0) }])
+    == (share < 1e-6)
+}
+
 test "a missing or extra reaction is refused" {
   expect not accepts([])
   expect not accepts([right, Action { point: zero, force: zero, moment: zero }])

@@ -39,3 +39,10 @@ test "lapped poles roll only about their own length" {
   expect turning_stiffness(lapped, v(0, 0, 1)) == 70.0
   expect turning_stiffness(lapped, each(v(1, 0, 0), v(0, 1, 0))) == 30.0
 }
+
+test "poles that meet at 5° are lapped, and at 7° they cross" {
+  (degrees, stiffness) = each((5.0, 30.0), (7.0, 70.0))
+  axis = v(degrees.to_radians().sin(), 0, degrees.to_radians().cos())
+  leaning = pole_between(v(0, 0.08, 1) - axis, v(0, 0.08, 1) + axis)
+  expect turning_stiffness(leaning, v(1, 0, 0)) == stiffness
+}

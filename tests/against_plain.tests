@@ -92,6 +92,7 @@ fn expect_the_same(frame: Frame, loading: Loading, outcomes: [Outcome]) {
     for pole, response in outcome.response.poles {
       for i, station in response.stations {
         expect (station.deflection - plain.deflection(pole, i)).length() <= move_error
+        expect (station.rotation - plain.rotation(pole, i)).length() <= move_error
       }
 
       for i, segment in response.segments {

@@ -2,7 +2,7 @@
 
 import random
 import /bamboo { solve }
-import /src/frame { Frame, Load, Tie, Vector, zero }
+import /src/frame { Combination, Frame, Load, Spot, Term, Tie, Vector, zero }
 import /src/response { Action }
 import /src/samples { at, is_close, v }
 import ./crooked { any_loading, crooked_frame }
@@ -64,6 +64,54 @@ test "each pole by itself is in balance with its loads, lashings and supports" (
     for actions in on_pole {
       (force, moment) = total(actions)
       expect force.length() < 1e-4 and moment.length() < 1e-4
+    }
+  }
+}
+
+test "the forces at a cut carry all that acts on the pole beyond it" (seed: u32) {
+  var rng = random.new(seed)
+  frame = crooked_frame(edit rng)
+  var loading = any_loading(edit rng, frame)
+  loading.combinations = [Combination { own_weight: 0.0, terms: [Term { case: 0, factor: 1.0 }] }]
+  response = solve(frame, loading).outcomes[0].response
+  [:point(loaded, load), :line(covered, from, to, per_meter)] =
+    loading.cases[0].loads else panic("a case has one of each")
+
+  var actions: List<(Spot, Action)> = [
+    (loaded, Action { point: frame.point_at(loaded), force: load, moment: zero }),
+  ]
+  for i, foot in frame.feet { actions.push((foot.at, response.feet[i])) }
+  for i, tie in frame.ties { actions.push((tie.at, response.ties[i])) }
+  for i, lashing in frame.lashings {
+    actions.extend([
+      (lashing.first, response.lashings[i]),
+      (lashing.second, opposite(response.lashings[i])),
+    ])
+  }
+
+  for index, pole in frame.poles {
+    for segment in response.poles[index].segments {
+      // A spot acts at its nearest station, so it's beyond the segment if it's past its middle.
+      middle = (segment.from + segment.to) / 2.0
+      beyond = actions
+        .filter(((spot, _)) => spot.pole == index and spot.along > middle)
+        .map(each => each.1)
+      for (cut, forces) in [(segment.from, segment.start), (segment.to, segment.end)] {
+        start = max(cut, from)
+        length = if index == covered { max(to - start, 0.0) } else { 0.0 }
+        spread = Action {
+          point: pole.point_at(start + length / 2.0),
+          force: per_meter * length,
+          moment: zero,
+        }
+
+        (force, about_origin) = total(beyond + [spread])
+        moment = about_origin - pole.point_at(cut).cross(force)
+        (axial, torque) = (force.dot(pole.axis()), moment.dot(pole.axis()))
+        expect (forces.axial - axial).abs() < 1e-4 and (forces.torque - torque).abs() < 1e-4
+        expect (forces.shear - (force - pole.axis() * axial)).length() < 1e-4
+        expect (forces.bending - (moment - pole.axis() * torque)).length() < 1e-4
+      }
     }
   }
 }

@@ -2,7 +2,7 @@
 
 import /bamboo { Report, solve }
 import /src/frame { Frame, Loading }
-import /src/samples { at, only, portal, v }
+import /src/samples { at, cantilever, is_close, only, portal, v }
 
 fn is_sound(report: Report) -> Bool {
   report.outcomes.all(outcome => outcome.response.poles.all(pole => {
@@ -46,4 +46,18 @@ test "one extreme number in a sound frame" {
 
   frame.feet[1].is_anchored = each(true, false)
   expect fails_or_is_sound(frame, loading)
+}
+
+// The pole is 3 m long, and the force of 1 mN for each unit of stiffness tips it by 9 mm.
+fn tip_move_on(rocking: F64) -> F64 {
+  var frame = cantilever(v(1, 2, 2))
+  frame.feet[0].rocking = rocking
+  force = v(0, 1, -1) / 2.0.sqrt() * (rocking / 1000.0)
+  stations = solve(frame, only([:point(at(0, 3), force)])).outcomes[0].response.poles[0].stations
+  stations[stations.size - 1].deflection.length()
+}
+
+test "a pole on a foot that's far softer than itself gets the right answer, or else none" {
+  expect is_close(tip_move_on(each(1e-2, 1e-4, 1e-5)), 0.009)
+  expect tip_move_on(each(1e-7, 1e-9)) fails :ill_conditioned
 }

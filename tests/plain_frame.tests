@@ -57,6 +57,11 @@ pub fn PlainFrame.deflection(self, pole: Size, station: Size) -> Vector {
   v(@motion[first], @motion[first + 1], @motion[first + 2])
 }
 
+pub fn PlainFrame.rotation(self, pole: Size, station: Size) -> Vector {
+  first = @first_unknown(pole, station)
+  v(@motion[first + 3], @motion[first + 4], @motion[first + 5])
+}
+
 // The tension at each end of an element.
 pub fn PlainFrame.tensions(self, pole: Size, index: Size) -> (F64, F64) {
   (from, to, whole) = (@stations[pole][index], @stations[pole][index + 1], @frame.poles[pole])

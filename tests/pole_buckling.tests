@@ -37,6 +37,13 @@ test "it takes ties in two directions to end a span" {
   expect is_close(first_pole(frame, [down(3, 1)]).capacity, pi * pi * ei / 9.0)
 }
 
+test "ties that are in line but for rounding are one direction, and a slight angle makes two" {
+  (angle, length) = each((1e-4, 6.0), (1e-2, 3.0))
+  var frame = cantilever(v(0, 0, 3))
+  frame.ties = [tie(at(0, 3), v(0, 1, 0)), tie(at(0, 3), v(angle, 1, 0))]
+  expect is_close(first_pole(frame, [down(3, 1)]).capacity, pi * pi * ei / (length * length))
+}
+
 test "the weakest span is the one whose load is nearest to its own capacity" {
   var frame = cantilever(v(0, 0, 5))
   for along in [2.0, 5.0] {

@@ -105,9 +105,10 @@ test "a frame that's all but loose is refused" {
   expect compare(each(7099, 53273)) == :all_but_loose
 }
 
-// In the first three, the frame swings clear. In the others, another foot lands first.
-test "frames whose feet once went round in circles are settled" {
-  expect compare(each(832, 36811, 57295, 5816, 38681, 40221, 55964)) != :all_but_loose
+test "frames whose feet once went round in circles now swing clear, or land on another foot" {
+  expect compare(each(832, 36811, 57295)) == :lifts_off
+  expect compare(each(40221, 55964)) == :slides_off
+  expect compare(each(5816, 38681)) == :stands_on_fewer_feet
 }
 
 test "a pole is named even if the search's first random motion all but misses its swing" {

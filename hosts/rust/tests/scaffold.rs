@@ -1,5 +1,5 @@
 use designer::{Bracing, Scaffold, COMBINATIONS};
-use stet_bamboo::{solve, stet, Buckler, Flaw, Mistake, Part, Problem, Report};
+use stet_bamboo::{solve, stet, Buckler, Contact, Flaw, Mistake, Part, Problem, Report};
 
 const PULLING: usize = 3;
 
@@ -80,6 +80,11 @@ fn a_scaffold_with_no_ties_blows_over() {
     let Problem::LiftsOff { combination, lift_off } = problem(&scaffold) else { panic!() };
     assert_eq!(COMBINATIONS[combination].0, "working, wind onto the wall");
     assert_eq!(lift_off.looseness.poles.len(), scaffold.frame.poles.len());
+
+    let feet = 0..scaffold.frame.feet.len();
+    let let_go: Vec<_> = feet.filter(|&foot| lift_off.contacts[foot] != Contact::Planted).collect();
+    assert!(!let_go.is_empty());
+    assert_eq!(lift_off.feet, let_go);
 }
 
 #[test]

@@ -116,6 +116,7 @@ fn span_buckling(pole: Pole, segments: [Segment], is_held_at_both_ends: Bool) ->
 
   var compression = 0.0, inertia = F64.infinity()
   for i, segment in segments {
+    // Both are of the segments so far.
     invariant identical(compression, greatest_compression(segments[..i]))
     invariant identical(inertia, least_inertia(pole, segments[..i]))
 

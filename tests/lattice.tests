@@ -1,5 +1,6 @@
 // Makes frames on a lattice from a seed. Their poles often line up, lie in one plane or turn about
 // a shared axis, which is what makes a frame loose when a count of its lashings says that it's not.
+// swinging.tests keeps some rare frames by their seeds, so a change here loses those.
 
 import random
 import /src/frame { Foot, Frame, Lashing, Spot, Tie, Vector, zero }

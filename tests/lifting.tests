@@ -42,10 +42,13 @@ test "a portal blows over once the wind's moment passes that of its load" {
   expect solve(frame, only([weight, :point(at(2, 0), v(201, 0, 0))])) fails :lifts_off(0, _)
 }
 
-test "the combination that lifts a frame loose is named, with its feet and poles" {
+test "the first combination that lifts a frame loose is named, with its feet and poles" {
   var frame = cantilever(v(0, 0, 3))
   frame.feet[0].is_anchored = false
-  _ = solve(frame, multiples_of([:point(at(0, 3), v(0, 0, -10))], [1.0, 2.0, -0.1])) catch problem {
+  _ = solve(
+    frame,
+    multiples_of([:point(at(0, 3), v(0, 0, -10))], [1.0, 2.0, -0.1, -3.0]),
+  ) catch problem {
     :lifts_off(combination, lift_off) = problem else panic("{problem}")
     expect combination == 2 and lift_off.feet == [0] and lift_off.looseness.poles.size == 1
     return

@@ -9,6 +9,12 @@
   as anchored. Any other foot lifts, and the rest of the frame takes its load.
 - **Can a tie push?** Here every tie both pulls and pushes, as a wire with a strut beside it does.
   A wire alone can't be described.
+- **Should a frame that's nearly loose get margins?** Here it does, unless it's within some millionths
+  of swinging, even if it's reported to move by more than its own size. A linear answer means little
+  by then, but SPEC.md gives no limit on deflection, so the application has to look at it.
+- **How accurate does the frame's margin have to be?** SPEC.md doesn't say. Spots that share a station
+  can move it by about 10%, either way. Giving them their own would make slivers of elements, and more
+  frames would be refused as ill-conditioned.
 
 ## Rules that must always hold
 1. The supports balance the loads I put on, in force and in moment, in every combination.
@@ -20,15 +26,16 @@
 6. If my input makes no sense, or the numbers can't be trusted, I get an error and not an answer.
 
 ## Other rules
-- A span of a pole ends at a lashing, at a planted foot, or where ties hold it in two directions.
-  It's judged by its thinnest section and its greatest compression, and at twice its length if an
-  end is free.
+- A span of a pole ends at a lashing, at a planted foot, or where ties hold it in two directions, of
+  which a sliding foot may give one. It's judged by its thinnest section and its greatest
+  compression, and at twice its length if an end is free.
 - A margin of a billion or more is given as infinity. Of equal margins, the first pole and the first
   combination are named, and a pole is named before the whole frame.
 - Every load grows with a margin, including the poles' own weight.
 - A pole that can only spin about its own length is loose. So is a frame that's within some
   millionths of its size of being able to swing.
-- If one combination lifts the frame loose, no combination gets margins. The first such is named.
+- If one combination lifts the frame loose, no combination gets margins. The first such is named,
+  with every foot that has lifted or is sliding.
 - A foot that isn't anchored keeps all its grip and its rocking stiffness while it bears, however
   lightly. If its grip keeps lifting it and it sinks without, it's reported as sliding, and only
   holds the pole up.

@@ -76,23 +76,55 @@ a pole, a lashing or a tie, or the friction under a foot: compare the reported f
 
 ## What's proved, checked and tested
 
-**Proved,** of every report, from the margins in it:
-- Every combination has an outcome, with a margin for every pole.
-- No pole, in any combination, has a lower margin than the weakest pole that's named, and the named
-  combination gives it that margin. None is named only if all of those margins are infinite.
-- The ranking has every pole once, with its worst combination, the weakest first.
-- No pole's margin and no frame margin is lower than that of the worst combination that's named.
+The proofs are about calls that return a report or a problem. None says that a sound frame gets a
+report, or that a call can't panic. Those are tested.
 
-It's also proved that if the search for a free swing finds one, you get that swing and no report.
-The search itself is only tested, and so is working out the margins.
+### Proved
+- **Input** is refused as `Invalid` just when it breaks a rule in src/sense.stet. Which part gets the
+  blame is only tested.
+- **There's no report if the search finds a swing,** either with every foot planted, or on what's
+  left of the feet in any combination. In the first case you get `Loose`, with that swing. `LiftsOff`
+  names just the feet that have lifted or are sliding, of which there's at least one, and has the
+  swing that the search finds without their hold. The search itself is only tested.
+- **Reactions fit the contacts.** An anchored foot stays planted, a lifted one has no force or
+  moment, and a sliding one has only a vertical force. Which feet let go is only tested.
+- **A pole's margin comes from the forces that are reported for the same combination.** It's Euler's
+  load over the greatest compression, for the weakest of its spans on the feet that are left. It's
+  infinite only if that comes to a billion or more, or there's no compression. Working out the
+  forces, a section's inertia and where a pole is held is only tested.
+- **Every combination is weighed.** Each has an outcome, with a margin for every pole.
+  - No pole, in any combination, has a lower margin than the weakest pole that's named, and the named
+    combination gives it that margin. None is named only if all of those margins are infinite.
+  - The ranking has every pole once, with its worst combination, the weakest first.
+  - No pole's margin and no frame margin is lower than that of the worst combination that's named.
 
-**Checked on every call:**
-- The reactions balance the loads in force and in moment, and the ground pulls on no foot that isn't
-  anchored, to a millionth of the total load. It's proved that no report skips these two checks.
-- The meshed frame is still stable at the margin that's given for it, so that margin isn't a higher
-  mode's.
+### Checked on every call
+It's proved that no report skips these checks. Their own sums and factoring are only tested.
+- The reactions balance the loads in force and in moment, to a millionth of the total load.
+- The ground pulls on no foot that isn't anchored, by more than a millionth of the total load. So a
+  sliding foot only pushes up.
+- The meshed frame is still stable at the margin that's given for it, under that combination's own
+  forces and on the feet that are left, so that margin isn't a higher mode's. An infinite margin is
+  checked at a billion, unless nothing is in compression. That a margin isn't too low is only tested.
 
-**Only tested:** deflections, member forces, margins, and which feet lift. The frames in tests/ can
-be checked by hand, and include cantilevers, a cone, portals, a seesaw, and Euler's and Greenhill's
-columns. Random frames are tested for each pole's own balance, and for keeping their margins when
-they're turned and moved. hosts/rust/tests tries whole scaffolds.
+### Only tested
+- **By hand:** cantilevers, a cone, portals, a seesaw, and Euler's and Greenhill's columns.
+  hosts/rust/tests tries whole scaffolds.
+- **Loose poles and hinges,** against an exact calculation in whole numbers, on drawn frames of up to
+  six poles, both with every foot planted and once feet have let go.
+- **The frame's margin, poles' margins, deflections, axial forces and which feet lift,** against a
+  separate, dense calculation on drawn frames of up to six poles. With no taper and the same stations,
+  the frame's margin agrees to 0.02%. With a taper and three times the elements it agrees to 1%, if no
+  two spots share a station.
+- **Statics,** on drawn frames: each pole's own balance, the forces at every cut, and that margins
+  stay the same when a frame is turned and moved.
+
+The separate calculations share this library's model of a lashing, and nothing has been compared with
+another structural program or a real scaffold.
+
+### Known limits
+- Two spots on a pole that are closer than its radius share a station. On drawn frames that changed
+  the frame's margin by up to about 10%, either way.
+- `LiftsOff` errs on the safe side. The search for the feet that let go follows one path, so it may
+  miss another set of feet on which the frame could come to rest.
+- A frame that's nearly loose may get a report with huge deflections, or `IllConditioned`.

@@ -9,12 +9,13 @@
   as anchored. Any other foot lifts, and the rest of the frame takes its load.
 - **Can a tie push?** Here every tie both pulls and pushes, as a wire with a strut beside it does.
   A wire alone can't be described.
-- **Should a frame that's nearly loose get margins?** Here it does, unless it's within some millionths
-  of swinging, even if it's reported to move by more than its own size. A linear answer means little
-  by then, but SPEC.md gives no limit on deflection, so the application has to look at it.
-- **How accurate does the frame's margin have to be?** SPEC.md doesn't say. Spots that share a station
-  can move it by about 10%, either way. Giving them their own would make slivers of elements, and more
-  frames would be refused as ill-conditioned.
+- **Should a frame that's nearly loose get margins?** Here it does, unless it's within some
+  millionths of swinging, even if it's reported to move by more than its own size. A linear answer
+  means little by then, but SPEC.md gives no limit on deflection, so the application has to look at
+  it.
+- **How accurate does the frame's margin have to be?** SPEC.md doesn't say. Spots that share a
+  station have moved it by up to 12%, either way. Giving them their own would make slivers of
+  elements, and more frames would be refused as ill-conditioned.
 
 ## Rules that must always hold
 1. The supports balance the loads I put on, in force and in moment, in every combination.

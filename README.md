@@ -77,15 +77,16 @@ a pole, a lashing or a tie, or the friction under a foot: compare the reported f
 ## What's proved, checked and tested
 
 The proofs are about calls that return a report or a problem. None says that a sound frame gets a
-report, or that a call can't panic. Those are tested.
+report, or that a call can't panic. They also take as given the mesh and the springs that are made
+from your input. All of those are tested.
 
 ### Proved
-- **Input** is refused as `Invalid` just when it breaks a rule in src/sense.stet. Which part gets the
-  blame is only tested.
+- **Input** is refused as `Invalid` just when it breaks a rule in src/sense.stet. Which part gets
+  the blame is only tested.
 - **There's no report if the search finds a swing,** either with every foot planted, or on what's
-  left of the feet in any combination. In the first case you get `Loose`, with that swing. `LiftsOff`
-  names just the feet that have lifted or are sliding, of which there's at least one, and has the
-  swing that the search finds without their hold. The search itself is only tested.
+  left of the feet in any combination. In the first case you get `Loose`, with that swing.
+  `LiftsOff` names just the feet that have lifted or are sliding, of which there's at least one, and
+  has the swing that the search finds without their hold. The search itself is only tested.
 - **Reactions fit the contacts.** An anchored foot stays planted, a lifted one has no force or
   moment, and a sliding one has only a vertical force. Which feet let go is only tested.
 - **A pole's margin comes from the forces that are reported for the same combination.** It's Euler's
@@ -105,17 +106,18 @@ It's proved that no report skips these checks. Their own sums and factoring are 
   sliding foot only pushes up.
 - The meshed frame is still stable at the margin that's given for it, under that combination's own
   forces and on the feet that are left, so that margin isn't a higher mode's. An infinite margin is
-  checked at a billion, unless nothing is in compression. That a margin isn't too low is only tested.
+  checked at a billion, unless nothing is in compression. That a margin isn't too low is only
+  tested.
 
 ### Only tested
 - **By hand:** cantilevers, a cone, portals, a seesaw, and Euler's and Greenhill's columns.
   hosts/rust/tests tries whole scaffolds.
-- **Loose poles and hinges,** against an exact calculation in whole numbers, on drawn frames of up to
-  six poles, both with every foot planted and once feet have let go.
+- **Loose poles and hinges,** against an exact calculation in whole numbers, on drawn frames of up
+  to six poles, both with every foot planted and once feet have let go.
 - **The frame's margin, poles' margins, deflections, axial forces and which feet lift,** against a
-  separate, dense calculation on drawn frames of up to six poles. With no taper and the same stations,
-  the frame's margin agrees to 0.02%. With a taper and three times the elements it agrees to 1%, if no
-  two spots share a station.
+  separate, dense calculation on drawn frames of up to six poles. With no taper and the same
+  stations, the frame's margin agrees to 0.02%. With a taper and three times the elements it agrees
+  to 1%, if no two spots share a station.
 - **Statics,** on drawn frames: each pole's own balance, the forces at every cut, and that margins
   stay the same when a frame is turned and moved.
 
@@ -124,7 +126,7 @@ another structural program or a real scaffold.
 
 ### Known limits
 - Two spots on a pole that are closer than its radius share a station. On drawn frames that changed
-  the frame's margin by up to about 10%, either way.
+  the frame's margin by up to 12%, either way.
 - `LiftsOff` errs on the safe side. The search for the feet that let go follows one path, so it may
   miss another set of feet on which the frame could come to rest.
 - A frame that's nearly loose may get a report with huge deflections, or `IllConditioned`.

@@ -2,10 +2,10 @@
 
 import math { pi }
 import /bamboo { solve }
-import /src/frame { Combination, Frame, Load, Loading }
+import /src/frame { Combination, Foot, Frame, Load, Loading }
 import /src/frame_buckling { FrameBuckling }
 import /src/samples { at, cantilever, ei, fixed, is_close, only, pole_between, portal, tie, v }
-import /src/samples { weight_per_meter }
+import /src/samples { joint, weight_per_meter }
 
 fn buckling(frame: Frame, loads: [Load]) -> FrameBuckling {
   solve(frame, only(loads)).outcomes[0].frame_buckling
@@ -85,4 +85,39 @@ test "one lightly pressed pole is found among many that the wind pulls hard" {
   found = buckling(frame, loads)
   expect is_close(found.margin, pi * pi * ei / 16.0 / 0.01, 2e-4)
   expect found.mode?.peak == at(0, 2)
+}
+
+test "a post that's spliced across a gap topples at k/Ph, for the whole of its height" {
+  frame = Frame {
+    poles: [pole_between(v(0, 0, 0), v(0, 0, 1)), pole_between(v(0, 0, 1.25), v(0, 0, 2))],
+    lashings: [joint(at(0, 1), at(1, 0), 1e9)],
+    feet: [Foot { ..fixed(at(0, 0)), rocking: 10.0 }],
+    ties: [],
+  }
+
+  expect is_close(buckling(frame, [down(1, 0.75, 1)]).margin, 10.0 / 2.0, 1e-3)
+}
+
+test "a pole that's lashed on top of another rolls it over at k/Ph" {
+  frame = Frame {
+    poles: [pole_between(v(-1, 0, 0), v(1, 0, 0)), pole_between(v(0, -1, 0.08), v(0, 1, 0.08))],
+    lashings: [joint(at(0, 1), at(1, 1), 1e9)],
+    feet: [0.0, 2.0].map(along => Foot { ..fixed(at(0, along)), rocking: 1.0 }),
+    ties: [],
+  }
+
+  expect is_close(buckling(frame, [down(1, 1, 100)]).margin, 2.0 / 100.0 / 0.08, 1e-3)
+}
+
+test "a load that shares a station topples a post from its own height" {
+  var frame = cantilever(v(0, 0, 1))
+  frame.feet[0].rocking = 10.0
+  frame.ties = [tie(at(0, 0.5), v(0, 1, 0))]
+  height = each(0.47, 0.53)
+  expect is_close(buckling(frame, [down(0, height, 1)]).margin, 10.0 / height, 1e-3)
+}
+
+test "a load on a short bearing buckles a flagpole as one at the bearing's middle does" {
+  found = buckling(cantilever(v(0, 0, 3)), [:line(0, 2.97, 3.0, v(0, 0, -1000))])
+  expect is_close(found.margin, pi * pi * ei / (2.0 * 2.985).powi(2) / 30.0, 1e-3)
 }

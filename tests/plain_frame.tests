@@ -3,7 +3,7 @@
 
 import math { pi }
 import /src/contact { Contact }
-import /src/frame { Combination, Frame, Loading, Pole, Spot, Vector, zero }
+import /src/frame { Combination, Foot, Frame, Lashing, Loading, Pole, Spot, Vector, zero }
 import /src/samples { v }
 import ./dense { Dense, eliminated, solved, zeros }
 
@@ -16,11 +16,16 @@ type Element { pole: Size, index: Size, from: F64, to: F64 }
 pub type PlainFrame {
   frame: Frame,
   stations: List<List<F64>>,
+  contacts: List<Contact>,
   stiffness: Dense,
   loads: List<F64>,
 
   // For each element of each pole, the lengthwise load along it that was put on each of its ends.
   end_loads: List<List<(F64, F64)>>,
+
+  // The point loads, and the line loads with the parts of elements that they cover.
+  points: List<(Spot, Vector)> = [],
+  lines: List<(Element, F64, F64, Vector)> = [],
   motion: List<F64> = [],
 }
 
@@ -39,6 +44,7 @@ pub fn PlainFrame.new(
   var plain = PlainFrame {
     frame,
     stations,
+    contacts,
     stiffness: zeros(size),
     loads: List.filled(size, 0.0),
     end_loads,
@@ -46,7 +52,7 @@ pub fn PlainFrame.new(
 
   plain.add_poles()
   plain.add_lashings()
-  plain.add_supports(contacts)
+  plain.add_supports()
   plain.add_loads(loading, combination)
   plain.motion = solved(plain.stiffness, plain.loads)
   plain
@@ -92,7 +98,80 @@ pub fn PlainFrame.is_stable(self, multiple: F64) -> Bool {
     }
   }
 
+  for (spot, point, force) in @forces() { @add_arms(edit matrix, spot, point, force * multiple) }
+  for (element, from, to, per_meter) in @lines {
+    @add_uneven(edit matrix, element, from, to, per_meter * multiple)
+  }
+
   eliminated(matrix) is not none
+}
+
+// Each force on a pole from a point load or a spring, with its spot and the point where it acts.
+fn PlainFrame.forces(self) -> List<(Spot, Vector, Vector)> {
+  var forces = @points.map(((spot, force)) => (spot, @place_of(spot), force))
+  for Lashing { first, second, slip, .. } in @frame.lashings {
+    point = (@place_of(first) + @place_of(second)) / 2.0
+    pull = (@move_of(second, point) - @move_of(first, point)) * slip
+    forces.extend([(first, point, pull), (second, point, -pull)])
+  }
+
+  for i, foot in @frame.feet {
+    (bearing, grip, _) = stiffnesses_of(foot, @contacts[i])
+    forces.push(@support(foot.at, v(0, 0, 1), bearing, grip))
+  }
+
+  forces + @frame.ties.map(tie => @support(tie.at, unit(tie.toward), tie.stiffness, tie.sideways))
+}
+
+fn PlainFrame.support(
+  self,
+  spot: Spot,
+  axis: Vector,
+  on_axis: F64,
+  off_axis: F64,
+) -> (Spot, Vector, Vector) {
+  move = @move_of(spot, @place_of(spot))
+  (spot, @place_of(spot), move * -off_axis - axis * (move.dot(axis) * (on_axis - off_axis)))
+}
+
+fn PlainFrame.move_of(self, spot: Spot, point: Vector) -> Vector {
+  station = @station_of(spot)
+  arm = point - @place_of(Spot { ..spot, along: @stations[spot.pole][station] })
+  @deflection(spot.pole, station) + @rotation(spot.pole, station).cross(arm)
+}
+
+// A rigid bar with a tension T resists tilting by T times its length.
+fn PlainFrame.add_arms(self, edit matrix: Dense, spot: Spot, point: Vector, force: Vector) {
+  station = @place_of(Spot { ..spot, along: @stations[spot.pole][@station_of(spot)] })
+  for arm in [@place_of(spot) - station, point - @place_of(spot)] {
+    if arm == zero { continue }
+    add_spring(edit matrix, axes.map(axis => @turn(spot, axis)), arm, 0.0, force.dot(arm))
+  }
+}
+
+// The textbook's matrices take the tension to change evenly along an element, which it doesn't if a
+// line load covers only a part. This adds the difference, in thin slices.
+fn PlainFrame.add_uneven(
+  self,
+  edit matrix: Dense,
+  element: Element,
+  from: F64,
+  to: F64,
+  per_meter: Vector,
+) {
+  (l, pull) = (element.to - element.from, per_meter.dot(axis_of(@frame.poles[element.pole])))
+  var entries = zeros(4)
+  for slice in 0..200 {
+    x = (F64(slice) + 0.5) / 200.0
+    extra = pull * ((to - from) * x - ((element.from + l * x).clamp(from, to) - from))
+    rise = 6.0 * (x - x * x) / l
+    slopes = [-rise, 1.0 - 4.0 * x + 3.0 * x * x, rise, 3.0 * x * x - 2.0 * x]
+    for i, a in slopes {
+      for j, b in slopes { entries[i][j] += extra * a * b }
+    }
+  }
+
+  for bow in @bows(element) { add(edit matrix, bow, l / 200.0, entries) }
 }
 
 fn PlainFrame.add_poles(edit self) {
@@ -133,14 +212,18 @@ fn PlainFrame.add_lashings(edit self) {
   }
 }
 
-fn PlainFrame.add_supports(edit self, contacts: [Contact]) {
-  for i, foot in @frame.feet {
-    (bearing, grip, rocking) = match contacts[i] {
-      :planted => (foot.stiffness, foot.stiffness, foot.rocking)
-      :sliding => (foot.stiffness, 0.0, 0.0)
-      :lifted => (0.0, 0.0, 0.0)
-    }
+// Against sinking, sliding and rocking.
+fn stiffnesses_of(foot: Foot, contact: Contact) -> (F64, F64, F64) {
+  match contact {
+    :planted => (foot.stiffness, foot.stiffness, foot.rocking)
+    :sliding => (foot.stiffness, 0.0, 0.0)
+    :lifted => (0.0, 0.0, 0.0)
+  }
+}
 
+fn PlainFrame.add_supports(edit self) {
+  for i, foot in @frame.feet {
+    (bearing, grip, rocking) = stiffnesses_of(foot, @contacts[i])
     (shifts, turns) = (@shifts(foot.at), axes.map(axis => @turn(foot.at, axis)))
     add_spring(edit @stiffness, shifts, v(0, 0, 1), bearing, grip)
     add_spring(edit @stiffness, turns, v(0, 0, 1), rocking, rocking)
@@ -162,16 +245,18 @@ fn PlainFrame.add_loads(edit self, loading: Loading, combination: Combination) {
   for term in combination.terms {
     for load in loading.cases[term.case].loads {
       match load {
-        :point(at, force) => @add_load(@shift(at, @place_of(at), force), term.factor)
+        :point(at, force) => {
+          @add_load(@shift(at, @place_of(at), force), term.factor)
+          @points.push((at, force * term.factor))
+        }
         :line(pole, from, to, per_meter) => {
           for element in @elements()
               .filter(each => each.pole == pole and each.from < to and from < each.to) {
-            @add_spread(
-              element,
-              max(from, element.from),
-              min(to, element.to),
-              per_meter * term.factor,
-            )
+            (start, end) = (max(from, element.from), min(to, element.to))
+            @add_spread(element, start, end, per_meter * term.factor)
+            if element.from < from or to < element.to {
+              @lines.push((element, start, end, per_meter * term.factor))
+            }
           }
         }
       }

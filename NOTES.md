@@ -14,8 +14,8 @@
   means little by then, but SPEC.md gives no limit on deflection, so the application has to look at
   it.
 - **How accurate does the frame's margin have to be?** SPEC.md doesn't say. Spots that share a
-  station have moved it by up to 12%, either way. Giving them their own would make slivers of
-  elements, and more frames would be refused as ill-conditioned.
+  station have overstated it by up to 9%, though rarely by 1%. Giving them their own would make
+  slivers of elements, and more frames would be refused as ill-conditioned.
 
 ## Rules that must always hold
 1. The supports balance the loads I put on, in force and in moment, in every combination.

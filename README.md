@@ -66,7 +66,8 @@ Read `report.worst` first: the whole frame often sways long before its `weakest_
 - **A lashing** is a set of springs against slipping, scissoring and rolling, halfway between two
   poles that may cross side by side.
 - **A pole's margin** is Euler's load over the compression, for its weakest span between lashings.
-- **The frame's margin** is its lowest linear buckling load, from the axial forces in its poles.
+- **The frame's margin** is its lowest linear buckling load, from the axial forces in its poles and
+  in the rigid arms that join them to their lashings.
 - **The solver** is a sparse Cholesky factorization, with Lanczos's method for buckling. With six
   combinations, 70 poles take about 0.1 s, 700 take 3 s, and 2,000 take 20 s and 1 GB.
 
@@ -118,6 +119,7 @@ It's proved that no report skips these checks. Their own sums and factoring are 
   separate, dense calculation on drawn frames of up to six poles. With no taper and the same
   stations, the frame's margin agrees to 0.02%. With a taper and three times the elements it agrees
   to 1%, if no two spots share a station.
+- **Toppling,** on drawn stiff frames on one soft foot, against the margin of a rigid body.
 - **Statics,** on drawn frames: each pole's own balance, the forces at every cut, and that margins
   stay the same when a frame is turned and moved.
 
@@ -125,8 +127,8 @@ The separate calculations share this library's model of a lashing, and nothing h
 another structural program or a real scaffold.
 
 ### Known limits
-- Two spots on a pole that are closer than its radius share a station. On drawn frames that changed
-  the frame's margin by up to 12%, either way.
+- Two spots on a pole that are closer than its radius share a station. That overstated the frame's
+  margin by more than 1% in 3 of 1,956 drawn frames that had such spots, and by 9% at most.
 - `LiftsOff` errs on the safe side. The search for the feet that let go follows one path, so it may
   miss another set of feet on which the frame could come to rest.
 - A frame that's nearly loose may get a report with huge deflections, or `IllConditioned`.

@@ -110,8 +110,15 @@ export fn solve(frame: Frame, loading: Loading) -> Report fails Problem {
 
   // The whole frame's margin is never one at which it wasn't found to be stable.
   claim if succeeds {
-    every outcome in result.outcomes {
-      is_stable_at_margin(frame, Mesh(frame, loading), Connectors(frame), outcome)
+    every i, combination in loading.combinations {
+      is_stable_at_margin(
+        frame,
+        Mesh(frame, loading),
+        Connectors(frame),
+        loading,
+        combination,
+        result.outcomes[i],
+      )
     }
   }
 
@@ -175,7 +182,14 @@ fn checked_outcome(
   claim if succeeds { has_no_swing(frame, standing.connectors, result) }
   claim if succeeds { reactions_fit_contacts(frame, result) }
   claim if succeeds {
-    is_stable_at_margin(frame, mesh, standing.connectors, result)
+    is_stable_at_margin(
+      frame,
+      mesh,
+      standing.connectors,
+      loading,
+      loading.combinations[index],
+      result,
+    )
   }
 
   claim if succeeds { margins_fit_forces(frame, mesh, standing.connectors, result) }

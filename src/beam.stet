@@ -9,6 +9,9 @@ import ./springs { Gauge, Spring, six, square_to }
 // A force and a moment at each of an element's two nodes.
 pub data EndLoads { start: Six = [0.0; 6], end: Six = [0.0; 6] }
 
+// The tension at one position in an element, in N.
+pub data Tension { share: F64, force: F64 }
+
 // Gauss's rules on 0..1, as (share, weight). They're exact up to degrees 3 and 5.
 const two_points = [(0.21132486540518713, 0.5), (0.7886751345948129, 0.5)]
 
@@ -47,15 +50,15 @@ pub fn elastic_springs(pole: Pole, element: Element) -> List<Spring> {
 }
 
 // Returns springs against the element's slope, for the stiffness that its tension gives it. They're
-// negative under compression. The tension changes evenly from one end to the other.
-pub fn load_springs(pole: Pole, element: Element, at_start: F64, at_end: F64) -> List<Spring> {
-  (axis, length) = (pole.axis(), element.length())
+// negative under compression. The tension changes evenly from `start` to `end`.
+pub fn load_springs(pole: Pole, element: Element, start: Tension, end: Tension) -> List<Spring> {
+  (axis, length, part) = (pole.axis(), element.length(), end.share - start.share)
   var springs = List<Spring>()
   for side in square_to(axis) {
-    for (share, weight) in three_points {
+    for (point, weight) in three_points {
       springs.push(Spring {
-        gauge: sideways(element, axis, side, slopes(share, length)),
-        stiffness: (at_start + (at_end - at_start) * share) * weight * length,
+        gauge: sideways(element, axis, side, slopes(start.share + part * point, length)),
+        stiffness: (start.force + (end.force - start.force) * point) * weight * part * length,
       })
     }
   }

@@ -2,13 +2,11 @@
 // softens it, so the margin is the least multiple of the loads at which the frame's stiffness, with
 // those changes, stops being positive definite.
 
-import ./beam
-import ./frame { Frame, Spot, Vector }
+import ./frame { Spot, Vector }
 import ./lanczos
 import ./looseness { IllConditioned }
 import ./margin { Margin, unlimited }
 import ./mesh { Mesh }
-import ./response { PoleResponse }
 import ./sparse { Factor, part_at }
 import ./springs { Spring, holding_loads, linear }
 import ./structure { Structure }
@@ -37,34 +35,15 @@ pub spec fn is_stable_at(margin: F64, structure: Structure, from_loads: [Spring]
   }
 }
 
-pub fn of_frame(
-  frame: Frame,
-  mesh: Mesh,
-  structure: Structure,
-  responses: [PoleResponse],
-) -> FrameBuckling fails IllConditioned {
-  claim if succeeds {
-    is_stable_at(result.margin, structure, load_springs(frame, mesh, responses))
-  }
+// `from_loads` is the stiffness that the frame gains or loses from its forces.
+pub fn of_frame(mesh: Mesh, structure: Structure, from_loads: [Spring]) -> FrameBuckling
+    fails IllConditioned {
+  claim if succeeds { is_stable_at(result.margin, structure, from_loads) }
 
-  from_loads = load_springs(frame, mesh, responses)
   (multiple, shape) = least_multiple(structure, from_loads, 6 * mesh.node_count)
     else return FrameBuckling { margin: F64.infinity(), mode: none }
 
   FrameBuckling { margin: margin.from_ratio(multiple), mode: mode_of(mesh, shape) }
-}
-
-// Returns the stiffness that the poles gain or lose from their axial forces.
-pub fn load_springs(frame: Frame, mesh: Mesh, responses: [PoleResponse]) -> List<Spring> {
-  var springs = List<Spring>()
-  for index, pole in frame.poles {
-    for i, element in mesh.elements(index) {
-      segment = responses[index].segments[i]
-      springs.append(beam.load_springs(pole, element, segment.start.axial, segment.end.axial))
-    }
-  }
-
-  springs
 }
 
 // Returns the margin and the shape, or none if the frame doesn't buckle.

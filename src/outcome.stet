@@ -5,13 +5,14 @@ import ./contact {
   Contact, LiftOff, Settled, anchors_hold, is_standing, is_true_of, remaining, settle,
 }
 import ./frame { Combination, Frame, Loading }
-import ./frame_buckling { FrameBuckling, is_stable_at, load_springs }
+import ./frame_buckling { FrameBuckling, is_stable_at }
 import ./loads { MeshLoads }
 import ./looseness
 import ./mesh { Mesh }
 import ./pole_buckling { PoleBuckling, held_stations }
 import ./response { Response, has_finite_forces, is_nothing, is_only_vertical }
 import ./spans { is_weakest_span }
+import ./stiffening { load_springs }
 import ./structure { Structure }
 
 // What one combination does to the frame, and how close it brings it to buckling.
@@ -75,6 +76,8 @@ pub spec fn is_stable_at_margin(
   frame: Frame,
   mesh: Mesh,
   all: Connectors,
+  loading: Loading,
+  combination: Combination,
   outcome: Outcome,
 ) -> Bool {
   require outcome.contacts.size == all.feet.size
@@ -83,7 +86,7 @@ pub spec fn is_stable_at_margin(
     and is_stable_at(
       outcome.frame_buckling.margin,
       structure,
-      load_springs(frame, mesh, outcome.response.poles),
+      load_springs(frame, mesh, loading, combination, outcome.response),
     )
 }
 
@@ -105,7 +108,7 @@ pub fn Outcome.new(
 
   claim if succeeds { margins_fit_forces(frame, mesh, standing.connectors, result) }
   claim if succeeds {
-    is_stable_at_margin(frame, mesh, standing.connectors, result)
+    is_stable_at_margin(frame, mesh, standing.connectors, loading, combination, result)
   }
 
   claim if fails LiftOff(told) { is_true_of(told, frame, standing.connectors) }
@@ -114,9 +117,10 @@ pub fn Outcome.new(
   Settled { contacts, structure, motion } = settle(frame, mesh, standing, loads.at_nodes)
   response = Response(frame, mesh, structure, loads, motion)
   is_held = held_stations(frame, mesh, structure.connectors.all())
+  from_loads = load_springs(frame, mesh, loading, combination, response)
   Outcome {
     pole_buckling: pole_buckling.of_poles(frame, is_held, response.poles),
-    frame_buckling: frame_buckling.of_frame(frame, mesh, structure, response.poles),
+    frame_buckling: frame_buckling.of_frame(mesh, structure, from_loads),
     response,
     contacts,
   }

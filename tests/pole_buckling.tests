@@ -2,7 +2,7 @@
 
 import math { pi }
 import /bamboo { solve }
-import /src/frame { Frame, Load, Section }
+import /src/frame { Frame, Load, LoadCase, Section }
 import /src/pole_buckling { PoleBuckling }
 import /src/samples { at, cantilever, ei, is_close, only, portal, tie, v }
 
@@ -62,4 +62,13 @@ test "a span is judged by its thin end and its greatest compression" {
   frame.poles[0].tip_section = Section { diameter: 0.04, wall: 0.004 }
   post = first_pole(frame, [:line(0, 0.0, 3.0, v(0, 0, -10))])
   expect is_close(post.capacity, pi * pi * ei / 16.0 / 36.0) and is_close(post.compression, 30.0)
+}
+
+test "a load beside two ties doesn't part them, even if no combination uses it" {
+  var frame = cantilever(v(0, 0, 4))
+  frame.ties = [tie(at(0, 2), v(1, 0, 0)), tie(at(0, 2.03), v(0, 1, 0))]
+  var loading = only([down(2, 1000)])
+  loading.cases.push(LoadCase { loads: [down(2.05, 1)] })
+  post = solve(frame, loading).outcomes[0].pole_buckling[0]
+  expect is_close(post.capacity, pi * pi * ei / 4.0)
 }

@@ -1,3 +1,4 @@
+import ./frame { Load }
 import ./samples { at, cantilever, only, portal, tie, v }
 
 type Millimeters = Int where 0 <= it <= 4000
@@ -23,5 +24,19 @@ test "no element is a sliver, and no spot is far from its node" (spots: List<Mil
   expect mesh.elements(0).all(element => 0.039 < element.length() < 0.6)
   for each in ties {
     expect mesh.node_of(frame, each.at).position.z.is_near(each.at.along, 0.04)
+  }
+}
+
+// Close enough together that many share a station.
+type Bunched = Int where 1900 <= it <= 2200
+
+test "loads never change where a pole is held" (tied: List<Bunched>, loaded: List<Bunched>) {
+  ties = tied.map(spot => tie(at(0, F64(spot) / 1000.0), v(1, 0, 0)))
+  var frame = Frame { ..cantilever(v(0, 0, 4)), ties }
+  frame.poles[0].tip_section.diameter = each(0.03, 0.08, 0.2)
+  loads = loaded.map(spot => Load.point(at(0, F64(spot) / 1000.0), v(0, 0, -1)))
+  (bare, mesh) = (Mesh(frame, only([])), Mesh(frame, only(loads)))
+  for each in ties {
+    expect mesh.node_of(frame, each.at).position == bare.node_of(frame, each.at).position
   }
 }

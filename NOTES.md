@@ -45,3 +45,4 @@
 - A lashing's two spots can't be more than twice the two poles' diameters apart.
 - A spot may be a millionth of its pole's length past an end.
 - A spot that's within a pole's radius of an end or of another spot shares that one's station.
+  Loads never change which station a foot, a lashing or a tie has.

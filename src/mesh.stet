@@ -22,8 +22,17 @@ pub type Mesh {
 
 pub fn Mesh.new(frame: Frame, loading: Loading) -> Mesh {
   var marks = frame.poles.map(pole => ends_of(pole))
-  for spot in fastened_spots(frame) + loaded_spots(loading) {
+  var fastened = List.filled(frame.poles.size, List<F64>())
+  for spot in fastened_spots(frame) {
     add_mark(edit marks[spot.pole], frame.poles[spot.pole], spot.along)
+    fastened[spot.pole].push(spot.along)
+  }
+
+  // A load mustn't draw a fastening away from the mark that it shares, which would change a span.
+  for Spot { pole, along } in loaded_spots(loading) {
+    if fastened[pole].all(each => gap_to(marks[pole], each) < (each - along).abs()) {
+      add_mark(edit marks[pole], frame.poles[pole], along)
+    }
   }
 
   var stations = List<List<F64>>(), first_node = List<Int>(), node_count = 0
@@ -81,11 +90,12 @@ fn loaded_spots(loading: Loading) -> List<Spot> {
 // A sliver of an element would be stiff enough to swamp the others. So a spot that's within the
 // pole's radius of a mark gets none of its own, and hangs on that one by a rigid arm.
 fn add_mark(edit marks: List<F64>, pole: Pole, along: F64) {
-  distance = (marks[nearest(marks, along)] - along).abs()
-  if 0.0 < along < pole.length() and distance >= pole.section_at(along).diameter / 2.0 {
+  if 0.0 < along < pole.length() and gap_to(marks, along) >= pole.section_at(along).diameter / 2.0 {
     marks.insert(marks.partition_point(mark => mark < along), along)
   }
 }
+
+fn gap_to(marks: [F64], along: F64) -> F64 { (marks[nearest(marks, along)] - along).abs() }
 
 fn nearest(sorted: [F64], along: F64) -> Int {
   after = sorted.partition_point(each => each < along)
@@ -106,11 +116,12 @@ fn subdivide(pole: Pole, marks: [F64]) -> List<F64> {
   stations
 }
 
-// A stretch isn't cut into pieces that are shorter than they're wide.
+// A stretch isn't cut into pieces that are shorter than they're wide, so a spot that shares a mark
+// is never nearer to one of the cuts.
 fn piece_count(pole: Pole, from: F64, to: F64) -> Int {
   for_taper = ((to - from) / pole.length() * F64(elements_per_pole)).round()
   wanted = max(F64(elements_per_stretch), for_taper)
-  room = (to - from) / pole.section_at(from).diameter
+  room = (to - from) / max(pole.section_at(from).diameter, pole.section_at(to).diameter)
 
   var pieces = 1
   while F64(pieces + 1) <= min(wanted, room) { pieces += 1 }

@@ -40,8 +40,10 @@
 - A foot that isn't anchored keeps all its grip and its rocking stiffness while it bears, however
   lightly. If its grip keeps lifting it and it sinks without, it's reported as sliding, and only
   holds the pole up.
-- Poles that meet at less than about 6° are lapped: they roll about their length, and scissor about
-  both other axes. Poles are joined only by lashings, even where their ends coincide.
+- Poles that meet at less than about 6° are lapped: they roll about the line between them, and
+  scissor about both other axes. With no roll stiffness either pole can spin, so unless they're
+  parallel, such a lap also hinges out of their plane, as a crossing does.
+- Poles are joined only by lashings, even where their ends coincide.
 - A lashing's two spots can't be more than twice the two poles' diameters apart.
 - A spot may be a millionth of its pole's length past an end.
 - A spot that's within a pole's radius of an end or of another spot shares that one's station.

@@ -23,13 +23,16 @@ pub data Node { index: Int, position: Vector }
 // Poles that meet at less than this sine, which is about 6°, are lapped and not crossed.
 const lap_sine = 0.1
 
+// Poles that are within this sine of the line between them are parallel but for rounding.
+const parallel_sine = 1e-6
+
 fn of_lashing(frame: Frame, lashing: Lashing) -> Connector {
-  axis = frame.poles[lashing.first.pole].axis()
-  across = axis.cross(frame.poles[lashing.second.pole].axis())
+  (axis, other) = (frame.poles[lashing.first.pole].axis(), frame.poles[lashing.second.pole].axis())
+  across = axis.cross(other)
 
   // Crossed poles scissor about one axis and roll about two. Lapped poles do the opposite.
   turns = if across.length() < lap_sine {
-    about(:turn, axis, lashing.roll, lashing.scissor)
+    lap_turns(lashing, axis, if axis.dot(other) < 0.0 { -other } else { other })
   } else {
     about(:turn, across / across.length(), lashing.scissor, lashing.roll)
   }
@@ -40,6 +43,21 @@ fn of_lashing(frame: Frame, lashing: Lashing) -> Connector {
     second: lashing.second,
     restraints: about(:shift, up, lashing.slip, lashing.slip) + turns,
   }
+}
+
+// The poles' axes, a and b, point the same way. They roll about the line between them.
+fn lap_turns(lashing: Lashing, a: Vector, b: Vector) -> List<Restraint> {
+  (middle, sine) = ((a + b) / (a + b).length(), (a - b).length() / 2.0)
+  if sine < parallel_sine { return about(:turn, middle, lashing.roll, lashing.scissor) }
+
+  // A pole that spins also turns by that sine about `apart`, which mustn't outweigh the roll.
+  apart = (a - b) / (a - b).length()
+  limited = min(lashing.scissor, lashing.roll / (sine * sine))
+  [
+    Restraint { movement: :turn, axis: middle, stiffness: lashing.roll },
+    Restraint { movement: :turn, axis: apart, stiffness: limited },
+    Restraint { movement: :turn, axis: middle.cross(apart), stiffness: lashing.scissor },
+  ]
 }
 
 // A foot that slides keeps only its first restraint, so that has to be the vertical one.

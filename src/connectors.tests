@@ -44,5 +44,6 @@ test "poles that meet at 5° are lapped, and at 7° they cross" {
   (degrees, stiffness) = each((5.0, 30.0), (7.0, 70.0))
   axis = v(degrees.to_radians().sin(), 0, degrees.to_radians().cos())
   leaning = pole_between(v(0, 0.08, 1) - axis, v(0, 0.08, 1) + axis)
-  expect turning_stiffness(leaning, v(1, 0, 0)) == stiffness
+  apart = axis - v(0, 0, 1)
+  expect turning_stiffness(leaning, apart / apart.length()) == stiffness
 }

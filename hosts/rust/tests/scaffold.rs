@@ -88,6 +88,17 @@ fn a_scaffold_with_no_ties_blows_over() {
 }
 
 #[test]
+fn a_tall_scaffold_with_no_ties_blows_over_too() {
+    let mut scaffold = Scaffold::new(6, 20, Bracing::Cross);
+    scaffold.frame.ties.clear();
+    let problem = problem(&scaffold);
+    let Problem::LiftsOff { combination, lift_off } = problem else { panic!("{problem}") };
+    assert_eq!(COMBINATIONS[combination].0, "working, wind onto the wall");
+    assert_eq!(lift_off.feet, [1, 3, 5, 7, 9, 11, 13], "the outer row lifts");
+    assert_eq!(lift_off.looseness.poles.len(), scaffold.frame.poles.len());
+}
+
+#[test]
 fn twenty_stories_of_thirty_bays_are_solved() {
     let report = report(&Scaffold::new(30, 20, Bracing::Cross));
     assert_eq!(report.ranking.len(), 724);

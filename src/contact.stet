@@ -70,6 +70,9 @@ const lifts_before_sliding = 3
 const quick_rounds = 12
 const rounds_per_foot = 20
 
+// A tether that's ten times as firm wins back one of a float's digits.
+const float_digits = 16
+
 // `standing` is the frame with every foot planted.
 pub fn settle(frame: Frame, mesh: Mesh, standing: Frozen<Structure>, loads: [F64]) -> Settled {
   proved require is_standing(frame, mesh, standing)
@@ -126,7 +129,7 @@ pub fn settle(frame: Frame, mesh: Mesh, standing: Frozen<Structure>, loads: [F64
     }
 
     // If it's loose now, it may yet rock back onto a lifted foot. Tethers show which way it goes.
-    var connectors = remaining(standing.connectors, contacts)
+    connectors = remaining(standing.connectors, contacts)
     swing = looseness.find(frame, connectors.all())
     if swing is some(looseness) {
       // Tethers bend the frame too, and could bring that same foot down again and again.
@@ -135,10 +138,10 @@ pub fn settle(frame: Frame, mesh: Mesh, standing: Frozen<Structure>, loads: [F64
         if landing is none { fail LiftOff { feet: let_go(contacts), contacts, looseness } }
       }
 
-      connectors = tethered(frame, standing.connectors, contacts)
+      structure = Frozen.of(on_softest_tethers(frame, mesh, standing.connectors, contacts, loads))
+    } else {
+      structure = Frozen.of(Structure(frame, mesh, connectors))
     }
-
-    structure = Frozen.of(Structure(frame, mesh, connectors))
   }
 
   fail Unsettled {}
@@ -210,8 +213,29 @@ spec fn is_left_of(left: Connector, whole: Connector, contact: Contact) -> Bool 
   }
 }
 
+// Soft tethers show best which way a loose frame tips, but in a tall or a stiff one they're lost in
+// rounding. So they're made firmer until it can be solved.
+fn on_softest_tethers(
+  frame: Frame,
+  mesh: Mesh,
+  all: Connectors,
+  contacts: [Contact],
+  loads: [F64],
+) -> Structure fails IllConditioned {
+  claim if succeeds { is_built(frame, mesh, result) }
+
+  for power in 0..float_digits {
+    connectors = tethered(frame, all, contacts, 10.0.powi(power))
+    structure = Structure(frame, mesh, connectors) catch _ { continue }
+    _ = structure.motion_under(loads) catch _ { continue }
+    return structure
+  }
+
+  fail IllConditioned {}
+}
+
 // Returns the connectors with a tether in place of each restraint that the feet have lost.
-fn tethered(frame: Frame, all: Connectors, contacts: [Contact]) -> Connectors {
+fn tethered(frame: Frame, all: Connectors, contacts: [Contact], firmness: F64) -> Connectors {
   var connectors = copy all
   for foot, contact in contacts {
     edit connector = connectors.feet[foot]
@@ -219,7 +243,7 @@ fn tethered(frame: Frame, all: Connectors, contacts: [Contact]) -> Connectors {
     kept = kept_count(connector, contact)
     for edit restraint in connector.restraints[kept..] {
       restraint.stiffness =
-        min(restraint.stiffness / 1000.0, tether_stiffness(pole, restraint.movement))
+        firmness * min(restraint.stiffness / 1000.0, tether_stiffness(pole, restraint.movement))
     }
   }
 
@@ -235,7 +259,7 @@ fn kept_count(foot: Connector, contact: Contact) -> Size {
   }
 }
 
-// A tether is far softer than the whole length of its pole is in bending.
+// At its softest, a tether is far softer than the whole length of its pole is in bending.
 fn tether_stiffness(pole: Pole, movement: Movement) -> F64 {
   turning = pole.material.elastic_modulus * pole.butt_section.inertia() / pole.length() / 100.0
   match movement {

@@ -101,9 +101,9 @@ test "so they are in 200 frames that end in every usual way" {
   expect Ending.all.filter(ending => not endings.has(ending)) == [:all_but_loose]
 }
 
-test "a frame that's all but loose is refused" {
-  expect compare(each(7099, 53273)) == :all_but_loose
-}
+test "a frame that's all but loose is refused" { expect compare(7099) == :all_but_loose }
+
+test "one that also lifts off is told where" { expect compare(53273) == :lifts_off }
 
 test "frames whose feet once went round in circles now swing clear, or land on another foot" {
   expect compare(each(832, 36811, 57295)) == :lifts_off

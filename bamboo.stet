@@ -75,6 +75,9 @@ export fn solve(frame: Frame, loading: Loading) -> Report fails Problem {
     }
   }
 
+  // Nor is a frame called loose for any other reason.
+  claim if fails :loose(_) { looseness.find(frame, Connectors(frame).all()) returns some(_) }
+
   // The same goes for what's left of the frame once a combination has lifted feet or set them
   // sliding, and the caller is told which feet those are.
   claim if succeeds {
@@ -179,6 +182,7 @@ fn checked_outcome(
   proved require is_standing(frame, mesh, standing)
 
   claim never fails :invalid(_)
+  claim never fails :loose(_)
   claim if succeeds { has_no_swing(frame, standing.connectors, result) }
   claim if succeeds { reactions_fit_contacts(frame, result) }
   claim if succeeds {

@@ -4,9 +4,21 @@
 - **What is a single pole's margin?** SPEC.md doesn't say. Here it's the hand check that a
   scaffolder would make: the Euler load of each span between lashings, over the compression in it.
   That takes the lashings to stay put. Whether they do is the whole frame's margin, which is often
-  the lower of the two, so both have to be read.
+  the lower of the two, so both have to be read. The check can misrank poles. Any lashing ends a
+  span, so a splice or a loose offcut at mid-height quadruples a post's margin. And a tie just beside
+  a lashing can cut one many times over, by compressing a few centimeters of a span. The alternative
+  is a buckling analysis for each pole, which is slower, and can't be checked by hand.
+- **Should bending count toward the frame's margin?** Here only axial forces do, so a bracket or a
+  beam never rolls over sideways. Counting moments too moved the demo's worst margins by under 1%,
+  but lowered those in its storms by up to 11%, and one under uplift from 141 to 21. A bracket on a
+  lashing that rolls easily went from 293 to 0.8. Such figures depend on how a lashing's moment
+  turns with its poles, which the input doesn't say.
 - **Can the ground hold a foot down when the wind lifts?** Here it can't, unless the foot is marked
   as anchored. Any other foot lifts, and the rest of the frame takes its load.
+- **How much can a resting foot hold?** Here it keeps all its grip and its rocking stiffness until
+  it's pulled, even if it bears nothing. So a post of 37 N on such a foot can hold 1,500 N·m, and a
+  weightless prop steadies a frame that the least push would tip away from it. A limit would need
+  each foot's friction and size.
 - **Can a tie push?** Here every tie both pulls and pushes, as a wire with a strut beside it does.
   A wire alone can't be described.
 - **Should a frame that's nearly loose get margins?** Here it does, unless it's within some
@@ -14,8 +26,15 @@
   means little by then, but SPEC.md gives no limit on deflection, so the application has to look at
   it.
 - **How accurate does the frame's margin have to be?** SPEC.md doesn't say. Spots that share a
-  station have overstated it by up to 9%, though rarely by 1%. Giving them their own would make
+  station have overstated it by up to 6%, though rarely by 1%. Giving them their own would make
   slivers of elements, and more frames would be refused as ill-conditioned.
+- **Is a rare false `LiftsOff` acceptable?** Here the search for the feet that let go follows one
+  path. Trying every set of feet would double the time with each foot, and would give margins for a
+  resting state that the frame may never reach.
+- **Can a lap with no roll stiffness still resist bending?** Here either pole can spin, so unless
+  they're parallel to some millionths, it also hinges out of their plane, as a crossing does. Rounded
+  coordinates are enough to cause that, so give a splice some roll stiffness. If it resisted, a pole
+  that can spin wouldn't be found loose.
 
 ## Rules that must always hold
 1. The supports balance the loads I put on, in force and in moment, in every combination.
@@ -37,12 +56,10 @@
   millionths of its size of being able to swing.
 - If one combination lifts the frame loose, no combination gets margins. The first such is named,
   with every foot that has lifted or is sliding.
-- A foot that isn't anchored keeps all its grip and its rocking stiffness while it bears, however
-  lightly. If its grip keeps lifting it and it sinks without, it's reported as sliding, and only
+- If a resting foot's grip keeps lifting it and it sinks without, it's reported as sliding, and only
   holds the pole up.
 - Poles that meet at less than about 6° are lapped: they roll about the line between them, and
-  scissor about both other axes. With no roll stiffness either pole can spin, so unless they're
-  parallel, such a lap also hinges out of their plane, as a crossing does.
+  scissor about both other axes.
 - Poles are joined only by lashings, even where their ends coincide.
 - A lashing's two spots can't be more than twice the two poles' diameters apart.
 - A spot may be a millionth of its pole's length past an end.

@@ -83,11 +83,12 @@ from your input. All of those are tested.
 
 ### Proved
 - **Input** is refused as `Invalid` just when it breaks a rule in src/sense.stet. Which part gets
-  the blame is only tested.
+  the blame is only tested. An index above 2^56 is refused by the crate itself, as a bad argument.
 - **There's no report if the search finds a swing,** either with every foot planted, or on what's
-  left of the feet in any combination. In the first case you get `Loose`, with that swing.
-  `LiftsOff` names just the feet that have lifted or are sliding, of which there's at least one, and
-  has the swing that the search finds without their hold. The search itself is only tested.
+  left of the feet in any combination. In the first case you get `Loose`, with that swing, and you
+  get it in no other.
+- **`LiftsOff`** names just the feet that have lifted or are sliding, of which there's at least one,
+  and has the swing that the search finds without their hold. The search itself is only tested.
 - **Reactions fit the contacts.** An anchored foot stays planted, a lifted one has no force or
   moment, and a sliding one has only a vertical force. Which feet let go is only tested.
 - **A pole's margin comes from the forces that are reported for the same combination.** It's Euler's
@@ -106,7 +107,7 @@ It's proved that no report skips these checks. Their own sums and factoring are 
 - The ground pulls on no foot that isn't anchored, by more than a millionth of the total load. So a
   sliding foot only pushes up.
 - The meshed frame is still stable at the margin that's given for it, under that combination's own
-  forces and on the feet that are left, so that margin isn't a higher mode's. An infinite margin is
+  axial forces and on the feet that are left, so that margin isn't a higher mode's. An infinite one is
   checked at a billion, unless nothing is in compression. That a margin isn't too low is only
   tested.
 
@@ -119,7 +120,9 @@ It's proved that no report skips these checks. Their own sums and factoring are 
   separate, dense calculation on drawn frames of up to six poles. With no taper and the same
   stations, the frame's margin agrees to 0.02%. With a taper and three times the elements it agrees
   to 1%, if no two spots share a station.
-- **Toppling,** on drawn stiff frames on one soft foot, against the margin of a rigid body.
+- **Toppling in one plane,** on drawn stiff frames on one soft foot, against a rigid body's margin.
+- **Tipping over or coming to rest,** on drawn seesaws of up to 60 m, against statics.
+- **Splices,** at drawn angles: either pole can spin, and their order makes no difference.
 - **Statics,** on drawn frames: each pole's own balance, the forces at every cut, and that margins
   stay the same when a frame is turned and moved.
 
@@ -127,8 +130,17 @@ The separate calculations share this library's model of a lashing, and nothing h
 another structural program or a real scaffold.
 
 ### Known limits
+- The frame's margin leaves out buckling that comes from bending or twisting, and a pole's margin
+  takes every lashing to hold it. Either can be far too high for that reason, as NOTES.md shows.
 - Two spots on a pole that are closer than its radius share a station. That overstated the frame's
-  margin by more than 1% in 3 of 1,956 drawn frames that had such spots, and by 9% at most.
+  margin by more than 1% in 1 of 1,898 drawn frames that had such spots, and then by 6%.
+- A span may have as few as four elements. That overstates the frame's margin for a steep taper, by
+  3% for a pole that thins to a sixth, and many times over if only a twentieth of a span is in
+  compression. The pole's own margin was far lower in both cases.
 - `LiftsOff` errs on the safe side. The search for the feet that let go follows one path, so it may
-  miss another set of feet on which the frame could come to rest.
+  miss another set of feet on which the frame could come to rest. There was one for 57 of 8,169
+  drawn frames that lifted off.
+- That search is slow if uplift all but cancels the weight of a long frame. One such combination took
+  5 s with 30 bays, and two minutes with 100.
 - A frame that's nearly loose may get a report with huge deflections, or `IllConditioned`.
+- Lashings of 1e14 N/m or more can cost the frame's margin a few percent in rounding.

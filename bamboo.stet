@@ -76,7 +76,9 @@ export fn solve(frame: Frame, loading: Loading) -> Report fails Problem {
   }
 
   // Nor is a frame called loose for any other reason.
-  claim if fails :loose(_) { looseness.find(frame, Connectors(frame).all()) returns some(_) }
+  claim if fails :loose(_) {
+    looseness.find(frame, Connectors(frame).all()) returns some(_)
+  }
 
   // The same goes for what's left of the frame once a combination has lifted feet or set them
   // sliding, and the caller is told which feet those are.

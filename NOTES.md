@@ -1,40 +1,7 @@
 # Notes
 
 ## Open questions
-- **What is a single pole's margin?** SPEC.md doesn't say. Here it's the hand check that a
-  scaffolder would make: the Euler load of each span between lashings, over the compression in it.
-  That takes the lashings to stay put. Whether they do is the whole frame's margin, which is often
-  the lower of the two, so both have to be read. The check can misrank poles. Any lashing ends a
-  span, so a splice or a loose offcut at mid-height quadruples a post's margin. And a tie just beside
-  a lashing can cut one many times over, by compressing a few centimeters of a span. The alternative
-  is a buckling analysis for each pole, which is slower, and can't be checked by hand.
-- **Should bending count toward the frame's margin?** Here only axial forces do, so a bracket or a
-  beam never rolls over sideways. Counting moments too moved the demo's worst margins by under 1%,
-  but lowered those in its storms by up to 11%, and one under uplift from 141 to 21. A bracket on a
-  lashing that rolls easily went from 293 to 0.8. Such figures depend on how a lashing's moment
-  turns with its poles, which the input doesn't say.
-- **Can the ground hold a foot down when the wind lifts?** Here it can't, unless the foot is marked
-  as anchored. Any other foot lifts, and the rest of the frame takes its load.
-- **How much can a resting foot hold?** Here it keeps all its grip and its rocking stiffness until
-  it's pulled, even if it bears nothing. So a post of 37 N on such a foot can hold 1,500 N·m, and a
-  weightless prop steadies a frame that the least push would tip away from it. A limit would need
-  each foot's friction and size.
-- **Can a tie push?** Here every tie both pulls and pushes, as a wire with a strut beside it does.
-  A wire alone can't be described.
-- **Should a frame that's nearly loose get margins?** Here it does, unless it's within some
-  millionths of swinging, even if it's reported to move by more than its own size. A linear answer
-  means little by then, but SPEC.md gives no limit on deflection, so the application has to look at
-  it.
-- **How accurate does the frame's margin have to be?** SPEC.md doesn't say. Spots that share a
-  station have overstated it by up to 6%, though rarely by 1%. Giving them their own would make
-  slivers of elements, and more frames would be refused as ill-conditioned.
-- **Is a rare false `LiftsOff` acceptable?** Here the search for the feet that let go follows one
-  path. Trying every set of feet would double the time with each foot, and would give margins for a
-  resting state that the frame may never reach.
-- **Can a lap with no roll stiffness still resist bending?** Here either pole can spin, so unless
-  they're parallel to some millionths, it also hinges out of their plane, as a crossing does. Rounded
-  coordinates are enough to cause that, so give a splice some roll stiffness. If it resisted, a pole
-  that can spin wouldn't be found loose.
+None.
 
 ## Rules that must always hold
 1. The supports balance the loads I put on, in force and in moment, in every combination.
@@ -44,8 +11,22 @@
 4. The whole frame's margin is for the first way that it buckles, and never a later one.
 5. A foot that only rests on the ground never holds the frame down.
 6. If my input makes no sense, or the numbers can't be trusted, I get an error and not an answer.
+   If that's only so of a deflected frame, its combination gives way.
+7. When I'm told that it holds, every part has limits, and in no combination does anything buckle,
+   give way or pass a limit.
+8. No part is used more, in any combination that stands, than the ranking says.
+9. Valid limits never change a deflection, force, contact or margin.
 
 ## Other rules
+
+### The frame and its margins
+- A pole's margin is a scaffolder's hand check, which takes its lashings to stay put. Whether they
+  do is the whole frame's margin, so both have to be read.
+- Only axial forces count toward the frame's margin, so a bracket or a beam never rolls over.
+- The ground can't hold a foot down unless it's anchored. Any other foot keeps all its grip and its
+  rocking stiffness until it's pulled, even if it bears nothing, and then it lifts.
+- The search for the feet that let go follows one path, and doesn't try every set of them.
+- Every tie both pulls and pushes, as a wire with a strut beside it does.
 - A span of a pole ends at a lashing, at a planted foot, or where ties hold it in two directions, of
   which a sliding foot may give one. It's judged by its thinnest section and its greatest
   compression, and at twice its length if an end is free.
@@ -53,15 +34,44 @@
   combination are named, and a pole is named before the whole frame.
 - Every load grows with a margin, including the poles' own weight.
 - A pole that can only spin about its own length is loose. So is a frame that's within some
-  millionths of its size of being able to swing.
+  millionths of its size of being able to swing. Any other gets margins, however far it moves.
 - If one combination lifts the frame loose, no combination gets margins. The first such is named,
   with every foot that has lifted or is sliding.
 - If a resting foot's grip keeps lifting it and it sinks without, it's reported as sliding, and only
   holds the pole up.
 - Poles that meet at less than about 6° are lapped: they roll about the line between them, and
-  scissor about both other axes.
+  scissor about both other axes. With no roll stiffness, a lap also hinges out of its poles' plane,
+  unless they're parallel to some millionths.
 - Poles are joined only by lashings, even where their ends coincide.
 - A lashing's two spots can't be more than twice the two poles' diameters apart.
 - A spot may be a millionth of its pole's length past an end.
 - A spot that's within a pole's radius of an end or of another spot shares that one's station.
   Loads never change which station a foot, a lashing or a tie has.
+
+### Strength
+- A part has all of its limits or none. A limit is above zero, and may be infinite. Any other is
+  invalid input, and its part or combination is named.
+- One limit anywhere, even an infinite one or one on movement, has every combination checked. With
+  none, there's no strength check and no verdict.
+- Limits are judged in the deflected frame, where the axial forces behind the frame's margin also
+  act on the deflections, in one pass. It starts on the feet that are reported. A resting foot may
+  then lift, and a lifted one may land. A sliding one gets no grip back unless it lifts first.
+- A combination gives way if its frame margin is 1 or less, or its deflected frame is loose,
+  unstable or can't be solved. It then has no usages, and the ranking leaves it out.
+- Usage is demand over limit, and a part's is the greatest over its limits. Each force or moment
+  counts by its whole size. Push and pull are vertical for a foot, and along its direction for a
+  tie. A foot that isn't anchored uses none of its pull limit.
+- A pole's usage is that of its worst cut, wherever that is, with forces resolved along and across
+  the pole as it was drawn. At a cut, it's the greater of:
+  - axial stress over the compression or tension strength, plus the greatest bending stress over
+    the bending strength;
+  - twice the shear force over the area, plus the greatest twisting stress, over the shear strength.
+- Cuts between spots that share a station count too, unless the spots are within a
+  hundred-thousandth of the pole's length of each other.
+- Movement is that of a pole's center line, between stations too. It isn't a part, so it isn't
+  ranked, and a combination needs no limit on it for the frame to hold.
+- The ranking has each part with limits once, the most used first. Of equals, poles come first,
+  then lashings, feet and ties, each in order, and the first combination is named. Of a part's
+  limits that are used equally, the first is named.
+- The verdict is that it fails if any combination gives way, any usage is above 1, or any pole's
+  margin is 1 or less. Otherwise it's incomplete if any part has no limits. Otherwise it holds.

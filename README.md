@@ -130,8 +130,16 @@ The separate calculations share this library's model of a lashing, and nothing h
 another structural program or a real scaffold.
 
 ### Known limits
-- The frame's margin leaves out buckling that comes from bending or twisting, and a pole's margin
-  takes every lashing to hold it. Either can be far too high for that reason, as NOTES.md shows.
+- The frame's margin leaves out buckling that comes from bending or twisting. In a rough trial,
+  counting moments moved the demo's worst margins by under 1%, but lowered one under uplift from 141
+  to 21, and a bracket's on a lashing that rolls easily from 293 to 0.8.
+- A pole's margin takes every lashing to hold it, so it can misrank poles. A splice or a loose offcut
+  at mid-height quadruples a post's margin, and a tie just beside a lashing can cut one many times
+  over.
+- A resting foot keeps its grip and its rocking stiffness even if it bears nothing, so a post of
+  37 N can hold 1,500 N·m.
+- A wire that only pulls can't be described.
+- Rounded coordinates are enough to make a lap with no roll stiffness hinge, so give a splice some.
 - Two spots on a pole that are closer than its radius share a station. That overstated the frame's
   margin by more than 1% in 1 of 1,898 drawn frames that had such spots, and then by 6%.
 - A span may have as few as four elements. That overstates the frame's margin for a steep taper, by

@@ -29,6 +29,7 @@ pub table Mistake   | explanation: Str {
   off_the_pole      | "it's beyond an end of its pole"
   lashed_to_itself  | "both of its spots are on the same pole"
   poles_not_meeting | "its spots are more than twice the two poles' diameters apart"
+  bad_limit         | "a limit has to be above zero"
 }
 
 pub data Flaw { part: Part, mistake: Mistake }
@@ -93,7 +94,14 @@ fn pole_mistake(pole: Pole) -> Mistake? {
 
   material = pole.material
   is_elastic = is_positive(material.elastic_modulus) and is_positive(material.shear_modulus)
-  if is_elastic and is_zero_or_more(material.density) { none } else { :bad_material }
+  if not (is_elastic and is_zero_or_more(material.density)) { return :bad_material }
+
+  limits = try pole.limits
+  limit_mistake([limits.compression, limits.tension, limits.bending, limits.shear])
+}
+
+fn limit_mistake(limits: [F64]) -> Mistake? {
+  if limits.all(limit => limit > 0.0) { none } else { :bad_limit }
 }
 
 fn spot_mistake(frame: Frame, spot: Spot) -> Mistake? {
@@ -119,7 +127,12 @@ fn lashing_mistake(frame: Frame, lashing: Lashing) -> Mistake? {
     return :poles_not_meeting
   }
 
-  stiffness_mistake(lashing.slip, [lashing.scissor, lashing.roll])
+  if stiffness_mistake(lashing.slip, [lashing.scissor, lashing.roll]) is some(found) {
+    return found
+  }
+
+  limits = try lashing.limits
+  limit_mistake([limits.force, limits.moment])
 }
 
 fn diameter_at(frame: Frame, spot: Spot) -> F64 {
@@ -129,14 +142,22 @@ fn diameter_at(frame: Frame, spot: Spot) -> F64 {
 fn foot_mistake(frame: Frame, foot: Foot) -> Mistake? {
   claim (result is none) == is_foot(frame, foot)
 
-  spot_mistake(frame, foot.at) else stiffness_mistake(foot.stiffness, [foot.rocking])
+  if spot_mistake(frame, foot.at) is some(found) { return found }
+  if stiffness_mistake(foot.stiffness, [foot.rocking]) is some(found) { return found }
+
+  limits = try foot.limits
+  limit_mistake([limits.push, limits.pull, limits.sideways, limits.moment])
 }
 
 fn tie_mistake(frame: Frame, tie: Tie) -> Mistake? {
   claim (result is none) == is_tie(frame, tie)
 
   if tie.toward.normalize() is none { return :bad_direction }
-  spot_mistake(frame, tie.at) else stiffness_mistake(tie.stiffness, [tie.sideways])
+  if spot_mistake(frame, tie.at) is some(found) { return found }
+  if stiffness_mistake(tie.stiffness, [tie.sideways]) is some(found) { return found }
+
+  limits = try tie.limits
+  limit_mistake([limits.push, limits.pull, limits.sideways])
 }
 
 fn load_mistake(frame: Frame, load: Load) -> Mistake? {
@@ -158,5 +179,6 @@ fn combination_mistake(loading: Loading, combination: Combination) -> Mistake? {
 
   if combination.terms.any(term => term.case >= loading.cases.size) { return :no_such_case }
   if combination.terms.any(term => not term.factor.is_finite()) { return :not_finite }
-  if combination.own_weight.is_finite() { none } else { :not_finite }
+  if not combination.own_weight.is_finite() { return :not_finite }
+  limit_mistake([try combination.movement_limit])
 }

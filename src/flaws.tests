@@ -1,3 +1,4 @@
+import ./frame { FootLimits, LashingLimits, PoleLimits, TieLimits }
 import ./samples { at, only, portal, v }
 
 fn flaw_after(change: fn(edit Frame, edit Loading)) -> (Part, Mistake)? {
@@ -59,6 +60,34 @@ test "there has to be a combination, of cases that exist" {
   expect flaw_after((edit _f, edit l) => l.cases.clear()) == (:combination(0), :no_such_case)
   expect flaw_after((edit _f, edit l) => { l.combinations[0].own_weight = F64.nan() })
     == (:combination(0), :not_finite)
+}
+
+// Gives a part of each kind its limits, and the combination one too.
+fn limits_flaw(x: [F64]) -> (Part, Mistake)? {
+  flaw_after((edit f, edit l) => {
+    f.poles[2].limits = PoleLimits { compression: x[0], tension: x[1], bending: x[2], shear: x[3] }
+    f.lashings[1].limits = LashingLimits { force: x[4], moment: x[5] }
+    f.feet[1].limits = FootLimits { push: x[6], pull: x[7], sideways: x[8], moment: x[9] }
+    f.ties[0].limits = TieLimits { push: x[10], pull: x[11], sideways: x[12] }
+    l.combinations[0].movement_limit = x[13]
+  })
+}
+
+test "a limit may be anything above zero, and any other is traced to its part" {
+  var limits = List.filled(14, each(5e-324, 100.0, F64.infinity()))
+  expect limits_flaw(limits) is none
+
+  which = each(0..14)
+  limits[which] = each(0.0, -1.0, F64.nan(), -F64.infinity())
+  part: Part = match which {
+    0..=3 => :pole(2)
+    4..=5 => :lashing(1)
+    6..=9 => :foot(1)
+    10..=12 => :tie(0)
+    else => :combination(0)
+  }
+
+  expect limits_flaw(limits) == (part, :bad_limit)
 }
 
 expect "{Flaw { part: :tie(3), mistake: :off_the_pole }}" == "tie 3: it's beyond an end of its pole"

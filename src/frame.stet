@@ -1,5 +1,6 @@
 // What the designer describes: a frame, and the loads on it. Units are meters, newtons, pascals,
 // kilograms and radians, and z points up. Parts refer to each other by position in their lists.
+// A limit has to be above zero, and may be infinite.
 
 import math { pi }
 import vectors
@@ -32,6 +33,18 @@ pub data Material {
   density: F64,
 }
 
+// The stresses that a pole can bear, in Pa.
+pub data PoleLimits { compression: F64, tension: F64, bending: F64, shear: F64 }
+
+// The force and the moment that a lashing can bear in any direction, in N and N·m.
+pub data LashingLimits { force: F64, moment: F64 }
+
+// What a foot can bear, in N and N·m. Push and pull are vertical.
+pub data FootLimits { push: F64, pull: F64, sideways: F64, moment: F64 }
+
+// What a tie can bear, in N. Push and pull are along its direction.
+pub data TieLimits { push: F64, pull: F64, sideways: F64 }
+
 // One straight, unbroken pole, which tapers evenly from its butt to its tip.
 pub data Pole {
   butt: Vector,
@@ -39,6 +52,7 @@ pub data Pole {
   butt_section: Section,
   tip_section: Section,
   material: Material,
+  limits: PoleLimits? = none,
 }
 
 // A point on a pole's center line.
@@ -63,6 +77,7 @@ pub data Lashing {
 
   // The stiffness against either pole turning about its own length, in N·m/rad. It may be zero.
   roll: F64,
+  limits: LashingLimits? = none,
 }
 
 // Where a pole stands on the ground.
@@ -78,6 +93,7 @@ pub data Foot {
   // Whether the ground can hold it down. Otherwise it lifts when it's pulled, and then holds
   // nothing.
   is_anchored: Bool = false,
+  limits: FootLimits? = none,
 }
 
 // A tie to the wall, which both pulls and pushes.
@@ -92,6 +108,7 @@ pub data Tie {
 
   // The stiffness both along the wall and up it, in N/m. It's zero for a wire and a strut.
   sideways: F64 = 0.0,
+  limits: TieLimits? = none,
 }
 
 pub data Frame { poles: List<Pole>, lashings: List<Lashing>, feet: List<Foot>, ties: List<Tie> }
@@ -113,6 +130,9 @@ pub data Combination {
   // The factor on the poles' own weight.
   own_weight: F64,
   terms: List<Term>,
+
+  // How far any point of any pole may move, in meters.
+  movement_limit: F64? = none,
 }
 
 pub data Loading { cases: List<LoadCase>, combinations: List<Combination> }

@@ -26,6 +26,12 @@ pub spec fn is_pole(pole: Pole) -> Bool {
     and 0.0 < material.elastic_modulus < F64.infinity()
     and 0.0 < material.shear_modulus < F64.infinity()
     and is_amount(material.density)
+    and if pole.limits is some(limits) {
+      limits.compression > 0.0
+        and limits.tension > 0.0
+        and limits.bending > 0.0
+        and limits.shear > 0.0
+    }
 }
 
 spec fn is_section(section: Section) -> Bool {
@@ -50,10 +56,16 @@ pub spec fn is_lashing(frame: Frame, lashing: Lashing) -> Bool {
     and 0.0 < lashing.slip < F64.infinity()
     and is_amount(lashing.scissor)
     and is_amount(lashing.roll)
+    and if lashing.limits is some(limits) { limits.force > 0.0 and limits.moment > 0.0 }
 }
 
 pub spec fn is_foot(frame: Frame, foot: Foot) -> Bool {
-  is_on(frame, foot.at) and 0.0 < foot.stiffness < F64.infinity() and is_amount(foot.rocking)
+  is_on(frame, foot.at)
+    and 0.0 < foot.stiffness < F64.infinity()
+    and is_amount(foot.rocking)
+    and if foot.limits is some(limits) {
+      limits.push > 0.0 and limits.pull > 0.0 and limits.sideways > 0.0 and limits.moment > 0.0
+    }
 }
 
 pub spec fn is_tie(frame: Frame, tie: Tie) -> Bool {
@@ -61,6 +73,9 @@ pub spec fn is_tie(frame: Frame, tie: Tie) -> Bool {
     and tie.toward.normalize() is not none
     and 0.0 < tie.stiffness < F64.infinity()
     and is_amount(tie.sideways)
+    and if tie.limits is some(limits) {
+      limits.push > 0.0 and limits.pull > 0.0 and limits.sideways > 0.0
+    }
 }
 
 pub spec fn is_load(frame: Frame, load: Load) -> Bool {
@@ -74,7 +89,9 @@ pub spec fn is_load(frame: Frame, load: Load) -> Bool {
 }
 
 pub spec fn is_combination(loading: Loading, combination: Combination) -> Bool {
-  combination.own_weight.is_finite() and every term in combination.terms {
-    term.case < loading.cases.size and term.factor.is_finite()
-  }
+  combination.own_weight.is_finite()
+    and (if combination.movement_limit is some(limit) { limit > 0.0 })
+    and every term in combination.terms {
+      term.case < loading.cases.size and term.factor.is_finite()
+    }
 }

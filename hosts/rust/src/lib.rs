@@ -90,6 +90,7 @@ impl Scaffold {
         let combination = |(_, factors): &(&str, [f64; 6])| Combination {
             own_weight: factors[0],
             terms: (0..cases.len()).map(|case| Term { case, factor: factors[case + 1] }).collect(),
+            movement_limit: None,
         };
         let combinations = COMBINATIONS.iter().map(combination).collect();
         Loading { cases: cases.map(|loads| LoadCase { loads }).to_vec(), combinations }
@@ -107,7 +108,7 @@ impl Scaffold {
         for story in (2..=stories).step_by(2).filter(|_| line % 2 == 0) {
             let at = Spot { pole: pair[0], along: story as f64 * STORY };
             let toward = vector(0.0, -1.0, 0.0);
-            self.frame.ties.push(Tie { at, toward, stiffness: 5e5, sideways: 2e3 });
+            self.frame.ties.push(Tie { at, toward, stiffness: 5e5, sideways: 2e3, limits: None });
         }
         self.standards.push(pair);
     }
@@ -155,6 +156,7 @@ impl Scaffold {
             butt_section: Section { diameter: 0.09, wall: 0.009 },
             tip_section: Section { diameter: 0.07, wall: 0.007 },
             material: Material { elastic_modulus: 1e10, shear_modulus: 8e8, density: 750.0 },
+            limits: None,
         });
         self.frame.poles.len() - 1
     }
@@ -166,6 +168,7 @@ impl Scaffold {
             slip: 2e5,
             scissor: 150.0,
             roll: 400.0,
+            limits: None,
         });
     }
 }

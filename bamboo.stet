@@ -161,7 +161,7 @@ export fn solve(frame: Frame, loading: Loading) -> Report fails Problem {
   if swing is some(found) { fail :loose(found) }
 
   mesh = Mesh(frame, loading)
-  standing = Frozen.of(Structure(frame, mesh, connectors) catch _ { fail :ill_conditioned })
+  standing = Frozen.of(Structure(frame, mesh, connectors, []) catch _ { fail :ill_conditioned })
   outcomes = List.filled_by(loading.combinations.size, index => {
     checked_outcome(frame, mesh, standing, loading, index)
   })

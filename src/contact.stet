@@ -28,12 +28,19 @@ pub data LiftOff {
   looseness: Looseness,
 }
 
+// The frame on one set of feet. If it would fall there, its structure has tethers, which show which
+// way it goes, since it may yet rock back onto a lifted foot.
+type Footing { structure: Frozen<Structure>, fall: Fall? }
+
+// A frame is `unstable` if its own forces buckle it on the feet that are left.
+type Fall = loose(Looseness) | unstable
+
 // The search for the feet that lift didn't end.
 pub data Unsettled {}
 
 // The structure is the frame with every foot planted, in which no swing was found.
 pub spec fn is_standing(frame: Frame, mesh: Mesh, structure: Structure) -> Bool {
-  is_built(frame, mesh, structure)
+  is_built(frame, mesh, [], structure)
     and structure.connectors.feet.size == frame.feet.size
     and (every foot in structure.connectors.feet { is_vertical_first(foot) })
     and looseness.find(frame, structure.connectors.all()) returns none
@@ -73,41 +80,52 @@ const rounds_per_foot = 20
 // A tether that's ten times as firm wins back one of a float's digits.
 const float_digits = 16
 
-// `standing` is the frame with every foot planted.
-pub fn settle(frame: Frame, mesh: Mesh, standing: Frozen<Structure>, loads: [F64]) -> Settled {
-  proved require is_standing(frame, mesh, standing)
+// `standing` is the frame with every foot planted, and the search begins with the feet as in
+// `start`. `from_loads` is any stiffness that the frame gains or loses from its forces.
+pub fn settle(
+  frame: Frame,
+  mesh: Mesh,
+  standing: Frozen<Structure>,
+  start: [Contact],
+  from_loads: [Spring],
+  loads: [F64],
+) -> Settled {
+  proved require is_standing(frame, mesh, standing), anchors_hold(frame, start)
 
   // The frame is solved on just what's left of its feet, and only if no swing is found there.
   claim if succeeds {
     anchors_hold(frame, result.contacts)
-      and is_built(frame, mesh, result.structure)
+      and is_built(frame, mesh, from_loads, result.structure)
       and identical(result.structure.connectors, remaining(standing.connectors, result.contacts))
       and looseness.find(frame, result.structure.connectors.all()) is none
   }
 
   claim if fails LiftOff(told) { is_true_of(told, frame, standing.connectors) }
 
-  var contacts = List.filled(frame.feet.size, Contact.planted)
+  var contacts = copy start
   var lift_counts = List.filled(frame.feet.size, 0)
-  var structure = standing, swing: Looseness? = none, landing: Size? = none
+  var footing = footing_on(frame, mesh, standing, contacts, from_loads, loads)
+  var landing: Size? = none
   tolerance = least_pull * total_force(loads)
 
   // Each foot's vertical spring, as if it were planted.
   props = standing.connectors.feet.map(foot => springs_of(frame, mesh, foot)[0])
 
-  prove identical(remaining(standing.connectors, contacts), standing.connectors)
   for round in 0..quick_rounds + rounds_per_foot * frame.feet.size {
     invariant anchors_hold(frame, contacts)
     invariant if landing is some(foot) {
       foot < frame.feet.size and not frame.feet[foot].is_anchored
     }
 
-    invariant is_built(frame, mesh, structure)
-    invariant looseness.find(frame, remaining(standing.connectors, contacts).all()) returns found
-      and identical(found, swing)
-    invariant swing is not none
-      or identical(structure.connectors, remaining(standing.connectors, contacts))
+    invariant is_footing_on(
+      footing,
+      frame,
+      mesh,
+      remaining(standing.connectors, contacts),
+      from_loads,
+    )
 
+    structure = footing.structure
     motion = structure.motion_under(loads)
     var wrong = resting_feet(frame).filter(foot => {
       is_wrong(contacts[foot], props[foot].tension(motion), tolerance)
@@ -115,12 +133,16 @@ pub fn settle(frame: Frame, mesh: Mesh, standing: Frozen<Structure>, loads: [F64
 
     if landing.take() is some(foot) { wrong = [foot] }
     if wrong.is_empty() {
-      looseness = swing else return Settled { contacts, structure, motion }
-      fail LiftOff { feet: let_go(contacts), contacts, looseness }
+      match footing.fall {
+        none => return Settled { contacts, structure, motion }
+        some(:loose(looseness)) => fail LiftOff { feet: let_go(contacts), contacts, looseness }
+        some(:unstable) => fail IllConditioned {}
+      }
     }
 
     if round >= quick_rounds { wrong.truncate(1) }
-    is_losing_a_prop = round >= quick_rounds and swing is none and contacts[wrong[0]] is :sliding
+    is_losing_a_prop =
+      round >= quick_rounds and footing.fall is none and contacts[wrong[0]] is :sliding
     for foot in wrong {
       invariant anchors_hold(frame, contacts)
 
@@ -128,23 +150,70 @@ pub fn settle(frame: Frame, mesh: Mesh, standing: Frozen<Structure>, loads: [F64
       contacts[foot] = opposite(contacts[foot], lift_counts[foot])
     }
 
-    // If it's loose now, it may yet rock back onto a lifted foot. Tethers show which way it goes.
-    connectors = remaining(standing.connectors, contacts)
-    swing = looseness.find(frame, connectors.all())
-    if swing is some(looseness) {
-      // Tethers bend the frame too, and could bring that same foot down again and again.
-      if is_losing_a_prop {
-        landing = first_to_land(structure, props, contacts, wrong[0], motion)
-        if landing is none { fail LiftOff { feet: let_go(contacts), contacts, looseness } }
-      }
-
-      structure = Frozen.of(on_softest_tethers(frame, mesh, standing.connectors, contacts, loads))
-    } else {
-      structure = Frozen.of(Structure(frame, mesh, connectors))
+    // Tethers bend the frame too, and could bring that same foot down again and again.
+    if is_losing_a_prop
+        and looseness.find(frame, remaining(standing.connectors, contacts).all())
+          is some(looseness) {
+      landing = first_to_land(structure, props, contacts, wrong[0], motion)
+      if landing is none { fail LiftOff { feet: let_go(contacts), contacts, looseness } }
     }
+
+    footing = footing_on(frame, mesh, standing, contacts, from_loads, loads)
   }
 
   fail Unsettled {}
+}
+
+// It's loose just if the search finds a swing on what's left, and has only that unless it falls.
+spec fn is_footing_on(
+  footing: Footing,
+  frame: Frame,
+  mesh: Mesh,
+  left: Connectors,
+  from_loads: [Spring],
+) -> Bool {
+  looseness.find(frame, left.all()) returns found and match footing.fall {
+    none => found is none
+      and is_built(frame, mesh, from_loads, footing.structure)
+      and identical(footing.structure.connectors, left)
+    some(:loose(told)) => found is some(swing) and identical(swing, told)
+    some(:unstable) => found is none
+  }
+}
+
+fn footing_on(
+  frame: Frame,
+  mesh: Mesh,
+  standing: Frozen<Structure>,
+  contacts: [Contact],
+  from_loads: [Spring],
+  loads: [F64],
+) -> Footing fails IllConditioned {
+  proved require is_standing(frame, mesh, standing), contacts.size == frame.feet.size
+
+  claim if succeeds {
+    is_footing_on(result, frame, mesh, remaining(standing.connectors, contacts), from_loads)
+  }
+
+  if from_loads.is_empty() and contacts.all(contact => contact is :planted) {
+    return Footing { structure: standing, fall: none }
+  }
+
+  left = remaining(standing.connectors, contacts)
+  var fall = Fall.unstable
+  if looseness.find(frame, left.all()) is some(swing) {
+    fall = :loose(swing)
+  } else {
+    {
+      return Footing { structure: Frozen.of(Structure(frame, mesh, left, from_loads)), fall: none }
+    } catch e {
+      // With no forces to soften it, only rounding can be at fault.
+      if from_loads.is_empty() { fail e }
+    }
+  }
+
+  structure = on_softest_tethers(frame, mesh, standing.connectors, contacts, from_loads, loads)
+  Footing { structure: Frozen.of(structure), fall }
 }
 
 // The structure is sound, but only because of one sliding foot, which the ground is pulling down.
@@ -214,19 +283,18 @@ spec fn is_left_of(left: Connector, whole: Connector, contact: Contact) -> Bool 
 }
 
 // Soft tethers show best which way a loose frame tips, but in a tall or a stiff one they're lost in
-// rounding. So they're made firmer until it can be solved.
+// rounding, and they may not keep it stable. So they're made firmer until it can be solved.
 fn on_softest_tethers(
   frame: Frame,
   mesh: Mesh,
   all: Connectors,
   contacts: [Contact],
+  from_loads: [Spring],
   loads: [F64],
 ) -> Structure fails IllConditioned {
-  claim if succeeds { is_built(frame, mesh, result) }
-
   for power in 0..float_digits {
     connectors = tethered(frame, all, contacts, 10.0.powi(power))
-    structure = Structure(frame, mesh, connectors) catch _ { continue }
+    structure = Structure(frame, mesh, connectors, from_loads) catch _ { continue }
     _ = structure.motion_under(loads) catch _ { continue }
     return structure
   }

@@ -82,7 +82,7 @@ pub spec fn is_stable_at_margin(
 ) -> Bool {
   require outcome.contacts.size == all.feet.size
 
-  Structure(frame, mesh, remaining(all, outcome.contacts)) returns structure
+  Structure(frame, mesh, remaining(all, outcome.contacts), []) returns structure
     and is_stable_at(
       outcome.frame_buckling.margin,
       structure,
@@ -114,7 +114,9 @@ pub fn Outcome.new(
   claim if fails LiftOff(told) { is_true_of(told, frame, standing.connectors) }
 
   loads = MeshLoads(frame, mesh, loading, combination)
-  Settled { contacts, structure, motion } = settle(frame, mesh, standing, loads.at_nodes)
+  planted = List.filled(frame.feet.size, Contact.planted)
+  Settled { contacts, structure, motion } =
+    settle(frame, mesh, standing, planted, [], loads.at_nodes)
   response = Response(frame, mesh, structure, loads, motion)
   is_held = held_stations(frame, mesh, structure.connectors.all())
   from_loads = load_springs(frame, mesh, loading, combination, response)

@@ -59,6 +59,20 @@ pub fn portal(scissor: F64) -> Frame {
   }
 }
 
+// A post of 3 m that's lashed to a pole, which lies along x on resting feet at these
+// distances from the post. A tie holds its top in the plane y = 0.
+pub fn post_on_sill(feet: [F64]) -> Frame {
+  (from, to) = (feet[0], feet[feet.size - 1])
+  Frame {
+    poles: [pole_between(v(0, 0, 0), v(0, 0, 3)), pole_between(v(from, 0, 0), v(to, 0, 0))],
+    lashings: [
+      Lashing { first: at(0, 0), second: at(1, -from), slip: 1e10, scissor: 1e10, roll: 1e10 },
+    ],
+    feet: feet.map(x => Foot { at: at(1, x - from), stiffness: 1e10 }),
+    ties: [tie(at(0, 3), v(0, 1, 0))],
+  }
+}
+
 // One case, with a combination for each factor, and no own weight.
 pub fn multiples_of(loads: [Load], factors: [F64]) -> Loading {
   Loading {

@@ -23,13 +23,20 @@ pub type Structure {
 }
 
 // The structure is this frame's, on the connectors that it says it has.
-pub spec fn is_built(frame: Frame, mesh: Mesh, structure: Structure) -> Bool {
-  Structure(frame, mesh, structure.connectors) returns built and identical(built, structure)
+pub spec fn is_built(frame: Frame, mesh: Mesh, from_loads: [Spring], structure: Structure) -> Bool {
+  Structure(frame, mesh, structure.connectors, from_loads) returns built
+    and identical(built, structure)
 }
 
 // The frame mustn't be loose. Rounding can give a loose one a factor, so this doesn't tell.
-pub fn Structure.new(frame: Frame, mesh: Mesh, take connectors: Connectors) -> Structure
-    fails IllConditioned {
+// `from_loads` is any stiffness that it gains or loses from its forces. If that leaves it unstable,
+// this fails.
+pub fn Structure.new(
+  frame: Frame,
+  mesh: Mesh,
+  take connectors: Connectors,
+  from_loads: [Spring],
+) -> Structure fails IllConditioned {
   claim if succeeds { identical(result.connectors, connectors) }
 
   var springs = connectors.all().flat_map(connector => springs_of(frame, mesh, connector))
@@ -38,6 +45,7 @@ pub fn Structure.new(frame: Frame, mesh: Mesh, take connectors: Connectors) -> S
     for element in mesh.elements(index) { springs.append(beam.elastic_springs(pole, element)) }
   }
 
+  springs.extend(from_loads)
   var stiffness = Matrix(mesh.node_count, springs.map(spring => (spring.gauge.a, spring.gauge.b)))
   assemble(edit stiffness, springs, 1.0)
   factor = (copy stiffness).factor() else fail IllConditioned {}

@@ -1,0 +1,45 @@
+// The frame as it has deflected, where the axial forces behind a combination's frame margin also
+// act on the deflections. That's one second-order pass, so those forces aren't worked out again.
+
+import ./balance { only_anchors_pull }
+import ./contact { Contact, Settled, settle }
+import ./frame { Combination, Frame, Loading }
+import ./loads { MeshLoads }
+import ./mesh { Mesh }
+import ./outcome { Outcome }
+import ./response { Action, Response }
+import ./stiffening { load_springs }
+import ./structure { Structure }
+
+// Each list is in the order of the frame's own, and actions are as in a Response.
+pub data Deflected {
+  contacts: List<Contact>,
+  lashings: List<Action>,
+  feet: List<Action>,
+  ties: List<Action>,
+}
+
+// Returns none if the combination gives way. `standing` is the frame with every foot planted.
+pub fn deflect(
+  frame: Frame,
+  mesh: Mesh,
+  standing: Frozen<Structure>,
+  loading: Loading,
+  combination: Combination,
+  outcome: Outcome,
+) -> Deflected? {
+  if outcome.frame_buckling.margin <= 1.0 { return none }
+
+  loads = MeshLoads(frame, mesh, loading, combination)
+  from_loads = load_springs(frame, mesh, loading, combination, outcome.response)
+  Settled { contacts, structure, motion } = settle(
+    frame, mesh, standing, outcome.contacts, from_loads, loads.at_nodes,
+  ) catch _ {
+    return none
+  }
+
+  // Its segments leave out the sway, so they aren't used.
+  swayed = Response(frame, mesh, structure, loads, motion)
+  if not only_anchors_pull(frame, loading, combination, swayed) { return none }
+  Deflected { contacts, lashings: swayed.lashings, feet: swayed.feet, ties: swayed.ties }
+}

@@ -4,7 +4,7 @@
 import ./frame { Pole, Vector, zero }
 import ./mesh { Element }
 import ./sparse { Six, add_scaled }
-import ./springs { Gauge, Spring, six, square_to }
+import ./springs { Gauge, Spring, angular, linear, six, square_to }
 
 // A force and a moment at each of an element's two nodes.
 pub data EndLoads { start: Six = [0.0; 6], end: Six = [0.0; 6] }
@@ -15,7 +15,7 @@ pub data Tension { share: F64, force: F64 }
 // Gauss's rules on 0..1, as (share, weight). They're exact up to degrees 3 and 5.
 const two_points = [(0.21132486540518713, 0.5), (0.7886751345948129, 0.5)]
 
-const three_points = [
+pub const three_points = [
   (0.1127016653792583, 5.0 / 18.0),
   (0.5, 8.0 / 18.0),
   (0.8872983346207417, 5.0 / 18.0),
@@ -90,6 +90,17 @@ pub fn EndLoads.add_spread(
     add_scaled(edit @start, at_start, weight * (to - from))
     add_scaled(edit @end, at_end, weight * (to - from))
   }
+}
+
+// Returns how far a point in an element moves, from the motion of the element's two nodes.
+pub fn deflection_at(axis: Vector, length: F64, start: Six, end: Six, share: F64) -> Vector {
+  shape = deflections(share, length)
+  cubic = linear(start) * shape[0]
+    + linear(end) * shape[2]
+    + (angular(start) * shape[1] + angular(end) * shape[3]).cross(axis)
+
+  // Only the part across the element is a cubic, since it stretches evenly.
+  cubic + axis * (linear(start).mix(linear(end), share) - cubic).dot(axis)
 }
 
 // What a point's deflection gets from the deflection and the slope at the start, and then from

@@ -3,6 +3,7 @@
 
 import ./balance { only_anchors_pull }
 import ./contact { Contact, Settled, settle }
+import ./cuts { Stretch, stretches_of }
 import ./frame { Combination, Frame, Loading }
 import ./loads { MeshLoads }
 import ./mesh { Mesh }
@@ -14,6 +15,7 @@ import ./structure { Structure }
 // Each list is in the order of the frame's own, and actions are as in a Response.
 pub data Deflected {
   contacts: List<Contact>,
+  poles: List<List<Stretch>>,
   lashings: List<Action>,
   feet: List<Action>,
   ties: List<Action>,
@@ -38,8 +40,9 @@ pub fn deflect(
     return none
   }
 
-  // Its segments leave out the sway, so they aren't used.
+  // Its segments leave out the sway, so stretches take their place.
   swayed = Response(frame, mesh, structure, loads, motion)
   if not only_anchors_pull(frame, loading, combination, swayed) { return none }
-  Deflected { contacts, lashings: swayed.lashings, feet: swayed.feet, ties: swayed.ties }
+  poles = stretches_of(frame, mesh, loading, combination, outcome.response, swayed)
+  Deflected { contacts, poles, lashings: swayed.lashings, feet: swayed.feet, ties: swayed.ties }
 }

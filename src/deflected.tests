@@ -1,6 +1,5 @@
 import /bamboo { solve }
 import ./connectors { Connectors }
-import ./frame { Foot }
 import ./samples { at, cantilever, ei, is_close, only, post_on_sill, v }
 
 // The first combination's outcome, and its deflected frame.

@@ -136,7 +136,7 @@ fn segment_of(pole: Pole, element: Element, loads: MeshLoads, motion: [F64]) -> 
   Segment { from: element.from, to: element.to, start: split(start, axis), end: split(end, axis) }
 }
 
-fn split(part: Six, axis: Vector) -> Forces {
+pub fn split(part: Six, axis: Vector) -> Forces {
   (axial, torque) = (linear(part).dot(axis), angular(part).dot(axis))
   Forces {
     axial,

@@ -46,7 +46,7 @@ pub fn load_springs(
 }
 
 // Returns what each foot, tie and lashing does to each pole that it holds.
-fn connector_actions(frame: Frame, response: Response) -> List<(Spot, Action)> {
+pub fn connector_actions(frame: Frame, response: Response) -> List<(Spot, Action)> {
   var actions = List<(Spot, Action)>()
   for i, foot in frame.feet { actions.push((foot.at, response.feet[i])) }
   for i, tie in frame.ties { actions.push((tie.at, response.ties[i])) }

@@ -2,7 +2,7 @@
 
 import math { pi }
 import ./frame { Combination, Foot, Frame, Lashing, Load, LoadCase, Loading, Material, Pole }
-import ./frame { Section, Spot, Term, Tie, Vector }
+import ./frame { PoleLimits, Section, Spot, Term, Tie, Vector }
 
 // A stiffness, in N/m or N·m/rad, at which a spring's give is lost beside a pole's.
 pub const rigid = 1e13
@@ -12,6 +12,8 @@ pub const ea = 1e10 * pi / 4.0 * (0.08.powi(2) - 0.064.powi(2))
 pub const ei = 1e10 * pi / 64.0 * (0.08.powi(4) - 0.064.powi(4))
 pub const gj = ei / 5.0
 pub const weight_per_meter = 700.0 * 9.80665 * ea / 1e10
+
+pub const strengths = PoleLimits { compression: 20e6, tension: 40e6, bending: 30e6, shear: 3e6 }
 
 // Whether a value is within a share of the one that's expected.
 pub fn is_close(actual: F64, expected: F64, share: F64 = 1e-6) -> Bool {

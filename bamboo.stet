@@ -1,4 +1,5 @@
-// Shows how a bamboo scaffold bends, which poles are closest to buckling, and under which loads.
+// Shows how a bamboo scaffold bends, which poles are closest to buckling, under which loads, and
+// whether it's strong enough.
 
 import ./src/balance { is_balanced, only_anchors_pull }
 import ./src/connectors { Connectors }
@@ -13,6 +14,7 @@ import ./src/outcome {
 import ./src/ranking { Governing, Worst, rank_poles, worst_of }
 import ./src/ranking { covers_poles, governs, is_worst, no_pole_under }
 import ./src/sense { makes_sense }
+import ./src/strength { Strength, judge }
 import ./src/structure { Structure }
 
 // Why there's no report.
@@ -60,6 +62,9 @@ pub data Report {
 
   // The combination that's closest to buckling a pole or the whole frame, or none if none can.
   worst: Worst?,
+
+  // Whether the frame is strong enough as it has deflected, or none if nothing has a limit.
+  strength: Strength?,
 }
 
 // Solves the frame under every combination.
@@ -170,7 +175,8 @@ export fn solve(frame: Frame, loading: Loading) -> Report fails Problem {
   least = worst_of(outcomes, ranking[0])
   weakest_pole = if ranking[0].margin.is_finite() { some(ranking[0]) } else { none }
   worst = if least.margin.is_finite() { some(least) } else { none }
-  Report { outcomes, ranking, weakest_pole, worst }
+  strength = judge(frame, mesh, standing, loading, outcomes)
+  Report { outcomes, ranking, weakest_pole, worst, strength }
 }
 
 fn checked_outcome(

@@ -4,4 +4,9 @@ set -eu
 
 stet build --lib rust bamboo.stet -o dist/rust
 cargo test --offline --quiet --manifest-path hosts/rust/Cargo.toml
-cargo run --offline --quiet --manifest-path hosts/rust/Cargo.toml | grep "weakest pole"
+printed=$(cargo run --offline --quiet --manifest-path hosts/rust/Cargo.toml)
+
+# It sums up three layouts, and then one without a tie.
+for line in "weakest pole" "verdict" "most used"; do
+  [ "$(echo "$printed" | grep -c "^  $line: ")" = 4 ]
+done

@@ -2,8 +2,8 @@
 //! along the wall, y away from it and z up.
 
 use stet_bamboo::{
-    Combination, Foot, Frame, Lashing, Load, LoadCase, Loading, Material, Pole, Section, Spot,
-    Term, Tie, Vector,
+    Combination, Foot, FootLimits, Frame, FramePart, Lashing, LashingLimits, Load, LoadCase,
+    Loading, Material, Pole, PoleLimits, Section, Spot, Term, Tie, TieLimits, Vector,
 };
 
 const BAY: f64 = 1.5;
@@ -13,6 +13,14 @@ const WIDTH: f64 = 0.8;
 const BESIDE: f64 = 0.08;
 /// How far a pole runs on past its last lashing.
 const OVERHANG: f64 = 0.3;
+
+// These limits are only examples. A designer's own have her safety factors in them.
+const POLE_LIMITS: PoleLimits =
+    PoleLimits { compression: 20e6, tension: 40e6, bending: 30e6, shear: 3e6 };
+const LASHING_LIMITS: LashingLimits = LashingLimits { force: 2500.0, moment: 150.0 };
+const FOOT_LIMITS: FootLimits =
+    FootLimits { push: 10e3, pull: f64::INFINITY, sideways: 2000.0, moment: f64::INFINITY };
+const TIE_LIMITS: TieLimits = TieLimits { push: 4000.0, pull: 2500.0, sideways: 1000.0 };
 
 #[derive(Clone, Copy, Debug, PartialEq)]
 pub enum Bracing {
@@ -96,6 +104,21 @@ impl Scaffold {
         Loading { cases: cases.map(|loads| LoadCase { loads }).to_vec(), combinations }
     }
 
+    pub fn name_of(&self, part: &FramePart) -> String {
+        let place = |spot: &Spot| format!("{} at {:.1} m", self.names[spot.pole], spot.along);
+        match *part {
+            FramePart::Pole(pole) => self.names[pole].clone(),
+            FramePart::Lashing(lashing) => {
+                let Lashing { first, second, .. } = &self.frame.lashings[lashing];
+                format!("the lashing of {} to {}", self.names[second.pole], place(first))
+            }
+            FramePart::Foot(foot) => {
+                format!("the foot of {}", self.names[self.frame.feet[foot].at.pole])
+            }
+            FramePart::Tie(tie) => format!("the tie on {}", place(&self.frame.ties[tie].at)),
+        }
+    }
+
     /// Every other inner standard is tied to the wall at every other story.
     fn add_standards(&mut self, line: usize, stories: usize) {
         let (x, top) = (line as f64 * BAY, stories as f64 * STORY + OVERHANG);
@@ -103,12 +126,13 @@ impl Scaffold {
             self.add_pole(format!("{row} standard {line}"), vector(x, y, 0.0), vector(x, y, top))
         });
         for pole in pair {
-            self.frame.feet.push(Foot::with_defaults(Spot { pole, along: 0.0 }, 5e6));
+            let foot = Foot::with_defaults(Spot { pole, along: 0.0 }, 5e6);
+            self.frame.feet.push(Foot { limits: Some(FOOT_LIMITS), ..foot });
         }
         for story in (2..=stories).step_by(2).filter(|_| line % 2 == 0) {
             let at = Spot { pole: pair[0], along: story as f64 * STORY };
-            let toward = vector(0.0, -1.0, 0.0);
-            self.frame.ties.push(Tie { at, toward, stiffness: 5e5, sideways: 2e3, limits: None });
+            let (toward, limits) = (vector(0.0, -1.0, 0.0), Some(TIE_LIMITS));
+            self.frame.ties.push(Tie { at, toward, stiffness: 5e5, sideways: 2e3, limits });
         }
         self.standards.push(pair);
     }
@@ -156,7 +180,7 @@ impl Scaffold {
             butt_section: Section { diameter: 0.09, wall: 0.009 },
             tip_section: Section { diameter: 0.07, wall: 0.007 },
             material: Material { elastic_modulus: 1e10, shear_modulus: 8e8, density: 750.0 },
-            limits: None,
+            limits: Some(POLE_LIMITS),
         });
         self.frame.poles.len() - 1
     }
@@ -168,7 +192,7 @@ impl Scaffold {
             slip: 2e5,
             scissor: 150.0,
             roll: 400.0,
-            limits: None,
+            limits: Some(LASHING_LIMITS),
         });
     }
 }

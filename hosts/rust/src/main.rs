@@ -3,7 +3,7 @@
 
 use designer::{Bracing, Scaffold, COMBINATIONS};
 use std::{env, error::Error};
-use stet_bamboo::{solve, Buckler, Report};
+use stet_bamboo::{solve, Buckler, Report, Strength, Verdict};
 
 fn main() -> Result<(), Box<dyn Error>> {
     let sizes: Vec<usize> = env::args().skip(1).map(|arg| arg.parse()).collect::<Result<_, _>>()?;
@@ -48,6 +48,25 @@ fn summarize(scaffold: &Scaffold, report: &Report) {
         };
         let name = COMBINATIONS[worst.combination].0;
         println!("  buckles first: {what}, margin {:.2} ({name})", worst.margin);
+    }
+    if let Some(strength) = &report.strength {
+        summarize_strength(scaffold, strength);
+    }
+}
+
+fn summarize_strength(scaffold: &Scaffold, strength: &Strength) {
+    let verdict = match strength.verdict {
+        Verdict::Holds => "holds",
+        Verdict::Incomplete => "incomplete",
+        Verdict::Fails => "fails",
+    };
+    println!("  verdict: {verdict}");
+    for &combination in &strength.giving_way {
+        println!("  gives way: {}", COMBINATIONS[combination].0);
+    }
+    if let Some(most) = strength.ranking.first() {
+        let (part, name) = (scaffold.name_of(&most.part), COMBINATIONS[most.combination].0);
+        println!("  most used: {part}, {:.2} by {} ({name})", most.usage.ratio, most.usage.check);
     }
 }
 

@@ -1,5 +1,6 @@
 use designer::{Bracing, Scaffold, COMBINATIONS};
 use stet_bamboo::{solve, stet, Buckler, Contact, Flaw, Mistake, Part, Problem, Report};
+use stet_bamboo::{Check, FramePart, Verdict};
 
 const PULLING: usize = 3;
 
@@ -42,6 +43,28 @@ fn a_removed_tie_hands_its_load_to_its_neighbors() {
     assert_eq!(gained.len(), 4);
     assert!(gained.iter().all(|&gain| gain > 0.0), "{gained:?}");
     assert!(gained.iter().sum::<f64>() > 0.9 * -removed.force.y);
+}
+
+#[test]
+fn a_scaffold_that_holds_fails_once_a_removed_tie_overloads_the_next() {
+    let mut scaffold = six_stories(Bracing::Cross);
+    assert_eq!(report(&scaffold).strength.unwrap().verdict, Verdict::Holds);
+
+    scaffold.frame.ties.remove(7);
+    let strength = report(&scaffold).strength.unwrap();
+    assert_eq!(strength.verdict, Verdict::Fails);
+    let most = &strength.ranking[0];
+    assert_eq!((&most.part, most.combination), (&FramePart::Tie(4), PULLING));
+    assert_eq!(most.usage.check, Check::Pull);
+}
+
+#[test]
+fn the_storm_that_works_a_lashing_hardest_is_far_from_buckling() {
+    let report = report(&six_stories(Bracing::Cross));
+    let most = &report.strength.unwrap().ranking[0];
+    assert!(matches!(most.part, FramePart::Lashing(_)) && most.usage.check == Check::Force);
+    assert_eq!(COMBINATIONS[most.combination].0, "storm along the wall");
+    assert!(report.outcomes[most.combination].frame_buckling.margin > 10.0);
 }
 
 #[test]
@@ -103,4 +126,5 @@ fn twenty_stories_of_thirty_bays_are_solved() {
     let report = report(&Scaffold::new(30, 20, Bracing::Cross));
     assert_eq!(report.ranking.len(), 724);
     assert!(report.worst.unwrap().margin < report.weakest_pole.unwrap().margin);
+    assert!(report.strength.unwrap().giving_way.is_empty());
 }

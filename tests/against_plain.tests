@@ -20,11 +20,11 @@ fn expect_margin(plain: PlainFrame, margin: F64, share: F64) {
   if margin < sure_margin { expect not plain.is_stable(margin * (1.0 + share)) }
 }
 
-fn stations_of(outcome: Outcome) -> List<List<F64>> {
+pub fn stations_of(outcome: Outcome) -> List<List<F64>> {
   outcome.response.poles.map(pole => pole.stations.map(station => station.along))
 }
 
-fn furthest_move(outcome: Outcome) -> F64 {
+pub fn furthest_move(outcome: Outcome) -> F64 {
   outcome.response.poles.flat_map(pole => pole.stations.map(each => each.deflection.length())).max()
     else 0.0
 }
@@ -111,7 +111,7 @@ fn expect_the_same(frame: Frame, loading: Loading, outcomes: [Outcome]) {
 }
 
 // A crooked frame, on anchors or else on resting feet with enough ties to hold it if they lift.
-fn tied_frame(edit rng: random.Rng) -> Frame {
+pub fn tied_frame(edit rng: random.Rng) -> Frame {
   var frame = crooked_frame(edit rng)
   if rng.chance(0.5) { return frame }
   for edit foot in frame.feet { foot.is_anchored = false }

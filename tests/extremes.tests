@@ -1,7 +1,7 @@
 // Whatever numbers the caller passes, it gets a problem or a report that makes sense.
 
 import /bamboo { Report, solve }
-import /src/frame { Frame, Loading }
+import /src/frame { FootLimits, Frame, LashingLimits, Loading, TieLimits }
 import /src/samples { at, cantilever, is_close, only, portal, v }
 
 fn is_sound(report: Report) -> Bool {
@@ -46,6 +46,17 @@ test "one extreme number in a sound frame" {
 
   frame.feet[1].is_anchored = each(true, false)
   expect fails_or_is_sound(frame, loading)
+
+  // Nor can extreme limits turn its report into a problem.
+  bare = solve(frame, loading) catch _ { return }
+  limit = each(5e-324, 1.0, F64.infinity())
+  for edit pole in frame.poles { pole.limits = samples.strengths }
+  frame.lashings[0].limits = LashingLimits { force: limit, moment: limit }
+  frame.feet[0].limits = FootLimits { push: limit, pull: limit, sideways: limit, moment: limit }
+  frame.ties[0].limits = TieLimits { push: limit, pull: limit, sideways: limit }
+  loading.combinations[0].movement_limit = limit
+  limited = solve(frame, loading)
+  expect limited.outcomes == bare.outcomes and limited.strength is not none
 }
 
 // The pole is 3 m long, and the force of 1 mN for each unit of stiffness tips it by 9 mm.

@@ -79,6 +79,42 @@ pub fn PlainFrame.tensions(self, pole: Size, index: Size) -> (F64, F64) {
 // Whether the frame would still stand with all of its loads multiplied by this.
 pub fn PlainFrame.is_stable(self, multiple: F64) -> Bool {
   var matrix = copy @stiffness
+  @add_softening(edit matrix, multiple)
+  eliminated(matrix) is not none
+}
+
+// The frame on these feet, with this one's axial forces acting on its deflections, or none if it
+// isn't stable there.
+pub fn PlainFrame.swayed(self, contacts: [Contact]) -> PlainFrame? {
+  var next = PlainFrame { ..self, contacts, stiffness: zeros(@loads.size) }
+  next.add_poles()
+  next.add_lashings()
+  next.add_supports()
+  @add_softening(edit next.stiffness, 1.0)
+  if eliminated(next.stiffness) is none { return none }
+  next.motion = solved(next.stiffness, next.loads)
+  next
+}
+
+// The bending moment and the torque at a share of an element's length, from how it curves and
+// twists.
+pub fn PlainFrame.moment_at(self, pole: Size, index: Size, share: F64) -> Vector {
+  (l, whole) = (@stations[pole][index + 1] - @stations[pole][index], @frame.poles[pole])
+  (axis, inertia) = (axis_of(whole), inertia_at(whole, @stations[pole][index] + l * share))
+  (start, end) = (@rotation(pole, index), @rotation(pole, index + 1))
+  chord = axis.cross(@deflection(pole, index + 1) - @deflection(pole, index)) / l
+  mixed = ((start - chord) * (6.0 * share - 4.0) + (end - chord) * (6.0 * share - 2.0)) / l
+  (mixed - axis * mixed.dot(axis)) * (whole.material.elastic_modulus * inertia)
+    + axis * ((end - start).dot(axis) / l * whole.material.shear_modulus * 2.0 * inertia)
+}
+
+// What each lashing does to its first pole and then its second, and then what each foot and tie
+// does.
+pub fn PlainFrame.spring_forces(self) -> List<Vector> {
+  @forces()[@points.size..].map(each => each.2)
+}
+
+fn PlainFrame.add_softening(self, edit matrix: Dense, multiple: F64) {
   for element in @elements() {
     l = element.to - element.from
     (at_start, at_end) = @tensions(element.pole, element.index)
@@ -102,8 +138,6 @@ pub fn PlainFrame.is_stable(self, multiple: F64) -> Bool {
   for (element, from, to, per_meter) in @lines {
     @add_uneven(edit matrix, element, from, to, per_meter * multiple)
   }
-
-  eliminated(matrix) is not none
 }
 
 // Each force on a pole from a point load or a spring, with its spot and the point where it acts.
@@ -370,14 +404,14 @@ fn unit(vector: Vector) -> Vector { vector / vector.length() }
 pub fn axis_of(pole: Pole) -> Vector { unit(pole.tip - pole.butt) }
 
 // The outside diameter and the inside one.
-fn diameters_at(pole: Pole, at: F64) -> (F64, F64) {
+pub fn diameters_at(pole: Pole, at: F64) -> (F64, F64) {
   share = at / (pole.tip - pole.butt).length()
   outside = pole.butt_section.diameter * (1.0 - share) + pole.tip_section.diameter * share
   wall = pole.butt_section.wall * (1.0 - share) + pole.tip_section.wall * share
   (outside, outside - 2.0 * wall)
 }
 
-fn area_at(pole: Pole, at: F64) -> F64 {
+pub fn area_at(pole: Pole, at: F64) -> F64 {
   (outside, inside) = diameters_at(pole, at)
   pi / 4.0 * (outside.powi(2) - inside.powi(2))
 }

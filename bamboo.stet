@@ -6,6 +6,8 @@ import ./src/connectors { Connectors }
 import ./src/contact { LiftOff, Unsettled, is_standing, is_true_of }
 import ./src/flaws { Flaw, validate }
 import ./src/frame { Frame, Loading }
+import ./src/judgment { covers_all, has_no_limits, has_right_verdict, is_in, is_limited }
+import ./src/judgment { is_ranking, lists_the_rest, usage_in }
 import ./src/looseness { IllConditioned, Looseness }
 import ./src/mesh { Mesh }
 import ./src/outcome {
@@ -14,7 +16,7 @@ import ./src/outcome {
 import ./src/ranking { Governing, Worst, rank_poles, worst_of }
 import ./src/ranking { covers_poles, governs, is_worst, no_pole_under }
 import ./src/sense { makes_sense }
-import ./src/strength { Strength, judge }
+import ./src/strength { FramePart, Strength, judge }
 import ./src/structure { Structure }
 
 // Why there's no report.
@@ -157,6 +159,39 @@ export fn solve(frame: Frame, loading: Loading) -> Report fails Problem {
       some(named) => is_worst(named, result.outcomes) and named.margin < F64.infinity()
       none => result.weakest_pole is none
         and every outcome in result.outcomes { outcome.frame_buckling.margin == F64.infinity() }
+    }
+  }
+
+  // Strength is judged just when something has a limit, and then in every combination. The ranking,
+  // the lists and the verdict all follow from the usages and the margins.
+  claim if succeeds { (result.strength is none) == has_no_limits(frame, loading) }
+  claim if succeeds and result.strength is some(strength) {
+    covers_all(strength.bearings, frame, loading, result.outcomes)
+      and is_ranking(strength.ranking, strength.bearings)
+      and lists_the_rest(strength, frame)
+      and has_right_verdict(strength, result.outcomes)
+  }
+
+  claim if succeeds {
+    whole = Frozen.of(Structure(frame, Mesh(frame, loading), Connectors(frame), []))
+    identical(result.strength, judge(frame, Mesh(frame, loading), whole, loading, result.outcomes))
+  }
+
+  // A frame that's said to hold has no part that went unchecked, or that buckles or passes a limit.
+  claim if succeeds and result.strength is some(strength) and strength.verdict is :holds {
+    every i, outcome in result.outcomes {
+      outcome.frame_buckling.margin > 1.0
+        and (every pole in outcome.pole_buckling { pole.margin > 1.0 })
+        and strength.bearings[i] is :stands(usages)
+        and (loading.combinations[i].movement_limit is none
+          or (usages.movement is some(movement) and movement.ratio <= 1.0))
+        and every part: FramePart {
+          if is_in(frame, part) {
+            is_limited(frame, part)
+              and usage_in(strength.bearings[i], part) is some(usage)
+              and usage.ratio <= 1.0
+          }
+        }
     }
   }
 

@@ -2,10 +2,11 @@
 // act on the deflections. That's one second-order pass, so those forces aren't worked out again.
 
 import ./balance { only_anchors_pull }
-import ./contact { Contact, Settled, settle }
+import ./contact { Contact, Settled, anchors_hold, is_standing, remaining, settle }
 import ./cuts { Stretch, stretches_of }
 import ./frame { Combination, Frame, Loading }
 import ./loads { MeshLoads }
+import ./looseness
 import ./mesh { Mesh }
 import ./outcome { Outcome }
 import ./response { Action, Response }
@@ -30,6 +31,22 @@ pub fn deflect(
   combination: Combination,
   outcome: Outcome,
 ) -> Deflected? {
+  proved require is_standing(frame, mesh, standing), anchors_hold(frame, outcome.contacts)
+
+  // It's neither buckled, nor loose or unstable on the feet that its sway leaves down.
+  claim if result is some(deflected) {
+    left = remaining(standing.connectors, deflected.contacts)
+    outcome.frame_buckling.margin > 1.0
+      and anchors_hold(frame, deflected.contacts)
+      and looseness.find(frame, left.all()) is none
+      and Structure(
+        frame,
+        mesh,
+        left,
+        load_springs(frame, mesh, loading, combination, outcome.response),
+      ) succeeds
+  }
+
   if outcome.frame_buckling.margin <= 1.0 { return none }
 
   loads = MeshLoads(frame, mesh, loading, combination)

@@ -1,11 +1,14 @@
 // Judges whether the frame is strong enough, over every combination.
 
+import ./contact { anchors_hold, is_standing }
 import ./deflected { deflect }
 import ./frame { Combination, Frame, Loading }
+import ./judgment { covers_all, has_no_limits, has_right_verdict, is_before, is_in, is_limited }
+import ./judgment { is_most_used, is_ranking, lists_the_rest, usage_in }
 import ./mesh { Mesh }
 import ./outcome { Outcome }
 import ./structure { Structure }
-import ./usage { Usage, Usages }
+import ./usage { Usage, Usages, covers }
 
 // A part of the frame, by its position in its list.
 pub type FramePart = pole(Size) | lashing(Size) | foot(Size) | tie(Size)
@@ -51,9 +54,31 @@ pub fn judge(
   loading: Loading,
   outcomes: [Outcome],
 ) -> Strength? {
-  is_limited = parts_of(frame).any(part => has_limits(frame, part))
+  require outcomes.size == loading.combinations.size
+  proved require is_standing(frame, mesh, standing)
+  proved require every outcome in outcomes { anchors_hold(frame, outcome.contacts) }
+
+  claim (result is none) == has_no_limits(frame, loading)
+  claim if result is some(strength) {
+    covers_all(strength.bearings, frame, loading, outcomes)
+      and is_ranking(strength.ranking, strength.bearings)
+      and lists_the_rest(strength, frame)
+      and has_right_verdict(strength, outcomes)
+  }
+
+  // A combination's usages are those of its own deflected frame.
+  claim if result is some(strength) {
+    every i, combination in loading.combinations {
+      if strength.bearings[i] is :stands(usages) {
+        deflect(frame, mesh, standing, loading, combination, outcomes[i]) is some(deflected)
+          and identical(usages, Usages(frame, combination, deflected))
+      }
+    }
+  }
+
+  has_a_limit = parts_of(frame).any(part => has_limits(frame, part))
     or loading.combinations.any(combination => combination.movement_limit is not none)
-  if not is_limited { return none }
+  if not has_a_limit { return none }
 
   bearings = List.filled_by(outcomes.size, i => {
     bearing_of(frame, mesh, standing, loading, loading.combinations[i], outcomes[i])
@@ -70,21 +95,35 @@ fn bearing_of(
   combination: Combination,
   outcome: Outcome,
 ) -> Bearing {
+  proved require is_standing(frame, mesh, standing), anchors_hold(frame, outcome.contacts)
+
+  claim if result is :stands(usages) {
+    outcome.frame_buckling.margin > 1.0
+      and covers(usages, frame, combination)
+      and deflect(frame, mesh, standing, loading, combination, outcome) is some(deflected)
+      and identical(usages, Usages(frame, combination, deflected))
+  }
+
   deflected = deflect(frame, mesh, standing, loading, combination, outcome) else return :gives_way
   :stands(Usages(frame, combination, deflected) catch _ { return :gives_way })
 }
 
 fn summarize(frame: Frame, outcomes: [Outcome], take bearings: List<Bearing>) -> Strength {
-  parts = parts_of(frame)
-  var ranking = parts.filter_map(part => most_used(bearings, part))
-  ranking.sort_by(entry => -entry.usage.ratio)
-
-  var giving_way = List<Size>()
-  for i, bearing in bearings {
-    if bearing is :gives_way { giving_way.push(i) }
+  proved require every part: FramePart {
+    every bearing in bearings {
+      if usage_in(bearing, part) is not none { is_in(frame, part) }
+    }
   }
 
+  claim identical(result.bearings, old bearings)
+  claim is_ranking(result.ranking, result.bearings)
+  claim lists_the_rest(result, frame)
+  claim has_right_verdict(result, outcomes)
+
+  parts = parts_of(frame)
+  (ranking, giving_way) = (rank_parts(parts, bearings), those_giving_way(bearings))
   without_limits = parts.filter(part => not has_limits(frame, part))
+  prove if giving_way.size > 0 { bearings[giving_way[0]] is :gives_way }
   is_failing = not giving_way.is_empty()
     or ranking.any(entry => entry.usage.ratio > 1.0)
     or bearings.any(moves_too_far)
@@ -100,14 +139,58 @@ fn summarize(frame: Frame, outcomes: [Outcome], take bearings: List<Bearing>) ->
   Strength { bearings, ranking, giving_way, without_limits, verdict }
 }
 
+fn rank_parts(parts: [FramePart], bearings: [Bearing]) -> List<RankedPart> {
+  proved require every j in 0..parts.size {
+    every i in 0..j { is_before(parts[i], parts[j]) }
+  }
+
+  proved require every part: FramePart {
+    every bearing in bearings {
+      if usage_in(bearing, part) is not none { parts.has(part) }
+    }
+  }
+
+  claim is_ranking(result, bearings)
+
+  var ranking = parts.filter_map(part => most_used(bearings, part))
+  prove every j in 0..ranking.size {
+    every i in 0..j { is_before(ranking[i].part, ranking[j].part) }
+  }
+
+  ranking.sort_by(entry => -entry.usage.ratio)
+  ranking
+}
+
+fn those_giving_way(bearings: [Bearing]) -> List<Size> {
+  claim every i in result { i < bearings.size }
+  claim every i, bearing in bearings { result.has(i) == (bearing is :gives_way) }
+
+  var found = List<Size>()
+  for i, bearing in bearings {
+    if bearing is :gives_way { found.push(i) }
+  }
+
+  found
+}
+
 fn moves_too_far(bearing: Bearing) -> Bool {
   bearing is :stands(usages) and usages.movement is some(movement) and movement.ratio > 1.0
 }
 
 // Returns none if the part has no limits, or no combination stands.
 fn most_used(bearings: [Bearing], part: FramePart) -> RankedPart? {
+  claim match result {
+    some(entry) => entry.part == part and is_most_used(entry, bearings)
+    none => every bearing in bearings { usage_in(bearing, part) is none }
+  }
+
   var most: RankedPart? = none
   for combination, bearing in bearings {
+    invariant match most {
+      some(entry) => entry.part == part and is_most_used(entry, bearings[..combination])
+      none => every done in bearings[..combination] { usage_in(done, part) is none }
+    }
+
     usage = usage_of(bearing, part) else continue
     if most is some(so_far) and usage.ratio <= so_far.usage.ratio { continue }
     most = RankedPart { part, combination, usage }
@@ -117,6 +200,8 @@ fn most_used(bearings: [Bearing], part: FramePart) -> RankedPart? {
 }
 
 fn usage_of(bearing: Bearing, part: FramePart) -> Usage? {
+  claim identical(result, usage_in(bearing, part))
+
   :stands(usages) = bearing else return none
   match part {
     :pole(i) => usages.poles[i]
@@ -127,6 +212,11 @@ fn usage_of(bearing: Bearing, part: FramePart) -> Usage? {
 }
 
 fn parts_of(frame: Frame) -> List<FramePart> {
+  claim every part: FramePart { result.has(part) == is_in(frame, part) }
+  claim every j in 0..result.size {
+    every i in 0..j { is_before(result[i], result[j]) }
+  }
+
   List.filled_by(frame.poles.size, i => FramePart.pole(i))
     + List.filled_by(frame.lashings.size, i => FramePart.lashing(i))
     + List.filled_by(frame.feet.size, i => FramePart.foot(i))
@@ -134,6 +224,8 @@ fn parts_of(frame: Frame) -> List<FramePart> {
 }
 
 fn has_limits(frame: Frame, part: FramePart) -> Bool {
+  claim result == is_limited(frame, part)
+
   match part {
     :pole(i) => frame.poles[i].limits is not none
     :lashing(i) => frame.lashings[i].limits is not none

@@ -49,22 +49,41 @@ pub data Usages {
   movement: MovementUsage?,
 }
 
+// There's a usage for just what has limits.
+pub spec fn covers(usages: Usages, frame: Frame, combination: Combination) -> Bool {
+  usages.poles.size == frame.poles.size
+    and usages.lashings.size == frame.lashings.size
+    and usages.feet.size == frame.feet.size
+    and usages.ties.size == frame.ties.size
+    and (every i, pole in frame.poles { (usages.poles[i] is none) == (pole.limits is none) })
+    and (every i, lashing in frame.lashings {
+      (usages.lashings[i] is none) == (lashing.limits is none)
+    })
+    and (every i, foot in frame.feet { (usages.feet[i] is none) == (foot.limits is none) })
+    and (every i, tie in frame.ties { (usages.ties[i] is none) == (tie.limits is none) })
+    and (usages.movement is none) == (combination.movement_limit is none)
+}
+
 // Fails if a demand is too large for a float to hold, and no usage can be given for it.
 pub fn Usages.new(frame: Frame, combination: Combination, deflected: Deflected) -> Usages
     fails IllConditioned {
-  Usages {
-    poles: List.filled_by(frame.poles.size, i => of_pole(frame.poles[i], deflected.poles[i])),
-    lashings: List.filled_by(
-      frame.lashings.size,
-      i => of_lashing(frame.lashings[i], deflected.lashings[i]),
-    ),
-    feet: List.filled_by(frame.feet.size, i => of_foot(frame.feet[i], deflected.feet[i])),
-    ties: List.filled_by(frame.ties.size, i => of_tie(frame.ties[i], deflected.ties[i])),
-    movement: of_movement(combination, deflected.poles),
-  }
+  claim if succeeds { covers(result, frame, combination) }
+
+  poles = List.filled_by(frame.poles.size, i => of_pole(frame.poles[i], deflected.poles[i]))
+  lashings =
+    List.filled_by(frame.lashings.size, i => of_lashing(frame.lashings[i], deflected.lashings[i]))
+  feet = List.filled_by(frame.feet.size, i => of_foot(frame.feet[i], deflected.feet[i]))
+  ties = List.filled_by(frame.ties.size, i => of_tie(frame.ties[i], deflected.ties[i]))
+  prove every i, pole in frame.poles { (poles[i] is none) == (pole.limits is none) }
+  prove every i, lashing in frame.lashings { (lashings[i] is none) == (lashing.limits is none) }
+  prove every i, foot in frame.feet { (feet[i] is none) == (foot.limits is none) }
+  prove every i, tie in frame.ties { (ties[i] is none) == (tie.limits is none) }
+  Usages { poles, lashings, feet, ties, movement: of_movement(combination, deflected.poles) }
 }
 
 fn of_pole(pole: Pole, stretches: [Stretch]) -> Usage? fails IllConditioned {
+  claim if succeeds { (result is none) == (pole.limits is none) }
+
   limits = try pole.limits
   normal = highest_on(stretches, (stretch, along) => axial_and_bending_at(stretch, limits, along))
   shear = highest_on(stretches, shear_stress_at)
@@ -88,6 +107,8 @@ fn shear_stress_at(stretch: Stretch, along: F64) -> F64 {
 }
 
 fn of_lashing(lashing: Lashing, action: Action) -> Usage? fails IllConditioned {
+  claim if succeeds { (result is none) == (lashing.limits is none) }
+
   limits = try lashing.limits
   greatest([
     (:force, action.force.length() / limits.force),
@@ -96,6 +117,8 @@ fn of_lashing(lashing: Lashing, action: Action) -> Usage? fails IllConditioned {
 }
 
 fn of_foot(foot: Foot, action: Action) -> Usage? fails IllConditioned {
+  claim if succeeds { (result is none) == (foot.limits is none) }
+
   limits = try foot.limits
   push = action.force.z
 
@@ -110,6 +133,8 @@ fn of_foot(foot: Foot, action: Action) -> Usage? fails IllConditioned {
 }
 
 fn of_tie(tie: Tie, action: Action) -> Usage? fails IllConditioned {
+  claim if succeeds { (result is none) == (tie.limits is none) }
+
   limits = try tie.limits
   toward = tie.toward.normalize() else panic("a tie's direction was validated")
   pull = action.force.dot(toward)
@@ -122,6 +147,8 @@ fn of_tie(tie: Tie, action: Action) -> Usage? fails IllConditioned {
 
 fn of_movement(combination: Combination, poles: [List<Stretch>]) -> MovementUsage?
     fails IllConditioned {
+  claim if succeeds { (result is none) == (combination.movement_limit is none) }
+
   limit = try combination.movement_limit
   usages = List.filled_by(poles.size, pole => {
     furthest = highest_on(poles[pole], (stretch, along) => stretch.deflection_at(along).length())
@@ -143,6 +170,14 @@ fn highest_on(stretches: [Stretch], value_at: fn(Stretch, F64) -> F64) -> Peak {
 
 // Of equals, the first is named.
 fn greatest(checks: [(Check, F64)]) -> Usage fails IllConditioned {
+  claim if succeeds {
+    every (_, value) in checks { value <= result.ratio }
+  }
+
+  claim if succeeds {
+    any (check, value) in checks { identical(check, result.check) and value == result.ratio }
+  }
+
   usages = checks.map(((check, value)) => Usage { ratio: ratio_of(value), check })
   usages.max_by(usage => usage.ratio) else panic("a part has a limit")
 }

@@ -186,11 +186,6 @@ fn most_used(bearings: [Bearing], part: FramePart) -> RankedPart? {
 
   var most: RankedPart? = none
   for combination, bearing in bearings {
-    invariant match most {
-      some(entry) => entry.part == part and is_most_used(entry, bearings[..combination])
-      none => every done in bearings[..combination] { usage_in(done, part) is none }
-    }
-
     usage = usage_of(bearing, part) else continue
     if most is some(so_far) and usage.ratio <= so_far.usage.ratio { continue }
     most = RankedPart { part, combination, usage }

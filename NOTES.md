@@ -1,7 +1,10 @@
 # Notes
 
 ## Open questions
-None.
+- **Should a sliding foot grip again when sway presses it down?** The ticket only says that feet may
+  lift or land. Here it goes on sliding, so it uses none of its limits on sideways force and moment,
+  and the rest of the frame takes those. Letting it grip would save a few combinations from giving
+  way, but a frame with no sway could then be judged on other feet than those that are reported.
 
 ## Rules that must always hold
 1. The supports balance the loads I put on, in force and in moment, in every combination.

@@ -3,7 +3,8 @@
 A structural library for bamboo scaffolds, written in Stet for a Rust program to call. You give it
 tapered poles, lashings, feet, wall ties and load combinations. It gives back deflections, member
 forces, reactions, buckling margins for each pole and for the whole frame, and the combination
-that's worst. If the frame can swing freely, it tells you where instead.
+that's worst. Give the parts their limits, and it also says whether the frame is strong enough. If
+the frame can swing freely, it tells you where instead.
 
 ## Try it
 
@@ -11,7 +12,8 @@ that's worst. If the frame can swing freely, it tells you where instead.
     cargo run --offline --manifest-path hosts/rust/Cargo.toml
 
 That builds the crate, and runs the small caller in hosts/rust. It compares three bracing layouts
-for a six-story scaffold, then removes a tie and shows where the load goes.
+for a six-story scaffold, with each one's verdict and most used part, then removes a tie and shows
+where the load goes.
 
 ## Call it
 
@@ -30,21 +32,29 @@ fn main() -> Result<(), Box<dyn std::error::Error>> {
         butt_section: Section { diameter: 0.08, wall: 0.008 },
         tip_section: Section { diameter: 0.07, wall: 0.007 },
         material: Material { elastic_modulus: 1e10, shear_modulus: 8e8, density: 750.0 },
+        limits: Some(PoleLimits { compression: 20e6, tension: 40e6, bending: 30e6, shear: 3e6 }),
     };
     let at = |along| Spot { pole: 0, along };
-    let foot = Foot { at: at(0.0), stiffness: 1e7, rocking: 1e5, is_anchored: true };
+    let foot = Foot { at: at(0.0), stiffness: 1e7, rocking: 1e5, is_anchored: true, limits: None };
     let frame = Frame { poles: vec![post], lashings: vec![], feet: vec![foot], ties: vec![] };
 
     let worker = Load::Point { at: at(3.0), force: v(0.0, 0.0, -800.0) };
     let loading = Loading {
         cases: vec![LoadCase { loads: vec![worker] }],
-        combinations: vec![Combination { own_weight: 1.2, terms: vec![Term { case: 0, factor: 1.5 }] }],
+        combinations: vec![Combination {
+            own_weight: 1.2,
+            terms: vec![Term { case: 0, factor: 1.5 }],
+            movement_limit: Some(0.1),
+        }],
     };
 
     let report = solve(&frame, &loading)?;
     println!("the foot carries {:.0} N", report.outcomes[0].response.feet[0].force.z);
     if let Some(worst) = report.worst {
         println!("{:?} has a margin of {:.2}", worst.buckles, worst.margin);
+    }
+    if let Some(strength) = report.strength {
+        println!("{:?}, with no limits on {:?}", strength.verdict, strength.without_limits);
     }
     Ok(())
 }
@@ -60,6 +70,22 @@ Read `report.worst` first: the whole frame often sways long before its `weakest_
 | `LiftsOff` | The same, once a combination has lifted some feet or set them sliding. It names those too, and `contacts` says which did what. |
 | `Unsettled`, `IllConditioned` | No answer could be trusted, as when stiffnesses are absurdly far apart. |
 
+### Strength
+
+A pole, a lashing, a foot or a tie may have `limits`, and a combination a `movement_limit`. Each is
+above zero, and may be infinite. If there are none anywhere, `report.strength` is `None`, and costs
+no time. Otherwise every combination is judged in the frame as it has deflected, so the forces behind
+a usage include sway, which those in `report.outcomes` leave out. A usage is demand over limit, so 1
+is fully used. NOTES.md has the rules.
+
+| In `report.strength` | Meaning |
+|-|-|
+| `bearings` | For each combination, that it gives way, or else each usage, what governs it and where. |
+| `ranking` | The parts that have limits, the most used first, each with its governing combination. |
+| `giving_way` | The combinations whose frame margin is 1 or less, or whose deflected frame is loose, unstable or can't be solved. The ranking leaves them out. |
+| `without_limits` | The parts that weren't checked. |
+| `verdict` | `Fails` if a combination gives way, a usage is above 1 or a pole's margin is 1 or less. Otherwise `Incomplete` if a part has no limits, and otherwise `Holds`. |
+
 ## The model
 
 - **Poles** are elastic beams that stretch, twist and bend, without shear deformation.
@@ -68,12 +94,16 @@ Read `report.worst` first: the whole frame often sways long before its `weakest_
 - **A pole's margin** is Euler's load over the compression, for its weakest span between lashings.
 - **The frame's margin** is its lowest linear buckling load, from the axial forces in its poles and
   in the rigid arms that join them to their lashings.
+- **The deflected frame** comes from one second-order pass, in which those same axial forces act on
+  the deflections. Resting feet may lift or land in it.
 - **The solver** is a sparse Cholesky factorization, with Lanczos's method for buckling. With six
-  combinations, 70 poles take about 0.1 s, 700 take 3 s, and 2,000 take 20 s and 1 GB.
+  combinations, 70 poles take about 0.1 s, 700 take 3 s, and 2,000 take 20 s and 1 GB. The strength
+  check adds about two thirds to the time.
 
-Poles are taken to be straight and deflections small, so a real frame bends more as it nears its
-margin, and gives way sooner. Margins have no safety factor in them. Nothing checks the strength of
-a pole, a lashing or a tie, or the friction under a foot: compare the reported forces with your own.
+Poles are still taken to be straight, in the strength check too, and deflections to be small. A real
+pole is bowed, so it bends more under compression, and gives way sooner. Neither margins nor usages
+have a safety factor in them: those are yours to put in, by lowering the limits or raising the
+loads. A foot's limit on sideways force is fixed, and doesn't follow its friction.
 
 ## What's proved, checked and tested
 
@@ -100,6 +130,16 @@ from your input. All of those are tested.
     combination gives it that margin. None is named only if all of those margins are infinite.
   - The ranking has every pole once, with its worst combination, the weakest first.
   - No pole's margin and no frame margin is lower than that of the worst combination that's named.
+- **Strength is judged just when something has a limit,** and then in every combination. One that
+  stands has a frame margin above 1, and a usage for just what has limits, from its own deflected
+  frame. Working out that frame's forces and movements, and a usage from them, is only tested. So is
+  that a sound combination stands.
+  - If the verdict is `Holds`, every part has limits, every combination stands, every margin is
+    above 1, and no usage of a part or of movement is above 1.
+  - Each verdict is given just when the table above says, and the lists of what gives way and what
+    has no limits are exact.
+  - The ranking has each part that has a usage once, with its greatest and the first combination
+    that gives it, the most used first. Of equals, poles come first, then lashings, feet and ties.
 
 ### Checked on every call
 It's proved that no report skips these checks. Their own sums and factoring are only tested.
@@ -110,8 +150,16 @@ It's proved that no report skips these checks. Their own sums and factoring are 
   axial forces and on the feet that are left, so that margin isn't a higher mode's. An infinite one is
   checked at a billion, unless nothing is in compression. That a margin isn't too low is only
   tested.
+- A combination stands only if the search finds no swing on the feet that its sway leaves down, and
+  the meshed frame is stable on them.
 
 ### Only tested
+- **Limits change nothing else:** the rest of a report, or a refusal, is exactly the same without
+  them, on drawn frames.
+- **The deflected frame,** against the textbook's beam-columns, and against the dense calculation on
+  drawn frames with margins down to 1.05. Forces in lashings, feet and ties agree to 0.01% of the
+  largest, and moments in poles to 1%.
+- **The worst cut and the furthest point,** by hand, and against closely spaced cuts on drawn frames.
 - **By hand:** cantilevers, a cone, portals, a seesaw, and Euler's and Greenhill's columns.
   hosts/rust/tests tries whole scaffolds.
 - **Loose poles and hinges,** against an exact calculation in whole numbers, on drawn frames of up
@@ -148,7 +196,11 @@ another structural program or a real scaffold.
 - `LiftsOff` errs on the safe side. The search for the feet that let go follows one path, so it may
   miss another set of feet on which the frame could come to rest. There was one for 57 of 8,169
   drawn frames that lifted off.
-- That search is slow if uplift all but cancels the weight of a long frame. One such combination took
-  5 s with 30 bays, and two minutes with 100.
+- So does giving way. The deflected frame could have come to rest on other feet for 32 of 1,663
+  drawn combinations that gave way with a frame margin above 1.
+- Near a margin of 1, sway magnifies the mesh's error. If the frame's margin is 0.8% too high, as a
+  clamped span's is, the sway is understated by about 1% at a margin of 2, and 8% at 1.1.
+- The search for feet is slow if uplift all but cancels the weight of a long frame. One such
+  combination took 5 s with 30 bays, and two minutes with 100.
 - A frame that's nearly loose may get a report with huge deflections, or `IllConditioned`.
 - Lashings of 1e14 N/m or more can cost the frame's margin a few percent in rounding.

@@ -292,6 +292,8 @@ fn on_softest_tethers(
   from_loads: [Spring],
   loads: [F64],
 ) -> Structure fails IllConditioned {
+  claim if succeeds { is_built(frame, mesh, from_loads, result) }
+
   for power in 0..float_digits {
     connectors = tethered(frame, all, contacts, 10.0.powi(power))
     structure = Structure(frame, mesh, connectors, from_loads) catch _ { continue }

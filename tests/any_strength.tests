@@ -1,6 +1,5 @@
 // The strength check, tried on drawn frames.
 
-import arrays
 import random
 import /bamboo { solve }
 import /src/contact { Contact }
@@ -15,29 +14,34 @@ fn any_limit(edit rng: random.Rng, usual: F64) -> F64 {
   if rng.chance(0.1) { F64.infinity() } else { usual * 10.0.pow(2.0 * rng.float() - 1.0) }
 }
 
+fn any_limits(edit rng: random.Rng, usual: [F64]) -> List<F64> {
+  usual.map(each => any_limit(edit rng, each))
+}
+
 // Gives each part and each combination limits, by this chance.
 fn add_limits(edit rng: random.Rng, edit frame: Frame, edit loading: Loading, chance: F64) {
   for edit pole in frame.poles {
-    [compression, tension, bending, shear] =
-      arrays.map([2e7, 4e7, 3e7, 3e6], x => any_limit(edit rng, x))
-    if rng.chance(chance) {
-      pole.limits = PoleLimits { compression, tension, bending, shear }
-    }
+    x = any_limits(edit rng, [2e7, 4e7, 3e7, 3e6])
+    limits = PoleLimits { compression: x[0], tension: x[1], bending: x[2], shear: x[3] }
+    if rng.chance(chance) { pole.limits = limits }
   }
 
   for edit lashing in frame.lashings {
-    [force, moment] = arrays.map([5e3, 2e3], x => any_limit(edit rng, x))
-    if rng.chance(chance) { lashing.limits = LashingLimits { force, moment } }
+    x = any_limits(edit rng, [5e3, 2e3])
+    if rng.chance(chance) { lashing.limits = LashingLimits { force: x[0], moment: x[1] } }
   }
 
   for edit foot in frame.feet {
-    [push, pull, sideways, moment] = arrays.map([5e3; 4], x => any_limit(edit rng, x))
-    if rng.chance(chance) { foot.limits = FootLimits { push, pull, sideways, moment } }
+    x = any_limits(edit rng, [5e3; 4])
+    limits = FootLimits { push: x[0], pull: x[1], sideways: x[2], moment: x[3] }
+    if rng.chance(chance) { foot.limits = limits }
   }
 
   for edit tie in frame.ties {
-    [push, pull, sideways] = arrays.map([5e3; 3], x => any_limit(edit rng, x))
-    if rng.chance(chance) { tie.limits = TieLimits { push, pull, sideways } }
+    x = any_limits(edit rng, [5e3; 3])
+    if rng.chance(chance) {
+      tie.limits = TieLimits { push: x[0], pull: x[1], sideways: x[2] }
+    }
   }
 
   for edit combination in loading.combinations {

@@ -1,10 +1,7 @@
 # Notes
 
 ## Open questions
-- **Should a sliding foot grip again when sway presses it down?** The ticket only says that feet may
-  lift or land. Here it goes on sliding, so it uses none of its limits on sideways force and moment,
-  and the rest of the frame takes those. Letting it grip would save a few combinations from giving
-  way, but a frame with no sway could then be judged on other feet than those that are reported.
+None.
 
 ## Rules that must always hold
 1. The supports balance the loads I put on, in force and in moment, in every combination.
@@ -19,6 +16,9 @@
    give way or pass a limit.
 8. No part is used more, in any combination that stands, than the ranking says.
 9. Valid limits never change a deflection, force, contact or margin.
+10. With no settlement, every answer is as it was before there were settlements, and comes as fast.
+11. If the ground sinks equally under every foot of a frame that has no ties, the frame just goes
+    down with it, and no force or margin changes by more than rounding.
 
 ## Other rules
 
@@ -51,6 +51,19 @@
 - A spot that's within a pole's radius of an end or of another spot shares that one's station.
   Loads never change which station a foot, a lashing or a tie has.
 
+### Settlement
+- A settlement is a load that sinks the ground under one foot, anchored or resting, straight down. A
+  negative one heaves. The foot follows through its own stiffness, and the wall stays where it is.
+- A combination's factor multiplies it, and those of one foot add up. It may be the only load.
+- A resting foot lifts from, and lands on, the ground where that is now. So one that the ground has
+  sunk away from is reported as lifted, even if it has gone down too.
+- A frame that uneven ground leaves free to rock, with no load to bring it down on either side, is
+  said to lift off.
+- Deflections and movement are measured from where the frame was drawn, so they include the sinking.
+- Its forces count like any others, and it grows with a margin.
+- It's invalid input if its foot isn't in the frame or its distance isn't finite, even if no
+  combination uses it, and its case and load are named. Zero is valid, and changes nothing.
+
 ### Strength
 - A part has all of its limits or none. A limit is above zero, and may be infinite. Any other is
   invalid input, and its part or combination is named.
@@ -58,7 +71,8 @@
   none, there's no strength check and no verdict.
 - Limits are judged in the deflected frame, where the axial forces behind the frame's margin also
   act on the deflections, in one pass. It starts on the feet that are reported. A resting foot may
-  then lift, and a lifted one may land. A sliding one gets no grip back unless it lifts first.
+  then lift, and a lifted one may land. A sliding one goes on sliding when sway presses it down, and
+  gets no grip back unless it lifts first.
 - A combination gives way if its frame margin is 1 or less, or its deflected frame is loose,
   unstable or can't be solved. It then has no usages, and the ranking leaves it out.
 - Usage is demand over limit, and a part's is the greatest over its limits. Each force or moment

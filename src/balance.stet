@@ -103,5 +103,7 @@ fn Total.add_load(edit self, frame: Frame, load: Load, factor: F64) {
     :line(pole, from, to, per_meter) => {
       @add_force(frame.poles[pole].point_at((from + to) / 2.0), per_meter * ((to - from) * factor))
     }
+    // The forces that it causes are all among the reactions.
+    :settlement(_, _) => {}
   }
 }

@@ -69,6 +69,7 @@ pub fn stretches_of(
         :line(pole, from, to, per_meter) => {
           burdens[pole].lines.push(Line { from, to, per_meter: per_meter * term.factor })
         }
+        :settlement(_, _) => {}
       }
     }
   }

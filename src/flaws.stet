@@ -30,6 +30,8 @@ pub table Mistake   | explanation: Str {
   lashed_to_itself  | "both of its spots are on the same pole"
   poles_not_meeting | "its spots are more than twice the two poles' diameters apart"
   bad_limit         | "a limit has to be above zero"
+  no_such_foot      | "it names a foot that isn't in the frame"
+  bad_distance      | "its distance isn't finite"
 }
 
 pub data Flaw { part: Part, mistake: Mistake }
@@ -170,6 +172,10 @@ fn load_mistake(frame: Frame, load: Load) -> Mistake? {
       if from >= to { return :bad_range }
       spot_mistake(frame, Spot { pole, along: from })
         else spot_mistake(frame, Spot { pole, along: to })
+    }
+    :settlement(foot, distance) => {
+      if foot >= frame.feet.size { return :no_such_foot }
+      if distance.is_finite() { none } else { :bad_distance }
     }
   }
 }

@@ -55,6 +55,14 @@ test "loads have to be finite, and on their poles" {
   expect load_flaw(:line(9, 0.0, 1.0, v(1, 0, 0))) == (:load(0, 1), :no_such_pole)
 }
 
+test "a settlement has to be finite, and of a foot that's in the frame" {
+  expect load_flaw(:settlement(1, each(0.0, 0.01, -0.01, F64.max_value()))) is none
+  expect load_flaw(:settlement(2, 0.0)) == (:load(0, 1), :no_such_foot)
+  for bad in [F64.nan(), F64.infinity(), -F64.infinity()] {
+    expect load_flaw(:settlement(1, bad)) == (:load(0, 1), :bad_distance)
+  }
+}
+
 test "there has to be a combination, of cases that exist" {
   expect flaw_after((edit _f, edit l) => l.combinations.clear()) == (:loading, :no_combinations)
   expect flaw_after((edit _f, edit l) => l.cases.clear()) == (:combination(0), :no_such_case)

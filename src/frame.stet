@@ -114,10 +114,12 @@ pub data Tie {
 pub data Frame { poles: List<Pole>, lashings: List<Lashing>, feet: List<Foot>, ties: List<Tie> }
 
 // A `point` load is in N. A `line` load is in N for each meter of pole between `from` and `to`,
-// which are distances from the butt.
+// which are distances from the butt. A `settlement` sinks the ground under one of the frame's feet
+// by a distance in meters, or heaves it if that's negative.
 pub type Load =
   | point(at: Spot, force: Vector)
   | line(pole: Size, from: F64, to: F64, per_meter: Vector)
+  | settlement(foot: Size, distance: F64)
 
 // Loads that come and go together, such as a gang of workers, a stack of bricks or one wind.
 pub data LoadCase { loads: List<Load> }

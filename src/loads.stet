@@ -37,6 +37,7 @@ pub fn MeshLoads.new(
         :line(pole, from, to, per_meter) => {
           loads.add_line(frame, mesh, pole, from, to, _ => per_meter * term.factor)
         }
+        :settlement(_, _) => {}
       }
     }
   }

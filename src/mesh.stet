@@ -80,6 +80,7 @@ fn loaded_spots(loading: Loading) -> List<Spot> {
         :line(pole, from, to, _) => {
           spots.extend([Spot { pole, along: from }, Spot { pole, along: to }])
         }
+        :settlement(_, _) => {}
       }
     }
   }

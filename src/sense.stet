@@ -85,6 +85,7 @@ pub spec fn is_load(frame: Frame, load: Load) -> Bool {
       and is_on(frame, Spot { pole, along: to })
       and from < to
       and per_meter.is_finite()
+    :settlement(foot, distance) => foot < frame.feet.size and distance.is_finite()
   }
 }
 

@@ -36,6 +36,7 @@ pub fn load_springs(
         :line(pole, from, to, per_meter) => {
           of_line_ends(frame, mesh, pole, from, to, per_meter * term.factor)
         }
+        :settlement(_, _) => []
       })
     }
   }

@@ -54,6 +54,7 @@ test "each pole by itself is in balance with its loads, lashings and supports" (
         (pole, along, force) = match load {
           :point(at, whole) => (at.pole, at.along, whole)
           :line(index, from, to, per_meter) => (index, (from + to) / 2.0, per_meter * (to - from))
+          :settlement(_, _) => continue
         }
 
         point = frame.poles[pole].point_at(along)
@@ -157,6 +158,7 @@ test "turning and moving a frame with its loads changes no margin" (seed: u32) {
     case.loads = case.loads.map(load => match load {
       :point(spot, force) => Load.point(spot, turned(force))
       :line(pole, from, to, per_meter) => Load.line(pole, from, to, turned(per_meter))
+      :settlement(_, _) => panic("a settlement can't be turned")
     })
   }
 

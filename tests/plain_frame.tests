@@ -20,6 +20,9 @@ pub type PlainFrame {
   stiffness: Dense,
   loads: List<F64>,
 
+  // How far the ground has sunk under each foot.
+  pub readonly sunk: List<F64>,
+
   // For each element of each pole, the lengthwise load along it that was put on each of its ends.
   end_loads: List<List<(F64, F64)>>,
 
@@ -47,6 +50,7 @@ pub fn PlainFrame.new(
     contacts,
     stiffness: zeros(size),
     loads: List.filled(size, 0.0),
+    sunk: List.filled(frame.feet.size, 0.0),
     end_loads,
   }
 
@@ -54,7 +58,7 @@ pub fn PlainFrame.new(
   plain.add_lashings()
   plain.add_supports()
   plain.add_loads(loading, combination)
-  plain.motion = solved(plain.stiffness, plain.loads)
+  plain.find_motion()
   plain
 }
 
@@ -92,7 +96,7 @@ pub fn PlainFrame.swayed(self, contacts: [Contact]) -> PlainFrame? {
   next.add_supports()
   @add_softening(edit next.stiffness, 1.0)
   if eliminated(next.stiffness) is none { return none }
-  next.motion = solved(next.stiffness, next.loads)
+  next.find_motion()
   next
 }
 
@@ -112,6 +116,19 @@ pub fn PlainFrame.moment_at(self, pole: Size, index: Size, share: F64) -> Vector
 // does.
 pub fn PlainFrame.spring_forces(self) -> List<Vector> {
   @forces()[@points.size..].map(each => each.2)
+}
+
+// Ground that has sunk draws its foot after it, through the foot's own stiffness.
+fn PlainFrame.find_motion(edit self) {
+  var loads = copy @loads
+  for i, foot in @frame.feet {
+    pull = stiffnesses_of(foot, @contacts[i]).0 * @sunk[i]
+    for (unknown, factor) in @shift(foot.at, @place_of(foot.at), v(0, 0, -1)) {
+      loads[unknown] += factor * pull
+    }
+  }
+
+  @motion = solved(@stiffness, loads)
 }
 
 fn PlainFrame.add_softening(self, edit matrix: Dense, multiple: F64) {
@@ -151,7 +168,8 @@ fn PlainFrame.forces(self) -> List<(Spot, Vector, Vector)> {
 
   for i, foot in @frame.feet {
     (bearing, grip, _) = stiffnesses_of(foot, @contacts[i])
-    forces.push(@support(foot.at, v(0, 0, 1), bearing, grip))
+    (spot, point, force) = @support(foot.at, v(0, 0, 1), bearing, grip)
+    forces.push((spot, point, force - v(0, 0, bearing * @sunk[i])))
   }
 
   forces + @frame.ties.map(tie => @support(tie.at, unit(tie.toward), tie.stiffness, tie.sideways))
@@ -293,6 +311,7 @@ fn PlainFrame.add_loads(edit self, loading: Loading, combination: Combination) {
             }
           }
         }
+        :settlement(foot, distance) => @sunk[foot] += distance * term.factor
       }
     }
   }

@@ -67,6 +67,7 @@ test "a stiff frame topples about a soft foot just when its forces outdo the foo
     :line(pole, from, to, per_meter) => {
       (frame.point_at(at(pole, (from + to) / 2.0)), per_meter * (to - from))
     }
+    :settlement(_, _) => panic("only forces are drawn")
   })
 
   // Each radian of tilt gives a force this much more moment about the foot.

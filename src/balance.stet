@@ -2,10 +2,11 @@
 // response, and knows nothing of the mesh, so that a mistake there can't cancel out here.
 
 import ./frame { Combination, Frame, Load, Loading, Pole, Vector, zero }
+import ./ground { Ground }
 import ./response { Action, Response, has_finite_forces }
 
-// What's left over may be this share of all the loads' sizes added up. For moments, that total is
-// multiplied by the frame's reach.
+// What's left over may be this share of all the loads' sizes added up, plus any rounding that comes
+// from uneven ground. For moments, that's multiplied by the frame's reach.
 const tolerance = 1e-6
 
 // Forces added up, with their moment about one point.
@@ -31,7 +32,7 @@ pub fn is_balanced(
     total.add_action(reaction)
   }
 
-  allowed = tolerance * total.load_size
+  allowed = tolerance * total.load_size + Ground(frame, loading, combination).rounding(frame)
   allowed.is_finite()
     and total.force.length() <= allowed
     and total.moment.length() <= allowed * reach(frame, total.about)
@@ -47,11 +48,12 @@ pub fn only_anchors_pull(
   // The limit is written out, so that it can't be loosened unnoticed.
   claim if response.feet.size == frame.feet.size {
     millionth = 1e-6 * total_load(frame, loading, combination).load_size
-    result
-      == every i, foot in frame.feet { foot.is_anchored or response.feet[i].force.z >= -millionth }
+    limit = millionth + Ground(frame, loading, combination).rounding(frame)
+    result == every i, foot in frame.feet { foot.is_anchored or response.feet[i].force.z >= -limit }
   }
 
   allowed = tolerance * total_load(frame, loading, combination).load_size
+    + Ground(frame, loading, combination).rounding(frame)
   for i, foot in frame.feet {
     if not (foot.is_anchored or response.feet[i].force.z >= -allowed) { return false }
   }

@@ -110,6 +110,12 @@ pub fn Connector.springs(self, node_of: fn(Spot) -> Node) -> List<Spring> {
   })
 }
 
+// Measures how far its point goes up, whatever restraints it has. `node` is its first spot's.
+pub fn Connector.height_gauge(self, node: Node) -> Gauge {
+  on_a = lever(:shift, up, @point - node.position)
+  Gauge { a: node.index, on_a, b: node.index, on_b: [0.0; 6] }
+}
+
 // Measures the movement along an axis, or about it, at the end of a rigid arm from a node.
 fn lever(movement: Movement, axis: Vector, arm: Vector) -> Six {
   match movement {

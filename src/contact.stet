@@ -5,18 +5,19 @@
 import math
 import ./connectors { Connector, Connectors, Movement, is_vertical_first }
 import ./frame { Frame, Pole }
+import ./loads { MeshLoads }
 import ./looseness { IllConditioned, Looseness }
 import ./mesh { Mesh }
 import ./sparse { part_at }
 import ./springs { Spring, add_at, linear }
-import ./structure { Structure, is_built, springs_of }
+import ./structure { Motion, Structure, is_built, springs_of }
 
 // A foot that's `sliding` touches the ground, but so lightly that any grip would lift it. It's held
 // up and nothing more.
 pub type Contact = planted | sliding | lifted
 
 // The frame on the feet that stay down, and how it moves.
-pub data Settled { contacts: List<Contact>, structure: Frozen<Structure>, motion: List<F64> }
+pub data Settled { contacts: List<Contact>, structure: Frozen<Structure>, motion: Motion }
 
 // The feet that let go leave the frame free to swing.
 pub data LiftOff {
@@ -88,7 +89,7 @@ pub fn settle(
   standing: Frozen<Structure>,
   start: [Contact],
   from_loads: [Spring],
-  loads: [F64],
+  loads: MeshLoads,
 ) -> Settled {
   proved require is_standing(frame, mesh, standing), anchors_hold(frame, start)
 
@@ -106,7 +107,7 @@ pub fn settle(
   var lift_counts = List.filled(frame.feet.size, 0)
   var footing = footing_on(frame, mesh, standing, contacts, from_loads, loads)
   var landing: Size? = none
-  tolerance = least_pull * total_force(loads)
+  tolerance = least_pull * total_force(loads.at_nodes) + loads.ground.rounding(frame) / 10.0
 
   // Each foot's vertical spring, as if it were planted.
   props = standing.connectors.feet.map(foot => springs_of(frame, mesh, foot)[0])
@@ -126,9 +127,9 @@ pub fn settle(
     )
 
     structure = footing.structure
-    motion = structure.motion_under(loads)
+    motion = structure.solve(loads)
     var wrong = resting_feet(frame).filter(foot => {
-      is_wrong(contacts[foot], props[foot].tension(motion), tolerance)
+      is_wrong(contacts[foot], props[foot].stiffness * motion.clearances[foot], tolerance)
     })
 
     if landing.take() is some(foot) { wrong = [foot] }
@@ -187,7 +188,7 @@ fn footing_on(
   standing: Frozen<Structure>,
   contacts: [Contact],
   from_loads: [Spring],
-  loads: [F64],
+  loads: MeshLoads,
 ) -> Footing fails IllConditioned {
   proved require is_standing(frame, mesh, standing), contacts.size == frame.feet.size
 
@@ -223,18 +224,18 @@ fn first_to_land(
   props: [Spring],
   contacts: [Contact],
   rising: Size,
-  motion: [F64],
+  motion: Motion,
 ) -> Size? {
   claim if succeeds and result is some(foot) { foot < contacts.size and contacts[foot] is :lifted }
 
   // Nothing but that foot's own spring resists a force there, so the frame moves just as it swings.
-  var lift = List.filled(motion.size, 0.0)
+  var lift = List.filled(motion.of_nodes.size, 0.0)
   add_at(edit lift, props[rising].gauge.a, props[rising].gauge.on_a, 1.0)
   swing = structure.motion_under(lift)
   drops = props.map(prop => -prop.gauge.reading(swing) / props[rising].gauge.reading(swing))
 
   falling = let_go(contacts).filter(foot => contacts[foot] is :lifted and drops[foot] > least_drop)
-  falling.min_by(foot => props[foot].gauge.reading(motion) / drops[foot])
+  falling.min_by(foot => motion.clearances[foot] / drops[foot])
 }
 
 // `pull` is how hard the ground would pull the foot down, if it were attached where the foot is
@@ -290,14 +291,14 @@ fn on_softest_tethers(
   all: Connectors,
   contacts: [Contact],
   from_loads: [Spring],
-  loads: [F64],
+  loads: MeshLoads,
 ) -> Structure fails IllConditioned {
   claim if succeeds { is_built(frame, mesh, from_loads, result) }
 
   for power in 0..float_digits {
     connectors = tethered(frame, all, contacts, 10.0.powi(power))
     structure = Structure(frame, mesh, connectors, from_loads) catch _ { continue }
-    _ = structure.motion_under(loads) catch _ { continue }
+    _ = structure.solve(loads) catch _ { continue }
     return structure
   }
 

@@ -52,7 +52,7 @@ pub fn deflect(
   loads = MeshLoads(frame, mesh, loading, combination)
   from_loads = load_springs(frame, mesh, loading, combination, outcome.response)
   Settled { contacts, structure, motion } = settle(
-    frame, mesh, standing, outcome.contacts, from_loads, loads.at_nodes,
+    frame, mesh, standing, outcome.contacts, from_loads, loads,
   ) catch _ {
     return none
   }

@@ -11,6 +11,10 @@ pub data Ground {
   sinks: List<F64>,
 }
 
+// However far the ground moves, and however stiff the supports are, no more than this many newtons
+// are put down to rounding.
+const most_rounding = 1e-3
+
 pub fn Ground.new(frame: Frame, loading: Loading, combination: Combination) -> Ground {
   totals = total_settlements(frame, loading, combination)
   if frame.ties.is_empty() and totals.min_by(total => total.abs()) is some(least) {
@@ -22,6 +26,19 @@ pub fn Ground.new(frame: Frame, loading: Loading, combination: Combination) -> G
 
 // Whether all of the frame's supports stay together, so that the ground strains nothing.
 pub fn Ground.is_even(self) -> Bool { @sinks.all(sink => sink == 0.0) }
+
+// The error that following this ground may leave in the reactions, in N. The loads are no guide to
+// that, as there may be none. Nor are the reactions, which are all error if the frame only tilts.
+pub fn Ground.rounding(self, frame: Frame) -> F64 {
+  if @is_even() { return 0.0 }
+
+  stiffnesses =
+    frame.feet.map(foot => foot.stiffness) + frame.ties.map(tie => max(tie.stiffness, tie.sideways))
+  stiffest = stiffnesses.max() else panic("uneven ground has a foot on it")
+  furthest = @sinks.map(sink => sink.abs()).max() else panic("uneven ground has a foot on it")
+  error = 1e-12 * stiffest * furthest
+  if 0.0 <= error < most_rounding { error } else { most_rounding }
+}
 
 fn total_settlements(frame: Frame, loading: Loading, combination: Combination) -> List<F64> {
   var totals = List.filled(frame.feet.size, 0.0)

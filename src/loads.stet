@@ -2,6 +2,7 @@
 
 import ./beam { EndLoads }
 import ./frame { Combination, Frame, Loading, Spot, Vector }
+import ./ground { Ground }
 import ./mesh { Element, Mesh }
 import ./springs { add_at, six }
 
@@ -11,6 +12,9 @@ pub data MeshLoads {
 
   // The part of it that's spread along each element, by the element's first node.
   on_elements: List<EndLoads>,
+
+  // Settlements move the ground, and aren't among the loads at the nodes.
+  ground: Ground,
 }
 
 pub fn MeshLoads.new(
@@ -22,6 +26,7 @@ pub fn MeshLoads.new(
   var loads = MeshLoads {
     at_nodes: List.filled(6 * mesh.node_count, 0.0),
     on_elements: List.filled(mesh.node_count, EndLoads {}),
+    ground: Ground(frame, loading, combination),
   }
 
   for index, pole in frame.poles {

@@ -115,8 +115,7 @@ pub fn Outcome.new(
 
   loads = MeshLoads(frame, mesh, loading, combination)
   planted = List.filled(frame.feet.size, Contact.planted)
-  Settled { contacts, structure, motion } =
-    settle(frame, mesh, standing, planted, [], loads.at_nodes)
+  Settled { contacts, structure, motion } = settle(frame, mesh, standing, planted, [], loads)
   response = Response(frame, mesh, structure, loads, motion)
   is_held = held_stations(frame, mesh, structure.connectors.all())
   from_loads = load_springs(frame, mesh, loading, combination, response)

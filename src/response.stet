@@ -2,12 +2,12 @@
 
 import ./beam
 import ./connectors { Connector, is_vertical }
-import ./frame { Frame, Pole, Vector, zero }
+import ./frame { Frame, Pole, Vector, up, zero }
 import ./loads { MeshLoads }
 import ./mesh { Element, Mesh }
 import ./sparse { Six, add_scaled, part_at }
 import ./springs { angular, linear }
-import ./structure { Structure, springs_of }
+import ./structure { Motion, Structure, springs_of }
 
 // How one point of a pole has moved, in meters and radians.
 pub data Station { along: F64, deflection: Vector, rotation: Vector }
@@ -66,25 +66,35 @@ pub fn Response.new(
   mesh: Mesh,
   structure: Structure,
   loads: MeshLoads,
-  motion: [F64],
+  motion: Motion,
 ) -> Response {
   claim result.poles.size == frame.poles.size
   claim result.feet.size == structure.connectors.feet.size
   claim every i, foot in structure.connectors.feet { can_exert(foot, result.feet[i]) }
 
   connectors = structure.connectors
+  of_nodes = motion.of_nodes
   Response {
     poles: List.filled_by(
       frame.poles.size,
-      pole => pole_response(frame, mesh, pole, loads, motion),
+      pole => pole_response(frame, mesh, pole, loads, of_nodes),
     ),
-    lashings: connectors.lashings.map(each => action_of(frame, mesh, each, motion)),
-    feet: connectors.feet.map(each => action_of(frame, mesh, each, motion)),
-    ties: connectors.ties.map(each => action_of(frame, mesh, each, motion)),
+    lashings: connectors.lashings.map(each => action_of(frame, mesh, each, of_nodes, none)),
+    feet: List.filled_by(connectors.feet.size, i => {
+      action_of(frame, mesh, connectors.feet[i], of_nodes, motion.clearances[i])
+    }),
+    ties: connectors.ties.map(each => action_of(frame, mesh, each, of_nodes, none)),
   }
 }
 
-fn action_of(frame: Frame, mesh: Mesh, connector: Connector, motion: [F64]) -> Action {
+// A foot has a clearance, which is the stretch of its first spring.
+fn action_of(
+  frame: Frame,
+  mesh: Mesh,
+  connector: Connector,
+  motion: [F64],
+  clearance: F64?,
+) -> Action {
   claim can_exert(connector, result)
 
   var action = Action { point: connector.point, force: zero, moment: zero }
@@ -95,9 +105,11 @@ fn action_of(frame: Frame, mesh: Mesh, connector: Connector, motion: [F64]) -> A
     }
 
     restraint = connector.restraints[i]
+    stretch = if i == 0 and clearance is some(gap) { gap } else { spring.gauge.reading(motion) }
+    tension = spring.stiffness * stretch
     match restraint.movement {
-      :shift => action.force -= restraint.axis * spring.tension(motion)
-      :turn => action.moment -= restraint.axis * spring.tension(motion)
+      :shift => action.force -= restraint.axis * tension
+      :turn => action.moment -= restraint.axis * tension
     }
   }
 
@@ -114,7 +126,8 @@ fn pole_response(
   var stations = List<Station>()
   for i, along in mesh.stations[pole] {
     part = part_at(motion, mesh.first_node[pole] + i)
-    stations.push(Station { along, deflection: linear(part), rotation: angular(part) })
+    deflection = linear(part) - up * loads.ground.shared_sink
+    stations.push(Station { along, deflection, rotation: angular(part) })
   }
 
   segments = mesh.elements(pole).map(each => segment_of(frame.poles[pole], each, loads, motion))

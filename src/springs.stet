@@ -48,10 +48,14 @@ pub fn assemble(edit matrix: Matrix, springs: [Spring], scale: F64) {
 pub fn holding_loads(springs: [Spring], motion: [F64]) -> List<F64> {
   var loads = List.filled(motion.size, 0.0)
   for spring in springs {
-    tension = spring.tension(motion)
-    add_at(edit loads, spring.gauge.a, spring.gauge.on_a, tension)
-    add_at(edit loads, spring.gauge.b, spring.gauge.on_b, tension)
+    add_holding(edit loads, spring.gauge, spring.tension(motion))
   }
 
   loads
+}
+
+// Adds the loads that would hold one spring at this tension.
+pub inline fn add_holding(edit loads: [F64], gauge: Gauge, tension: F64) {
+  add_at(edit loads, gauge.a, gauge.on_a, tension)
+  add_at(edit loads, gauge.b, gauge.on_b, tension)
 }

@@ -4,10 +4,11 @@ import math
 import ./beam
 import ./connectors { Connector, Connectors }
 import ./frame { Frame }
+import ./loads { MeshLoads }
 import ./looseness { IllConditioned }
 import ./mesh { Mesh }
 import ./sparse { Factor, Matrix, add_scaled }
-import ./springs { Spring, assemble, holding_loads }
+import ./springs { Gauge, Spring, add_holding, assemble, holding_loads }
 
 // A solution is accepted once a correction has less than this share of its energy, which makes it
 // right to about eight digits.
@@ -20,6 +21,19 @@ pub type Structure {
   pub readonly springs: List<Spring>,
   pub readonly factor: Factor,
   stiffness: Matrix,
+  soles: List<Sole>,
+}
+
+// Where a foot meets the ground. `spring` is the position of its vertical spring, if it has one.
+type Sole { height: Gauge, spring: Size? }
+
+pub data Motion {
+  // How each node moves, apart from the ground's shared sink.
+  of_nodes: List<F64>,
+
+  // How far each foot is above the ground under it. A stiff foot's force comes from this, since its
+  // give is lost in rounding beside the distance that its node has sunk.
+  clearances: List<F64>,
 }
 
 // The structure is this frame's, on the connectors that it says it has.
@@ -39,8 +53,16 @@ pub fn Structure.new(
 ) -> Structure fails IllConditioned {
   claim if succeeds { identical(result.connectors, connectors) }
 
-  var springs = connectors.all().flat_map(connector => springs_of(frame, mesh, connector))
-  springs.retain(spring => spring.stiffness != 0.0)
+  var springs = connectors.lashings.flat_map(lashing => stiff_springs_of(frame, mesh, lashing))
+  var soles = List<Sole>()
+  for foot in connectors.feet {
+    is_propped = foot.restraints.first() is some(vertical) and vertical.stiffness != 0.0
+    height = foot.height_gauge(mesh.node_of(frame, foot.first))
+    soles.push(Sole { height, spring: if is_propped { some(springs.size) } else { none } })
+    springs.append(stiff_springs_of(frame, mesh, foot))
+  }
+
+  for tie in connectors.ties { springs.append(stiff_springs_of(frame, mesh, tie)) }
   for index, pole in frame.poles {
     for element in mesh.elements(index) { springs.append(beam.elastic_springs(pole, element)) }
   }
@@ -49,7 +71,7 @@ pub fn Structure.new(
   var stiffness = Matrix(mesh.node_count, springs.map(spring => (spring.gauge.a, spring.gauge.b)))
   assemble(edit stiffness, springs, 1.0)
   factor = (copy stiffness).factor() else fail IllConditioned {}
-  Structure { connectors, springs, factor, stiffness }
+  Structure { connectors, springs, factor, stiffness, soles }
 }
 
 // Factors the stiffness with a multiple of more springs, which may be negative. Returns none if the
@@ -62,6 +84,50 @@ pub fn Structure.factor_with(self, more: [Spring], multiple: F64) -> Factor? {
 
 pub fn springs_of(frame: Frame, mesh: Mesh, connector: Connector) -> List<Spring> {
   connector.springs(spot => mesh.node_of(frame, spot))
+}
+
+fn stiff_springs_of(frame: Frame, mesh: Mesh, connector: Connector) -> List<Spring> {
+  springs_of(frame, mesh, connector).filter(spring => spring.stiffness != 0.0)
+}
+
+// On uneven ground, the frame first follows the ground, which drags each foot by its spring. That
+// drag can dwarf every real force, so the loads wait for a second solution, which also takes up
+// what the first has left out of balance.
+pub fn Structure.solve(self, loads: MeshLoads) -> Motion fails IllConditioned {
+  if loads.ground.is_even() {
+    of_nodes = @motion_under(loads.at_nodes)
+    return Motion { clearances: @soles.map(sole => sole.height.reading(of_nodes)), of_nodes }
+  }
+
+  var motion = @following(loads)
+  var tensions = @springs.map(spring => spring.tension(motion.of_nodes))
+  for foot, sole in @soles {
+    if sole.spring is some(i) {
+      tensions[i] = @springs[i].stiffness * motion.clearances[foot]
+    }
+  }
+
+  var left_over = copy loads.at_nodes
+  for i, spring in @springs { add_holding(edit left_over, spring.gauge, -tensions[i]) }
+
+  rest = @motion_under(left_over)
+  add_scaled(edit motion.of_nodes, rest, 1.0)
+  for foot, sole in @soles { motion.clearances[foot] += sole.height.reading(rest) }
+  motion
+}
+
+fn Structure.following(self, loads: MeshLoads) -> Motion fails IllConditioned {
+  sinks = loads.ground.sinks
+  var drag = List.filled(loads.at_nodes.size, 0.0)
+  for foot, sole in @soles {
+    if sole.spring is some(i) {
+      add_holding(edit drag, sole.height, -@springs[i].stiffness * sinks[foot])
+    }
+  }
+
+  of_nodes = @motion_under(drag)
+  clearances = List.filled_by(@soles.size, i => @soles[i].height.reading(of_nodes) + sinks[i])
+  Motion { of_nodes, clearances }
 }
 
 // Returns how each node moves. Where stiff springs meet soft ones, the factor has lost digits, so

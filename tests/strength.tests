@@ -10,10 +10,10 @@ import /src/strength { FramePart, RankedPart, Strength }
 import /src/usage { Check, Usage, Usages }
 
 const endless = F64.infinity()
-const any_foot = FootLimits { push: endless, pull: endless, sideways: endless, moment: endless }
+pub const any_foot = FootLimits { push: endless, pull: endless, sideways: endless, moment: endless }
 
 // Gives a frame the cases' material, strengths, stiffnesses and infinite limits.
-fn standard(take given: Frame) -> Frame {
+pub fn standard(take given: Frame) -> Frame {
   var frame = given
   for edit pole in frame.poles {
     pole.material = Material { elastic_modulus: 1e10, shear_modulus: 8e8, density: 0.0 }
@@ -40,16 +40,16 @@ fn post() -> Frame { standard(cantilever(v(0, 0, 3))) }
 
 fn on_top() -> Loading { only([:point(at(0, 3), v(100, 0, -1500))]) }
 
-fn strength_of(frame: Frame, loading: Loading) -> Strength {
+pub fn strength_of(frame: Frame, loading: Loading) -> Strength {
   solve(frame, loading).strength else panic("it has limits")
 }
 
-fn usages_in(strength: Strength, combination: Size) -> Usages {
+pub fn usages_in(strength: Strength, combination: Size) -> Usages {
   :stands(usages) = strength.bearings[combination] else panic("it gave way")
   usages
 }
 
-fn is_usage(found: Usage?, ratio: F64, check: Check) -> Bool {
+pub fn is_usage(found: Usage?, ratio: F64, check: Check) -> Bool {
   found is some(usage) and is_close(usage.ratio, ratio, 0.01) and usage.check == check
 }
 

@@ -76,7 +76,7 @@ fn least_margin(frame: Frame, outcome: Outcome, plain: PlainFrame, pole: Size) -
 }
 
 // With no taper and the same stations, the two differ only by rounding.
-fn expect_the_same(frame: Frame, loading: Loading, outcomes: [Outcome]) {
+pub fn expect_the_same(frame: Frame, loading: Loading, outcomes: [Outcome]) {
   for c, outcome in outcomes {
     plain =
       PlainFrame(frame, stations_of(outcome), outcome.contacts, loading, loading.combinations[c])
@@ -103,7 +103,7 @@ fn expect_the_same(frame: Frame, loading: Loading, outcomes: [Outcome]) {
     }
 
     for i, foot in frame.feet {
-      rise = plain.deflection(foot.at.pole, plain.station_of(foot.at)).z
+      rise = plain.deflection(foot.at.pole, plain.station_of(foot.at)).z + plain.sunk[i]
       expect foot.is_anchored
         or if outcome.contacts[i] is :lifted { rise > -1e-8 } else { rise < 1e-8 }
     }

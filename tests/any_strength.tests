@@ -6,7 +6,7 @@ import /src/contact { Contact }
 import /src/deflected { Deflected, solve_deflected }
 import /src/frame { FootLimits, Frame, LashingLimits, Loading, PoleLimits, TieLimits, Vector }
 import ./against_plain { furthest_move, stations_of, tied_frame }
-import ./crooked { any_loading }
+import ./crooked { add_settlements, any_loading }
 import ./lattice { lattice_frame }
 import ./plain_frame { PlainFrame, area_at, axis_of, diameters_at, inertia_at }
 
@@ -19,7 +19,7 @@ fn any_limits(edit rng: random.Rng, usual: [F64]) -> List<F64> {
 }
 
 // Gives each part and each combination limits, by this chance.
-fn add_limits(edit rng: random.Rng, edit frame: Frame, edit loading: Loading, chance: F64) {
+pub fn add_limits(edit rng: random.Rng, edit frame: Frame, edit loading: Loading, chance: F64) {
   for edit pole in frame.poles {
     x = any_limits(edit rng, [2e7, 4e7, 3e7, 3e6])
     limits = PoleLimits { compression: x[0], tension: x[1], bending: x[2], shear: x[3] }
@@ -49,7 +49,7 @@ fn add_limits(edit rng: random.Rng, edit frame: Frame, edit loading: Loading, ch
   }
 }
 
-fn any_frame(edit rng: random.Rng) -> Frame {
+pub fn any_frame(edit rng: random.Rng) -> Frame {
   if rng.chance(0.3) { tied_frame(edit rng) } else { lattice_frame(edit rng) }
 }
 
@@ -70,7 +70,11 @@ test "limits change nothing else in a report, and no refusal" (seed: u32) {
 }
 
 // Draws a frame and one combination, which is scaled to a frame margin of 1.05 to 5 if it has one.
-fn near_buckling(edit rng: random.Rng, is_tapered: Bool) -> (Frame, Loading) {
+fn near_buckling(
+  edit rng: random.Rng,
+  is_tapered: Bool,
+  is_sinking: Bool = false,
+) -> (Frame, Loading) {
   for _ in 0..200 {
     var frame = any_frame(edit rng)
     if not is_tapered {
@@ -78,6 +82,7 @@ fn near_buckling(edit rng: random.Rng, is_tapered: Bool) -> (Frame, Loading) {
     }
 
     var loading = any_loading(edit rng, frame)
+    if is_sinking { add_settlements(edit rng, frame, edit loading) }
     loading.combinations.truncate(1)
     outcome = solve(frame, loading).outcomes[0] catch _ { continue }
     scale = min(outcome.frame_buckling.margin, 100.0) / (1.05 + 4.0 * rng.float().powi(2))
@@ -97,7 +102,7 @@ fn largest(vectors: [Vector]) -> F64 { vectors.map(each => each.length()).max() 
 // Whether no resting foot is held down, and none has sunk into the ground.
 fn is_at_rest(frame: Frame, plain: PlainFrame, contacts: [Contact], slack: F64) -> Bool {
   for i, foot in frame.feet {
-    rise = plain.deflection(foot.at.pole, plain.station_of(foot.at)).z
+    rise = plain.deflection(foot.at.pole, plain.station_of(foot.at)).z + plain.sunk[i]
     if not foot.is_anchored and (if contacts[i] is :lifted { -rise } else { rise }) > slack {
       return false
     }
@@ -111,6 +116,16 @@ test "a frame sways as the plain one does, and stands if its feet have no cause 
 ) {
   var rng = random.new(seed)
   (frame, loading) = near_buckling(edit rng, is_tapered: false)
+  expect_same_sway(frame, loading)
+}
+
+test "so does one on ground that sinks and heaves" (seed: u32) {
+  var rng = random.new(seed)
+  (frame, loading) = near_buckling(edit rng, is_tapered: false, is_sinking: true)
+  expect_same_sway(frame, loading)
+}
+
+fn expect_same_sway(frame: Frame, loading: Loading) {
   (outcome, found) = solve_deflected(frame, loading)
   stations = stations_of(outcome)
   unswayed = PlainFrame(frame, stations, outcome.contacts, loading, loading.combinations[0])

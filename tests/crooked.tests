@@ -79,3 +79,14 @@ pub fn any_loading(edit rng: random.Rng, frame: Frame) -> Loading {
 
   loading
 }
+
+// Has each case sink or heave the ground under about half of the feet, by up to some centimeters.
+pub fn add_settlements(edit rng: random.Rng, frame: Frame, edit loading: Loading) {
+  for edit case in loading.cases {
+    for foot in 0..frame.feet.size {
+      if rng.chance(0.5) {
+        case.loads.push(:settlement(foot, 0.02 * rng.normal() * rng.float()))
+      }
+    }
+  }
+}

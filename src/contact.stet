@@ -9,7 +9,7 @@ import ./loads { MeshLoads }
 import ./looseness { IllConditioned, Looseness }
 import ./mesh { Mesh }
 import ./sparse { part_at }
-import ./springs { Spring, add_at, linear }
+import ./springs { Spring, add_at, holding_loads, linear }
 import ./structure { Motion, Structure, is_built, springs_of }
 
 // A foot that's `sliding` touches the ground, but so lightly that any grip would lift it. It's held
@@ -81,6 +81,9 @@ const rounds_per_foot = 20
 // A tether that's ten times as firm wins back one of a float's digits.
 const float_digits = 16
 
+// Each of these rounds leaves about a hundredth of the bending that's mixed with a swing.
+const swing_rounds = 8
+
 // `standing` is the frame with every foot planted, and the search begins with the feet as in
 // `start`. `from_loads` is any stiffness that the frame gains or loses from its forces.
 pub fn settle(
@@ -133,6 +136,16 @@ pub fn settle(
     })
 
     if landing.take() is some(foot) { wrong = [foot] }
+
+    // On uneven ground, the tethers may be all that keeps a foot from crossing the gap under it.
+    if wrong.is_empty()
+        and footing.fall is some(:loose(_))
+        and not loads.ground.is_even()
+        and first_across_gap(frame, mesh, structure, contacts, loads, motion) is some(foot)
+        and lift_counts[foot] <= lifts_before_sliding {
+      wrong = [foot]
+    }
+
     if wrong.is_empty() {
       match footing.fall {
         none => return Settled { contacts, structure, motion }
@@ -236,6 +249,39 @@ fn first_to_land(
 
   falling = let_go(contacts).filter(foot => contacts[foot] is :lifted and drops[foot] > least_drop)
   falling.min_by(foot => motion.clearances[foot] / drops[foot])
+}
+
+// The structure is a loose frame on tethers. Returns the lifted foot that would land first without
+// them, or none if the loads swing no foot down.
+fn first_across_gap(
+  frame: Frame,
+  mesh: Mesh,
+  structure: Structure,
+  contacts: [Contact],
+  loads: MeshLoads,
+  motion: Motion,
+) -> Size? {
+  claim if succeeds and result is some(foot) { foot < contacts.size and contacts[foot] is :lifted }
+
+  feet = structure.connectors.feet
+  springs = feet.map(foot => springs_of(frame, mesh, foot))
+  var tethers = List<Spring>()
+  for foot, contact in contacts {
+    tethers.extend(springs[foot][kept_count(feet[foot], contact)..])
+  }
+
+  // Only the tethers resist the swing, so their forces bring all of it back, and little else.
+  var swing = structure.motion_under(loads.at_nodes)
+  for _ in 0..swing_rounds {
+    swing = structure.motion_under(holding_loads(tethers, swing))
+  }
+
+  tolerance = least_pull * total_force(loads.at_nodes)
+  falling = let_go(contacts).filter(foot => {
+    contacts[foot] is :lifted and springs[foot][0].tension(swing) < -tolerance
+  })
+
+  falling.min_by(foot => motion.clearances[foot] / -springs[foot][0].gauge.reading(swing))
 }
 
 // `pull` is how hard the ground would pull the foot down, if it were attached where the foot is

@@ -51,3 +51,21 @@ test "it comes to rest if one can, even if both ends are pulled at first" (seed:
   expect outcome.contacts == [:lifted, :planted, :planted]
   expect is_close(outcome.response.feet[2].force.z, (10.0 - on_tip) / 2.0, 1e-4)
 }
+
+fn expect_rest_across_gaps(seed: u32) {
+  var rng = random.new(seed)
+  frame = seesaw(edit rng, [0.0, 0.5, 1.0])
+  on_tip = 10.0 - 10.0.pow(1.0 - 3.0 * rng.float())
+  gaps = [0, 2].map(foot => Load.settlement(foot, 0.1 * rng.float()))
+  outcome = solve(frame, only(gusts(frame, 10.0, on_tip) + gaps)).outcomes[0]
+  expect outcome.contacts == [:lifted, :planted, :planted]
+  expect is_close(outcome.response.feet[2].force.z, (10.0 - on_tip) / 2.0, 1e-4)
+}
+
+test "it also comes to rest if the ground has sunk away from both ends" (seed: u32) {
+  expect_rest_across_gaps(seed)
+}
+
+test "so does one that's tipped so lightly that tethers once held it up" {
+  expect_rest_across_gaps(16)
+}

@@ -33,6 +33,23 @@ test "ground that heaves far enough carries the whole beam on one foot" {
   expect_pushes(outcome, [0.0, 2000.0, 0.0], 1e-9)
 }
 
+test "a frame that heave leaves on one pin is loose, unless its load tips it onto another foot" {
+  frame = standard(post_on_sill([-0.4, 0.0, 0.4]))
+  sideways = each(0.0, 0.01, -0.01)
+  loading = only([
+    :point(at(0, 3), v(sideways, 0, -500)),
+    :line(1, 0.0, 0.8, v(0, 0, -500)),
+    :settlement(1, -0.02),
+  ])
+
+  if sideways == 0.0 {
+    expect solve(frame, loading) fails :lifts_off(0, told) and told.feet == [0, 2]
+  } else {
+    landed = solve(frame, loading).outcomes[0].response.feet[if sideways > 0.0 { 2 } else { 0 }]
+    expect is_close(landed.force.z, 0.01 * 3.0 / 0.4, 1e-4)
+  }
+}
+
 test "the ground takes a foot down through its own stiffness, whether that's soft or rigid" {
   var frame = Frame { ..beam(is_anchored: true), ties: [tie(at(0, 2), v(0, 1, 0))] }
   stiffness = each(1e3, 1e10, 1e16, 1e22)

@@ -5,6 +5,7 @@
 import math
 import ./connectors { Connector, Connectors, Movement, is_vertical_first }
 import ./frame { Frame, Pole }
+import ./ground { Ground }
 import ./loads { MeshLoads }
 import ./looseness { IllConditioned, Looseness }
 import ./mesh { Mesh }
@@ -110,7 +111,8 @@ pub fn settle(
   var lift_counts = List.filled(frame.feet.size, 0)
   var footing = footing_on(frame, mesh, standing, contacts, from_loads, loads)
   var landing: Size? = none
-  tolerance = least_pull * total_force(loads.at_nodes) + loads.ground.rounding(frame) / 10.0
+  load_size = total_force(loads.at_nodes)
+  tolerance = least_pull * load_size + loads.ground.rounding(frame) / 10.0
 
   // Each foot's vertical spring, as if it were planted.
   props = standing.connectors.feet.map(foot => springs_of(frame, mesh, foot)[0])
@@ -155,6 +157,9 @@ pub fn settle(
     }
 
     if round >= quick_rounds { wrong.truncate(1) }
+
+    // Ground that drags one foot down levers others up, and with no load they'd never come back.
+    if load_size == 0.0 { wrong = deepest(wrong, loads.ground) }
     is_losing_a_prop =
       round >= quick_rounds and footing.fall is none and contacts[wrong[0]] is :sliding
     for foot in wrong {
@@ -395,6 +400,12 @@ fn let_go(contacts: [Contact]) -> List<Size> {
   }
 
   feet
+}
+
+// Returns those of the feet under which the ground has sunk furthest.
+fn deepest(feet: [Size], ground: Ground) -> List<Size> {
+  furthest = feet.map(foot => ground.sinks[foot]).max()
+  feet.filter(foot => ground.sinks[foot] == furthest)
 }
 
 fn resting_feet(frame: Frame) -> List<Size> {

@@ -27,6 +27,14 @@ test "the ground sinks away from a weightless beam, and leaves it where it was" 
   expect outcome.contacts == [:planted, :lifted, :planted] and height_at(outcome, 2.0) == 0.0
 }
 
+test "only the sunken foot lets go of a weightless frame, though it levers another up at first" {
+  sunken = each(0, 2)
+  frame = standard(post_on_sill([-0.4, 0.0, 0.4]))
+  for foot, contact in solve(frame, only([:settlement(sunken, 0.01)])).outcomes[0].contacts {
+    expect contact == if foot == sunken { :lifted } else { :planted }
+  }
+}
+
 test "ground that heaves far enough carries the whole beam on one foot" {
   outcome = solve(beam(), only([deck, :settlement(1, -0.2)])).outcomes[0]
   expect outcome.contacts == [:lifted, :planted, :lifted]

@@ -1,6 +1,6 @@
 use designer::{Bracing, Scaffold, COMBINATIONS};
 use stet_bamboo::{solve, stet, Buckler, Contact, Flaw, Mistake, Part, Problem, Report};
-use stet_bamboo::{Check, FramePart, Verdict};
+use stet_bamboo::{Check, FramePart, Load, LoadCase, Loading, Term, Verdict};
 
 const PULLING: usize = 3;
 
@@ -10,6 +10,17 @@ fn six_stories(bracing: Bracing) -> Scaffold {
 
 fn report(scaffold: &Scaffold) -> Report {
     solve(&scaffold.frame, &scaffold.loading()).unwrap()
+}
+
+/// The usual loading, with the ground sunk under these feet in every combination.
+fn sunk(scaffold: &Scaffold, feet: impl IntoIterator<Item = usize>, distance: f64) -> Loading {
+    let mut loading = scaffold.loading();
+    for combination in &mut loading.combinations {
+        combination.terms.push(Term { case: loading.cases.len(), factor: 1.0 });
+    }
+    let loads = feet.into_iter().map(|foot| Load::Settlement { foot, distance }).collect();
+    loading.cases.push(LoadCase { loads });
+    loading
 }
 
 fn problem(scaffold: &Scaffold) -> Problem {
@@ -126,5 +137,37 @@ fn twenty_stories_of_thirty_bays_are_solved() {
     let report = report(&Scaffold::new(30, 20, Bracing::Cross));
     assert_eq!(report.ranking.len(), 724);
     assert!(report.worst.unwrap().margin < report.weakest_pole.unwrap().margin);
+    assert!(report.strength.unwrap().giving_way.is_empty());
+}
+
+#[test]
+fn a_sunken_foot_hands_its_load_to_its_neighbors() {
+    let scaffold = six_stories(Bracing::Cross);
+    let before = report(&scaffold);
+    let after = solve(&scaffold.frame, &sunk(&scaffold, [7], 0.005)).unwrap();
+    let push = |report: &Report, foot: usize| report.outcomes[0].response.feet[foot].force.z;
+    let gain = |foot| push(&after, foot) - push(&before, foot);
+    assert!(gain(7) < -100.0 && gain(5) > 50.0 && gain(9) > 50.0);
+
+    let carried = |report: &Report| -> f64 {
+        let response = &report.outcomes[0].response;
+        response.feet.iter().chain(&response.ties).map(|each| each.force.z).sum()
+    };
+    assert!((carried(&after) - carried(&before)).abs() < 1e-4);
+}
+
+#[test]
+fn a_settlement_of_a_missing_foot_is_traced_to_its_load() {
+    let scaffold = six_stories(Bracing::None);
+    let error = solve(&scaffold.frame, &sunk(&scaffold, [13, 14], 0.005)).unwrap_err();
+    assert_eq!(error.to_string(), "load 1 of case 5: it names a foot that isn't in the frame");
+}
+
+#[test]
+fn twenty_stories_are_solved_beside_a_trench() {
+    let scaffold = Scaffold::new(30, 20, Bracing::Cross);
+    let outer_row = (1..scaffold.frame.feet.len()).step_by(2);
+    let report = solve(&scaffold.frame, &sunk(&scaffold, outer_row, 0.005)).unwrap();
+    assert!(report.outcomes[0].response.poles[1].stations[0].deflection.z < -0.005);
     assert!(report.strength.unwrap().giving_way.is_empty());
 }

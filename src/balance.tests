@@ -55,3 +55,15 @@ test "the ground may pull only on a foot that's anchored" {
   expect only_anchors_pull(standing, loading, loading.combinations[0], response)
     == (is_anchored or lift >= 0.0)
 }
+
+test "however far the ground sinks, it excuses no more than a millinewton" {
+  var frame = Frame { ..post, ties: [samples.tie(at(0, 0), v(1, 0, 0))] }
+  frame.feet[0].is_anchored = false
+  sinking = multiples_of([:settlement(0, each(0.01, 1e300))], [1.0])
+  pull = each(0.9e-3, 1.1e-3)
+  idle = Action { point: zero, force: zero, moment: zero }
+  feet: List<Action> = [Action { ..idle, force: v(0, 0, -pull) }]
+  response = Response { poles: [], lashings: [], feet, ties: [idle] }
+  expect is_balanced(frame, sinking, sinking.combinations[0], response) == (pull < 1e-3)
+  expect only_anchors_pull(frame, sinking, sinking.combinations[0], response) == (pull < 1e-3)
+}

@@ -15,7 +15,18 @@ pub data Ground {
 // are put down to rounding.
 const most_rounding = 1e-3
 
+spec fn has_no_settlement(loading: Loading, combination: Combination) -> Bool {
+  every term in combination.terms {
+    term.case < loading.cases.size
+      and every load in loading.cases[term.case].loads { load is not :settlement(_, _) }
+  }
+}
+
 pub fn Ground.new(frame: Frame, loading: Loading, combination: Combination) -> Ground {
+  claim if has_no_settlement(loading, combination) {
+    result.is_even() and result.shared_sink == 0.0
+  }
+
   totals = total_settlements(frame, loading, combination)
   if frame.ties.is_empty() and totals.min_by(total => total.abs()) is some(least) {
     return Ground { shared_sink: least, sinks: totals.map(total => total - least) }
@@ -30,6 +41,10 @@ pub fn Ground.is_even(self) -> Bool { @sinks.all(sink => sink == 0.0) }
 // The error that following this ground may leave in the reactions, in N. The loads are no guide to
 // that, as there may be none. Nor are the reactions, which are all error if the frame only tilts.
 pub fn Ground.rounding(self, frame: Frame) -> F64 {
+  // The limit is written out, so that it can't be loosened unnoticed.
+  claim 0.0 <= result <= 1e-3
+  claim if @is_even() { result == 0.0 }
+
   if @is_even() { return 0.0 }
 
   stiffnesses =
@@ -41,6 +56,10 @@ pub fn Ground.rounding(self, frame: Frame) -> F64 {
 }
 
 fn total_settlements(frame: Frame, loading: Loading, combination: Combination) -> List<F64> {
+  claim if has_no_settlement(loading, combination) {
+    every total in result { total == 0.0 }
+  }
+
   var totals = List.filled(frame.feet.size, 0.0)
   for term in combination.terms {
     for load in loading.cases[term.case].loads {

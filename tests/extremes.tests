@@ -24,7 +24,7 @@ test "one extreme number in a sound frame" {
   var frame = portal(500.0)
   var loading = only([:point(at(2, 2), v(10, 0, -300)), :line(0, 0.0, 3.0, v(1, 1, 0))])
   loading.combinations[0].own_weight = 1.0
-  match each(0..14) {
+  match each(0..16) {
     0 => frame.poles[0].material.elastic_modulus = x
     1 => frame.poles[2].material.shear_modulus = x
     2 => frame.poles[2].material.density = x
@@ -38,6 +38,8 @@ test "one extreme number in a sound frame" {
     10 => frame.ties[0].sideways = x
     11 => loading.combinations[0].terms[0].factor = x
     12 => loading.combinations[0].own_weight = -x
+    13 => loading.cases[0].loads.push(:settlement(1, x))
+    14 => loading.cases[0].loads.push(:settlement(1, -x))
     else => {
       frame.poles.push(samples.pole_between(v(0, 0, 0), v(x, x, 0)))
       frame.feet.push(samples.fixed(at(3, 0)))

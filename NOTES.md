@@ -57,8 +57,8 @@ None.
 - A combination's factor multiplies it, and those of one foot add up. It may be the only load.
 - A resting foot lifts from, and lands on, the ground where that is now. So one that the ground has
   sunk away from is reported as lifted, even if it has gone down too.
-- A frame that uneven ground leaves free to rock, with no load to bring it down on either side, is
-  said to lift off.
+- If uneven ground leaves a frame free to rock between lifted feet, and no load brings it down on
+  either side, it's said to lift off.
 - Deflections and movement are measured from where the frame was drawn, so they include the sinking.
 - Its forces count like any others, and it grows with a margin.
 - It's invalid input if its foot isn't in the frame or its distance isn't finite, even if no

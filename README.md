@@ -70,6 +70,14 @@ Read `report.worst` first: the whole frame often sways long before its `weakest_
 | `LiftsOff` | The same, once a combination has lifted some feet or set them sliding. It names those too, and `contacts` says which did what. |
 | `Unsettled`, `IllConditioned` | No answer could be trusted, as when stiffnesses are absurdly far apart. |
 
+### Settlement
+
+`Load::Settlement { foot: 7, distance: 0.005 }` sinks the ground under `frame.feet[7]` by 5 mm, and
+a negative distance heaves it. It goes in a load case like any other load, so a combination's factor
+multiplies it, and it grows with a margin. An anchored foot is dragged down. A resting one follows
+only while it's pressed, and is otherwise `Lifted`. The wall stays put. Deflections and movement are
+measured from where you drew the frame, so they include the sinking.
+
 ### Strength
 
 A pole, a lashing, a foot or a tie may have `limits`, and a combination a `movement_limit`. Each is
@@ -125,6 +133,8 @@ from your input. All of those are tested.
   load over the greatest compression, for the weakest of its spans on the feet that are left. It's
   infinite only if that comes to a billion or more, or there's no compression. Working out the
   forces, a section's inertia and where a pole is held is only tested.
+- **A combination with no settlement** has ground that stays put, and gets no allowance for rounding
+  in the checks below. No settlement gets more than 1 mN. What a settlement does is only tested.
 - **Every combination is weighed.** Each has an outcome, with a margin for every pole.
   - No pole, in any combination, has a lower margin than the weakest pole that's named, and the named
     combination gives it that margin. None is named only if all of those margins are infinite.
@@ -146,6 +156,9 @@ It's proved that no report skips these checks. Their own sums and factoring are 
 - The reactions balance the loads in force and in moment, to a millionth of the total load.
 - The ground pulls on no foot that isn't anchored, by more than a millionth of the total load. So a
   sliding foot only pushes up.
+- A settlement adds nothing to that total. If it moves one support against another, both checks
+  also allow for rounding: a trillionth of the stiffest support's stiffness times the furthest such
+  move, and at most 1 mN.
 - The meshed frame is still stable at the margin that's given for it, under that combination's own
   axial forces and on the feet that are left, so that margin isn't a higher mode's. An infinite one is
   checked at a billion, unless nothing is in compression. That a margin isn't too low is only
@@ -156,6 +169,11 @@ It's proved that no report skips these checks. Their own sums and factoring are 
 ### Only tested
 - **Limits change nothing else:** the rest of a report, or a refusal, is exactly the same without
   them, on drawn frames.
+- **Settlements,** by hand on feet of 1e3 to 1e22 N/m, and against the dense calculation on drawn
+  frames, for deflections, axial forces, margins, which feet lift and the deflected frame.
+  - One of zero changes no report and no refusal.
+  - If the ground sinks equally under a frame with no ties, its deflections go down by that much,
+    the rest of its outcome is exactly the same, and its parts' usages change only by rounding.
 - **The deflected frame,** against the textbook's beam-columns, and against the dense calculation on
   drawn frames with margins down to 1.05. Forces in lashings, feet and ties agree to 0.01% of the
   largest, and moments in poles to 1%.
@@ -169,7 +187,8 @@ It's proved that no report skips these checks. Their own sums and factoring are 
   stations, the frame's margin agrees to 0.02%. With a taper and three times the elements it agrees
   to 1%, if no two spots share a station.
 - **Toppling in one plane,** on drawn stiff frames on one soft foot, against a rigid body's margin.
-- **Tipping over or coming to rest,** on drawn seesaws of up to 60 m, against statics.
+- **Tipping over or coming to rest,** on drawn seesaws of up to 60 m, against statics, also where
+  the ground has sunk away from both ends.
 - **Splices,** at drawn angles: either pole can spin, and their order makes no difference.
 - **Statics,** on drawn frames: each pole's own balance, the forces at every cut, and that margins
   stay the same when a frame is turned and moved.
@@ -195,12 +214,13 @@ another structural program or a real scaffold.
   compression. The pole's own margin was far lower in both cases.
 - `LiftsOff` errs on the safe side. The search for the feet that let go follows one path, so it may
   miss another set of feet on which the frame could come to rest. There was one for 57 of 8,169
-  drawn frames that lifted off.
+  drawn frames that lifted off, and with settlements for 28 of 2,458.
 - So does giving way. The deflected frame could have come to rest on other feet for 32 of 1,663
   drawn combinations that gave way with a frame margin above 1.
 - Near a margin of 1, sway magnifies the mesh's error. If the frame's margin is 0.8% too high, as a
   clamped span's is, the sway is understated by about 1% at a margin of 2, and 8% at 1.1.
 - The search for feet is slow if uplift all but cancels the weight of a long frame. One such
-  combination took 5 s with 30 bays, and two minutes with 100.
+  combination took 5 s with 30 bays, and two minutes with 100. So it is if many different settlements
+  are a weightless frame's only load, which took 11 s with 30 bays.
 - A frame that's nearly loose may get a report with huge deflections, or `IllConditioned`.
 - Lashings of 1e14 N/m or more can cost the frame's margin a few percent in rounding.

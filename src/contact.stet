@@ -82,7 +82,8 @@ const rounds_per_foot = 20
 // A tether that's ten times as firm wins back one of a float's digits.
 const float_digits = 16
 
-// Each of these rounds leaves about a hundredth of the bending that's mixed with a swing.
+// Each of these rounds shrinks the bending that's mixed with a swing, the more so on softer
+// tethers.
 const swing_rounds = 8
 
 // `standing` is the frame with every foot planted, and the search begins with the feet as in
@@ -111,6 +112,8 @@ pub fn settle(
   var lift_counts = List.filled(frame.feet.size, 0)
   var footing = footing_on(frame, mesh, standing, contacts, from_loads, loads)
   var landing: Size? = none
+
+  // It's a tenth of the pull that the finished answer is checked against.
   load_size = total_force(loads.at_nodes)
   tolerance = least_pull * load_size + loads.ground.rounding(frame) / 10.0
 

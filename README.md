@@ -117,24 +117,27 @@ loads. A foot's limit on sideways force is fixed, and doesn't follow its frictio
 
 The proofs are about calls that return a report or a problem. None says that a sound frame gets a
 report, or that a call can't panic. They also take as given the mesh and the springs that are made
-from your input. All of those are tested.
+from your input, and what a settlement does to the frame. All of those are only tested.
+
+So are two searches: the one for a free swing, and the one for the feet that lift or slide. The
+second can take the grip from feet that should keep it, and so give `LiftsOff` for a frame that
+stands. REVIEWS.md has examples.
 
 ### Proved
 - **Input** is refused as `Invalid` just when it breaks a rule in src/sense.stet. Which part gets
   the blame is only tested. An index above 2^56 is refused by the crate itself, as a bad argument.
-- **There's no report if the search finds a swing,** either with every foot planted, or on what's
-  left of the feet in any combination. In the first case you get `Loose`, with that swing, and you
-  get it in no other.
-- **`LiftsOff`** names just the feet that have lifted or are sliding, of which there's at least one,
-  and has the swing that the search finds without their hold. The search itself is only tested.
+- **There's no report if a swing is found,** either with every foot planted, or on what's left of
+  the feet in any combination. You get `Loose`, with that swing, just when one is found with every
+  foot planted.
+- **`LiftsOff`** names at least one foot, and just those that its `contacts` call lifted or sliding.
+  It has the swing that's found without their hold.
 - **Reactions fit the contacts.** An anchored foot stays planted, a lifted one has no force or
-  moment, and a sliding one has only a vertical force. Which feet let go is only tested.
+  moment, and a sliding one has only a vertical force.
 - **A pole's margin comes from the forces that are reported for the same combination.** It's Euler's
   load over the greatest compression, for the weakest of its spans on the feet that are left. It's
   infinite only if that comes to a billion or more, or there's no compression. Working out the
   forces, a section's inertia and where a pole is held is only tested.
-- **A combination with no settlement** has ground that stays put, and gets no allowance for rounding
-  in the checks below. No settlement gets more than 1 mN. What a settlement does is only tested.
+- **The ground stays put** in a combination that has no settlement.
 - **Every combination is weighed.** Each has an outcome, with a margin for every pole.
   - No pole, in any combination, has a lower margin than the weakest pole that's named, and the named
     combination gives it that margin. None is named only if all of those margins are infinite.
@@ -142,29 +145,30 @@ from your input. All of those are tested.
   - No pole's margin and no frame margin is lower than that of the worst combination that's named.
 - **Strength is judged just when something has a limit,** and then in every combination. One that
   stands has a frame margin above 1, and a usage for just what has limits, from its own deflected
-  frame. Working out that frame's forces and movements, and a usage from them, is only tested. So is
-  that a sound combination stands.
+  frame. Working out that frame's forces and movements, and a usage from them, is only tested. It's
+  also only tested that a sound combination doesn't give way.
   - If the verdict is `Holds`, every part has limits, every combination stands, every margin is
     above 1, and no usage of a part or of movement is above 1.
-  - Each verdict is given just when the table above says, and the lists of what gives way and what
-    has no limits are exact.
+  - Each verdict is given just when the table above says. `giving_way` lists just the combinations
+    that `bearings` says give way, and `without_limits` just the parts that have no limits.
   - The ranking has each part that has a usage once, with its greatest and the first combination
     that gives it, the most used first. Of equals, poles come first, then lashings, feet and ties.
 
 ### Checked on every call
 It's proved that no report skips these checks. Their own sums and factoring are only tested.
-- The reactions balance the loads in force and in moment, to a millionth of the total load.
+- The reactions in `report.outcomes` balance the loads in force and in moment, to a millionth of the
+  total load. Those of the deflected frame, which are behind the usages, aren't checked for balance.
 - The ground pulls on no foot that isn't anchored, by more than a millionth of the total load. So a
   sliding foot only pushes up.
 - A settlement adds nothing to that total. If it moves one support against another, both checks
-  also allow for rounding: a trillionth of the stiffest support's stiffness times the furthest such
-  move, and at most 1 mN.
+  allow up to 1 mN more for rounding, and otherwise nothing more. For the check of pull, it's proved
+  that the allowance is at most 1 mN, and that there's none without a settlement.
 - The meshed frame is still stable at the margin that's given for it, under that combination's own
   axial forces and on the feet that are left, so that margin isn't a higher mode's. An infinite one is
   checked at a billion, unless nothing is in compression. That a margin isn't too low is only
   tested.
-- A combination stands only if the search finds no swing on the feet that its sway leaves down, and
-  the meshed frame is stable on them.
+- A combination stands only if no swing is found on the feet that its sway leaves down, and the
+  meshed frame is stable on them.
 
 ### Only tested
 - **Limits change nothing else:** the rest of a report, or a refusal, is exactly the same without

@@ -60,3 +60,72 @@ README.md names each of these. The first two give `Holds` with no warning.
 - Trenches, bowls and random ground under 60 bays, and under 30 bays of 20 stories. A combination
   took up to 3.3 s, or 13 s with no other load. README.md's slow uplift, and its rounding on very
   stiff lashings, didn't show up in a few tries. Its limits on giving way weren't measured again.
+
+## 2027-01-07, at cbc6315, a second look
+
+The code is the same as in the review above. This one looked at lifting without settlement, other
+kinds of scaffold, and giving the same frame in another order or place. Three bugs, none of which
+was seen to give a false `Holds`. Poles and `Scaffold` are as above. *Factors* are those of one
+combination, in the order of `COMBINATIONS`: own weight, workers, materials, wind onto the wall, along
+it and from below. The right answers come from the library itself, on the input that each describes.
+
+### Bug 3. Wind alone sets feet "sliding" that could stay planted, which changes margins and verdicts
+It looks like bug 1, but needs no settlement, and happens to the demo's own tied scaffolds. NOTES.md
+lets a foot slide only if its grip keeps lifting it. In each case below, the library has the right
+feet down. With just those feet, anchored, each of them pushes, and the other standards clear the
+ground. So none should slide.
+
+| Input | Factors | Right answer | What it did |
+|-|-|-|-|
+| `Scaffold::new(3, 2, Bracing::None)`, less tie 1 | 0.9, 0, 0, -1.5, 1.5, 0 | Feet 0, 1, 5 and 7 are planted, and foot 0 pushes with 5 N. The frame's margin is 1.13. | Foot 0 slides, and the margin is **4.54**. The verdict is `Fails` either way. |
+| `Scaffold::new(6, 5, Bracing::Cross)` | 1, 0, 0, -1.5, 0, 1.2 | Feet 1, 3, 4 and 6 are planted. It `Holds`, and tie 4's usage is 0.95. | Feet 4 and 6 slide. It `Fails`, and that usage is 1.16. |
+| `Scaffold::new(2, 2, Bracing::Cross)` | 0.9, 0, 0, -0.5, 1.5, 0.5 | Foot 0 is planted. It `Holds`, with a frame margin of 28.0. | `LiftsOff`, with foot 0 sliding. With 0.49 for the last factor, it `Holds`. |
+
+- **How often.** 43 of 40,000 drawn combinations of wind on such scaffolds, of which 4 got `LiftsOff`.
+- **A small case for a test.** A level pole of 4 m and 750 kg/m³ lies on 13 evenly spaced feet, from
+  end to end, of 1e10 N/m and 1 N·m/rad. It has its own weight, and 5,000 N down at 0.5 m. Foot 12 is
+  `Sliding`, though it pushes with 8.6 N and nothing acts sideways.
+
+### Bug 4. A pole that lies on firm ground gets `Unsettled`
+- **Input.** That same pole and its weight, on 61 such feet, with the 5,000 N at 2.5 m, or at 3.5 m.
+- **Right answer.** A report. It's symmetric, and with the load at 1.5 m it `Holds`, on feet 22 and 23
+  with 2,575 and 2,457 N. So at 2.5 m, feet 38 and 37 push with those. It also `Holds` at 2.5 m if
+  the feet are listed from the other end.
+- **What it did.** "it's unclear which feet combination 0 lifts".
+- **How often.** 32 of 60,000 drawn poles on 4 to 61 feet. All were of 4 m, on 61 feet of 1e10 N/m.
+
+### Bug 5. In map coordinates, a settlement that's the only load can get `IllConditioned`
+- **Input.** `Scaffold::new(6, 6, Bracing::Cross)` with every foot anchored, turned 5° counterclockwise
+  about z with its ties, and then moved by (500,000, 5,400,000, 0), as on a UTM grid. The only load is
+  a settlement of 0.005 m at foot 7, with an `own_weight` of 0.
+- **Right answer.** What it gives at the origin: foot 7 pulls with 1,508 N, the frame's margin is 64.6,
+  and it `Holds`. Floats are good to a nanometer there.
+- **What it did.** "the frame's sizes, stiffnesses or loads are too extreme to solve".
+- **How often.** At 19 of the 90 whole angles from 0° to 89°. At none with its own weight, with
+  resting feet, or with y at 815,000 or 2,500,000.
+
+### More known gaps that could hurt, for the owner to decide
+README.md names each of these, but doesn't say that the order of the feet can matter.
+- **A frame that's far from buckling can give way.** `Scaffold::new(2, 3, Bracing::Diagonal)`, with
+  factors of 0.9, 0, 0, -0.5, 0.5 and 0.61, gives way at a frame margin of 302, so it `Fails`. With
+  0.60 or 0.62 for the last factor, it `Holds`, and no usage is above 0.19.
+- **The order of the feet can decide the answer.** Take `Scaffold::new(4, 3, Bracing::Cross)`, with
+  every `scissor` and `roll` at 1e3, and factors of 0.9, 0, 0, -1, -3 and 0.5. It gets a report with a
+  frame margin of 26.9, but `LiftsOff` if `frame.feet` is reversed. In one other frame, reversing them
+  turned `Holds` into giving way.
+- **Rounding to millimeters hides a free swing.** Three 4.3 m posts stand 1.5 m apart in a line, on
+  anchored pins, with two ledgers in their plane and no ties. Along x, that's `Loose`. Turned about z,
+  with coordinates rounded to a millimeter, it gets a report at 58 of 90 angles. Under its own weight,
+  the frame's margin is then below 0.0001, but nothing says where it's loose, and at 17°
+  `weakest_pole` has a margin of 279.
+
+### What else was tried, from Rust, on a release build
+- 5,000 drawn towers, birdcages and single rows, some with rakers, on sole poles or hung from ties.
+  Each was solved again turned, in map coordinates, with its poles end for end, with its feet in
+  reverse, and on a finer mesh. Turning and moving changed nothing by more than 2%. The others did
+  in 16, all of which had feet that let go.
+- 30,000 such frames, less those with a settlement, and 46,000 combinations on `Scaffold`. None got a
+  panic, `Unsettled` or `IllConditioned`.
+- 400 calls on four threads gave identical reports, and memory stayed level.
+- A birdcage of 405 poles and 2,700 lashings took 3.5 s for one combination. Uplift on 30 bays took
+  2 s at most. Lashings of up to 1e18 N/m moved one scaffold's margin by under 0.1%.

@@ -1,0 +1,93 @@
+//! The owner's scaffolds that stand on few feet, or on ground that has moved.
+
+use designer::{Bracing, Scaffold};
+use stet_bamboo::{solve, Contact, FramePart, Load, LoadCase, Outcome, Report, Term, Verdict};
+
+const OWN_WEIGHT: [f64; 6] = [1.0, 0.0, 0.0, 0.0, 0.0, 0.0];
+
+/// Solves one combination, whose factors are in the order of `COMBINATIONS`. Each settlement is a
+/// foot, a distance and a factor, and has a load case of its own.
+fn report(scaffold: &Scaffold, factors: [f64; 6], settlements: &[(usize, f64, f64)]) -> Report {
+    let mut loading = scaffold.loading();
+    loading.combinations.truncate(1);
+    let combination = &mut loading.combinations[0];
+    combination.own_weight = factors[0];
+    for term in &mut combination.terms {
+        term.factor = factors[term.case + 1];
+    }
+    for &(foot, distance, factor) in settlements {
+        combination.terms.push(Term { case: loading.cases.len(), factor });
+        loading.cases.push(LoadCase { loads: vec![Load::Settlement { foot, distance }] });
+    }
+    solve(&scaffold.frame, &loading).unwrap_or_else(|problem| panic!("{problem}"))
+}
+
+#[track_caller]
+fn assert_close(actual: f64, expected: f64) {
+    assert!((actual - expected).abs() <= 0.01 * expected.abs(), "{actual} isn't {expected}");
+}
+
+/// These feet are planted, and the rest are lifted.
+#[track_caller]
+fn assert_on(outcome: &Outcome, feet: &[usize]) {
+    let contact = |foot| if feet.contains(&foot) { Contact::Planted } else { Contact::Lifted };
+    assert_eq!(outcome.contacts, (0..outcome.contacts.len()).map(contact).collect::<Vec<_>>());
+}
+
+/// The same, and they push so hard to 1% or 1 N.
+#[track_caller]
+fn assert_pushes(outcome: &Outcome, feet: &[usize], pushes: &[f64]) {
+    assert_on(outcome, feet);
+    for (&foot, &push) in feet.iter().zip(pushes) {
+        let found = outcome.response.feet[foot].force.z;
+        assert!((found - push).abs() <= (0.01 * push).max(1.0), "foot {foot} pushes with {found}");
+    }
+}
+
+#[track_caller]
+fn assert_holds(report: &Report, frame_margin: f64) {
+    assert_close(report.outcomes[0].frame_buckling.margin, frame_margin);
+    assert_eq!(report.strength.as_ref().unwrap().verdict, Verdict::Holds);
+}
+
+#[test]
+fn a_storm_leaves_four_feet_planted_and_the_ties_hold() {
+    let report = report(&Scaffold::new(6, 5, Bracing::Cross), [1.0, 0.0, 0.0, -1.5, 0.0, 1.2], &[]);
+    assert_pushes(&report.outcomes[0], &[1, 3, 4, 6], &[93.0, 97.0, 4.0, 4.6]);
+    assert_holds(&report, 43.0);
+    let ranking = report.strength.unwrap().ranking;
+    let tie = ranking.iter().find(|entry| entry.part == FramePart::Tie(4)).unwrap();
+    assert_close(tie.usage.ratio, 0.95);
+}
+
+#[test]
+fn a_small_scaffold_holds_on_one_planted_foot() {
+    let report = report(&Scaffold::new(2, 2, Bracing::Cross), [0.9, 0.0, 0.0, -0.5, 1.5, 0.5], &[]);
+    assert_on(&report.outcomes[0], &[0]);
+    assert_holds(&report, 28.0);
+}
+
+#[test]
+fn a_planted_foot_that_bears_little_can_lower_the_margin() {
+    let mut scaffold = Scaffold::new(3, 2, Bracing::None);
+    scaffold.frame.ties.remove(1);
+    let outcome = &report(&scaffold, [0.9, 0.0, 0.0, -1.5, 1.5, 0.0], &[]).outcomes[0];
+
+    // It could also rest on feet 1 and 3, or on 1, 3 and 5, but the search doesn't go there.
+    assert_pushes(outcome, &[0, 1, 5, 7], &[5.0, 275.0, 365.0, 150.0]);
+    assert_close(outcome.frame_buckling.margin, 1.13);
+}
+
+#[test]
+fn a_stiff_scaffold_holds_on_the_three_feet_that_uneven_ground_leaves_it() {
+    let mut scaffold = Scaffold::new(2, 3, Bracing::Cross);
+    scaffold.frame.ties.clear();
+    for lashing in &mut scaffold.frame.lashings {
+        (lashing.scissor, lashing.roll) = (5e3, 5e3);
+    }
+    let sinks = [0.04, 0.01, 0.0, 0.01, 0.045, 0.045];
+    let settlements: Vec<_> = (0..6).map(|foot| (foot, sinks[foot], 1.0)).collect();
+    let report = report(&scaffold, OWN_WEIGHT, &settlements);
+    assert_pushes(&report.outcomes[0], &[1, 2, 3], &[33.0, 470.0, 616.0]);
+    assert_holds(&report, 5.88);
+}

@@ -1,0 +1,46 @@
+// A level pole that lies on many feet, few of which it needs. The figures are the owner's.
+
+import /bamboo { solve }
+import /src/frame { Foot, Frame, Load, Loading }
+import /src/outcome { Outcome }
+import /src/samples { at, cantilever, only, v }
+
+// Its feet are evenly spaced, from end to end.
+pub fn lying_pole(length: F64, foot_count: Size) -> Frame {
+  var frame = cantilever(v(length, 0, 0))
+  frame.poles[0].material.shear_modulus = 8e8
+  frame.poles[0].material.density = 750.0
+  frame.feet = List.filled_by(foot_count, i => {
+    Foot { at: at(0, length * F64(i) / F64(foot_count - 1)), stiffness: 1e10, rocking: 1.0 }
+  })
+
+  frame
+}
+
+pub fn with_own_weight(loads: [Load]) -> Loading {
+  var loading = only(loads)
+  loading.combinations[0].own_weight = 1.0
+  loading
+}
+
+// These feet are planted, and push so hard to 1% or 1 N. The rest are lifted.
+fn expect_on(outcome: Outcome, pushes: [(Size, F64)]) {
+  for foot, contact in outcome.contacts {
+    expect contact == if pushes.any(each => each.0 == foot) { :planted } else { :lifted }
+  }
+
+  for (foot, push) in pushes {
+    expect outcome.response.feet[foot].force.z.is_near(push, max(0.01 * push, 1.0))
+  }
+}
+
+test "a foot that bears little stays planted, when nothing pushes it sideways" {
+  loading = with_own_weight([:point(at(0, 0.5), v(0, 0, -5000))])
+  expect_on(solve(lying_pole(4, 13), loading).outcomes[0], [(1, 2373.0), (2, 2671.0), (12, 8.6)])
+}
+
+test "a pole rests on its middle feet, however far the ground has sunk from each end" {
+  sinks = [0.005, 0.01, 0.015, 0.02, 0.025, 0.03, 0.04, 0.05]
+  loading = with_own_weight([:settlement(0, each(sinks)), :settlement(3, each(sinks))])
+  expect_on(solve(lying_pole(4.5, 4), loading).outcomes[0], [(1, 29.9), (2, 29.9)])
+}

@@ -100,7 +100,7 @@ fn near_buckling(
 fn largest(vectors: [Vector]) -> F64 { vectors.map(each => each.length()).max() else 0.0 }
 
 // Whether no resting foot is held down, and none has sunk into the ground.
-fn is_at_rest(frame: Frame, plain: PlainFrame, contacts: [Contact], slack: F64) -> Bool {
+pub fn is_at_rest(frame: Frame, plain: PlainFrame, contacts: [Contact], slack: F64) -> Bool {
   for i, foot in frame.feet {
     rise = plain.deflection(foot.at.pole, plain.station_of(foot.at)).z + plain.sunk[i]
     if not foot.is_anchored and (if contacts[i] is :lifted { -rise } else { rise }) > slack {

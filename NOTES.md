@@ -19,6 +19,9 @@ None.
 10. With no settlement, every answer is as it was before there were settlements, and comes as fast.
 11. If the ground sinks equally under every foot of a frame that has no ties, the frame just goes
     down with it, and no force or margin changes by more than rounding.
+12. No foot is said to slide, in a report or when I'm told that the frame lifts off, if the frame
+    would rest with the same feet down and all of them planted. It rests if it isn't loose, the
+    ground pulls on no resting foot, and every lifted foot is clear of its ground.
 
 ## Other rules
 

@@ -3,11 +3,12 @@
 
 import ./src/balance { is_balanced, only_anchors_pull }
 import ./src/connectors { Connectors }
-import ./src/contact { LiftOff, Unsettled, is_standing, is_true_of }
+import ./src/contact { LiftOff, Unsettled, is_standing, is_true_of, slides_only_if_it_must }
 import ./src/flaws { Flaw, validate }
 import ./src/frame { Frame, Loading }
 import ./src/judgment { covers_all, has_no_limits, has_right_verdict, is_in, is_limited }
 import ./src/judgment { is_ranking, lists_the_rest, usage_in }
+import ./src/loads { MeshLoads }
 import ./src/looseness { IllConditioned, Looseness }
 import ./src/mesh { Mesh }
 import ./src/outcome {
@@ -111,6 +112,25 @@ export fn solve(frame: Frame, loading: Loading) -> Report fails Problem {
   // it has only a vertical force, which by the claim above doesn't pull.
   claim if succeeds {
     every outcome in result.outcomes { reactions_fit_contacts(frame, outcome) }
+  }
+
+  // No foot is said to slide if the frame would rest with the same feet down and all planted.
+  claim if succeeds {
+    every i, combination in loading.combinations {
+      loads = MeshLoads(frame, Mesh(frame, loading), loading, combination)
+      slides_only_if_it_must(
+        frame,
+        Mesh(frame, loading),
+        Connectors(frame),
+        result.outcomes[i].contacts,
+        loads,
+      )
+    }
+  }
+
+  claim if fails :lifts_off(i, told) {
+    loads = MeshLoads(frame, Mesh(frame, loading), loading, loading.combinations[i])
+    slides_only_if_it_must(frame, Mesh(frame, loading), Connectors(frame), told.contacts, loads)
   }
 
   // A pole's margin in a combination comes from the forces that are reported for that combination.
@@ -242,6 +262,15 @@ fn checked_outcome(
   claim if succeeds { margins_fit_forces(frame, mesh, standing.connectors, result) }
   claim if fails :lifts_off(combination, told) {
     combination == index and is_true_of(told, frame, standing.connectors)
+  }
+
+  spec loads = MeshLoads(frame, mesh, loading, loading.combinations[index])
+  claim if succeeds {
+    slides_only_if_it_must(frame, mesh, standing.connectors, result.contacts, loads)
+  }
+
+  claim if fails :lifts_off(_, told) {
+    slides_only_if_it_must(frame, mesh, standing.connectors, told.contacts, loads)
   }
 
   claim if succeeds {

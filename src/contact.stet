@@ -65,6 +65,31 @@ pub spec fn is_true_of(told: LiftOff, frame: Frame, all: Connectors) -> Bool {
     and identical(found, told.looseness)
 }
 
+// The frame is solved on just what's left of its feet, and no swing is found there.
+spec fn is_solved_on_its_feet(
+  settled: Settled,
+  frame: Frame,
+  mesh: Mesh,
+  all: Connectors,
+  from_loads: [Spring],
+) -> Bool {
+  anchors_hold(frame, settled.contacts)
+    and is_built(frame, mesh, from_loads, settled.structure)
+    and identical(settled.structure.connectors, remaining(all, settled.contacts))
+    and looseness.find(frame, settled.structure.connectors.all()) returns none
+}
+
+// If a foot slides, the frame isn't found to rest with the same feet down and all of them planted.
+pub spec fn slides_only_if_it_must(
+  frame: Frame,
+  mesh: Mesh,
+  all: Connectors,
+  contacts: [Contact],
+  loads: MeshLoads,
+) -> Bool {
+  not contacts.has(:sliding) or resting_planted(frame, mesh, all, contacts, loads) is none
+}
+
 // A pull that's less than this share of all the loads is rounding error.
 const least_pull = 1e-7
 
@@ -86,6 +111,62 @@ const float_digits = 16
 // tethers.
 const swing_rounds = 8
 
+// Finds the feet that are reported. `standing` is the frame with every foot planted.
+pub fn come_to_rest(
+  frame: Frame,
+  mesh: Mesh,
+  standing: Frozen<Structure>,
+  loads: MeshLoads,
+) -> Settled {
+  proved require is_standing(frame, mesh, standing)
+
+  claim if succeeds {
+    is_solved_on_its_feet(result, frame, mesh, standing.connectors, [])
+      and slides_only_if_it_must(frame, mesh, standing.connectors, result.contacts, loads)
+  }
+
+  claim if fails LiftOff(told) {
+    is_true_of(told, frame, standing.connectors)
+      and slides_only_if_it_must(frame, mesh, standing.connectors, told.contacts, loads)
+  }
+
+  // The search takes the grip from any foot that lifts often, though other feet may be the cause.
+  planted = List.filled(frame.feet.size, Contact.planted)
+  found = settle(frame, mesh, standing, planted, [], loads) catch LiftOff(told) {
+    if not told.contacts.has(:sliding) { fail told }
+    return resting_planted(frame, mesh, standing.connectors, told.contacts, loads) else fail told
+  }
+
+  if not found.contacts.has(:sliding) { return found }
+  resting_planted(frame, mesh, standing.connectors, found.contacts, loads) else found
+}
+
+// Plants every foot that isn't lifted. Returns none if the frame doesn't rest so, or can't be
+// solved.
+fn resting_planted(
+  frame: Frame,
+  mesh: Mesh,
+  all: Connectors,
+  given: [Contact],
+  loads: MeshLoads,
+) -> Settled? {
+  claim if anchors_hold(frame, given) and result is some(settled) {
+    is_solved_on_its_feet(settled, frame, mesh, all, []) and not settled.contacts.has(:sliding)
+  }
+
+  contacts = given.map(contact => if contact is :sliding { Contact.planted } else { contact })
+  left = remaining(all, contacts)
+  {
+    if looseness.find(frame, left.all()) is not none { return none }
+    structure = Frozen.of(Structure(frame, mesh, left, []))
+    motion = structure.solve(loads)
+    if not wrong_feet(frame, contacts, loads, motion).is_empty() { return none }
+    Settled { contacts, structure, motion }
+  } catch IllConditioned(_) {
+    none
+  }
+}
+
 // `standing` is the frame with every foot planted, and the search begins with the feet as in
 // `start`. `from_loads` is any stiffness that the frame gains or loses from its forces.
 pub fn settle(
@@ -98,12 +179,8 @@ pub fn settle(
 ) -> Settled {
   proved require is_standing(frame, mesh, standing), anchors_hold(frame, start)
 
-  // The frame is solved on just what's left of its feet, and only if no swing is found there.
   claim if succeeds {
-    anchors_hold(frame, result.contacts)
-      and is_built(frame, mesh, from_loads, result.structure)
-      and identical(result.structure.connectors, remaining(standing.connectors, result.contacts))
-      and looseness.find(frame, result.structure.connectors.all()) is none
+    is_solved_on_its_feet(result, frame, mesh, standing.connectors, from_loads)
   }
 
   claim if fails LiftOff(told) { is_true_of(told, frame, standing.connectors) }
@@ -112,10 +189,7 @@ pub fn settle(
   var lift_counts = List.filled(frame.feet.size, 0)
   var footing = footing_on(frame, mesh, standing, contacts, from_loads, loads)
   var landing: Size? = none
-
-  // It's a tenth of the pull that the finished answer is checked against.
   load_size = total_force(loads.at_nodes)
-  tolerance = least_pull * load_size + loads.ground.rounding(frame) / 10.0
 
   // Each foot's vertical spring, as if it were planted.
   props = standing.connectors.feet.map(foot => springs_of(frame, mesh, foot)[0])
@@ -136,10 +210,7 @@ pub fn settle(
 
     structure = footing.structure
     motion = structure.solve(loads)
-    var wrong = resting_feet(frame).filter(foot => {
-      is_wrong(contacts[foot], props[foot].stiffness * motion.clearances[foot], tolerance)
-    })
-
+    var wrong = wrong_feet(frame, contacts, loads, motion)
     if landing.take() is some(foot) { wrong = [foot] }
 
     // On uneven ground, the tethers may be all that keeps a foot from crossing the gap under it.
@@ -290,6 +361,17 @@ fn first_across_gap(
   })
 
   falling.min_by(foot => motion.clearances[foot] / -springs[foot][0].gauge.reading(swing))
+}
+
+// Returns the resting feet that the ground pulls on, and the lifted ones that have sunk into it.
+fn wrong_feet(frame: Frame, contacts: [Contact], loads: MeshLoads, motion: Motion) -> List<Size> {
+  claim every foot in result { foot < frame.feet.size and not frame.feet[foot].is_anchored }
+
+  // It's a tenth of the pull that the finished answer is checked against.
+  tolerance = least_pull * total_force(loads.at_nodes) + loads.ground.rounding(frame) / 10.0
+  resting_feet(frame).filter(foot => {
+    is_wrong(contacts[foot], frame.feet[foot].stiffness * motion.clearances[foot], tolerance)
+  })
 }
 
 // `pull` is how hard the ground would pull the foot down, if it were attached where the foot is

@@ -2,7 +2,8 @@
 
 import ./connectors { Connectors }
 import ./contact {
-  Contact, LiftOff, Settled, anchors_hold, is_standing, is_true_of, remaining, settle,
+  Contact, LiftOff, Settled, anchors_hold, come_to_rest, is_standing, is_true_of, remaining,
+  slides_only_if_it_must,
 }
 import ./frame { Combination, Frame, Loading }
 import ./frame_buckling { FrameBuckling, is_stable_at }
@@ -113,9 +114,17 @@ pub fn Outcome.new(
 
   claim if fails LiftOff(told) { is_true_of(told, frame, standing.connectors) }
 
+  spec on_mesh = MeshLoads(frame, mesh, loading, combination)
+  claim if succeeds {
+    slides_only_if_it_must(frame, mesh, standing.connectors, result.contacts, on_mesh)
+  }
+
+  claim if fails LiftOff(told) {
+    slides_only_if_it_must(frame, mesh, standing.connectors, told.contacts, on_mesh)
+  }
+
   loads = MeshLoads(frame, mesh, loading, combination)
-  planted = List.filled(frame.feet.size, Contact.planted)
-  Settled { contacts, structure, motion } = settle(frame, mesh, standing, planted, [], loads)
+  Settled { contacts, structure, motion } = come_to_rest(frame, mesh, standing, loads)
   response = Response(frame, mesh, structure, loads, motion)
   is_held = held_stations(frame, mesh, structure.connectors.all())
   from_loads = load_springs(frame, mesh, loading, combination, response)

@@ -50,9 +50,8 @@ test "no foot of a lying pole slides, if it would rest with the same feet plante
   var rng = random.new(seed)
   frame = lying_pole(3.0 + 5.0 * rng.float(), rng.between(4, 30))
   loading = pressed_down(edit rng, frame)
-  if told_contacts(frame, loading) is some(contacts) and contacts.has(:sliding) {
-    expect not rests_on(frame, loading, all_planted(contacts))
-  }
+  contacts = told_contacts(frame, loading) else return
+  expect not (contacts.has(:sliding) and rests_on(frame, loading, all_planted(contacts)))
 }
 
 test "nor does a foot of a lattice frame, under loads in any direction" (seed: u32) {

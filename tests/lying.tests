@@ -44,3 +44,13 @@ test "a pole rests on its middle feet, however far the ground has sunk from each
   loading = with_own_weight([:settlement(0, each(sinks)), :settlement(3, each(sinks))])
   expect_on(solve(lying_pole(4.5, 4), loading).outcomes[0], [(1, 29.9), (2, 29.9)])
 }
+
+test "a weightless pole goes down with all of its feet, if one's distance comes in two parts" {
+  ends: List<Load> = [:settlement(0, 0.01), :settlement(2, 0.01)]
+  in_parts = only(ends + [:settlement(1, 0.001), :settlement(1, 0.009)])
+  expect_on(solve(lying_pole(4, 3), in_parts).outcomes[0], [(0, 0.0), (1, 0.0), (2, 0.0)])
+
+  // A thousandth of a millimeter is a real difference.
+  further = only(ends + [:settlement(1, 0.010001)])
+  expect_on(solve(lying_pole(4, 3), further).outcomes[0], [(0, 0.0), (2, 0.0)])
+}

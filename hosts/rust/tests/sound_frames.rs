@@ -91,3 +91,19 @@ fn a_stiff_scaffold_holds_on_the_three_feet_that_uneven_ground_leaves_it() {
     assert_pushes(&report.outcomes[0], &[1, 2, 3], &[33.0, 470.0, 616.0]);
     assert_holds(&report, 5.88);
 }
+
+#[test]
+fn a_weightless_scaffold_just_goes_down_however_a_foots_distance_is_given() {
+    let mut scaffold = Scaffold::new(6, 6, Bracing::Cross);
+    scaffold.frame.ties.clear();
+    let feet: Vec<usize> = (0..14).collect();
+    for parts in [vec![(3, 0.001, 1.0), (3, 0.009, 1.0)], vec![(3, 0.1, 0.1)]] {
+        let others = feet.iter().filter(|&&foot| foot != 3).map(|&foot| (foot, 0.01, 1.0));
+        let settlements: Vec<_> = others.chain(parts).collect();
+        let outcome = &report(&scaffold, [0.0; 6], &settlements).outcomes[0];
+        assert_pushes(outcome, &feet, &[0.0; 14]);
+        for station in outcome.response.poles.iter().flat_map(|pole| &pole.stations) {
+            assert_close(station.deflection.z, -0.01);
+        }
+    }
+}

@@ -2,11 +2,12 @@
 
 import random
 import /bamboo { solve }
-import /src/frame { Load, LoadCase, Loading, Term }
+import /src/frame { Combination, Load, LoadCase, Loading, Term }
 import /src/samples { v }
 import ./against_plain { expect_the_same, furthest_move }
 import ./any_strength { add_limits, any_frame }
 import ./crooked { add_settlements, any_loading }
+import ./lying { lying_pole }
 
 fn in_every_combination(take given: Loading, take loads: List<Load>, factor: F64) -> Loading {
   var loading = given
@@ -82,4 +83,62 @@ test "a frame with no ties just goes down with ground that sinks equally" (seed:
   for i, entry in was.ranking {
     expect now.ranking[i].usage.ratio.is_near(entry.usage.ratio, 1e-7 * (1.0 + entry.usage.ratio))
   }
+}
+
+// Sinks a foot by whole micrometers, in up to 30 parts with their own factors. Written as decimals,
+// they add up exactly, though they may all but cancel.
+fn sunk_in_parts(
+  edit rng: random.Rng,
+  take given: Loading,
+  foot: Size,
+  micrometers: Int,
+) -> Loading {
+  var loading = given, nanometers_left = 1000 * micrometers
+  for _ in 0..rng.below(30) {
+    (part, hundredths) = (rng.between(-9, 9) * 10.pow(rng.below(7)), rng.between(-300, 300))
+    load = Load.settlement(foot, F64(part) / 1e6)
+    loading = in_every_combination(loading, [load], F64(hundredths) / 100.0)
+    nanometers_left -= 10 * part * hundredths
+  }
+
+  in_every_combination(loading, [:settlement(foot, F64(nanometers_left) / 1e8)], 0.1)
+}
+
+// Sinks each foot by its own distance, in micrometers, with no other load. Returns that given
+// whole, and in parts.
+fn whole_and_split(edit rng: random.Rng, sinks: [Int]) -> (Loading, Loading) {
+  idle = Loading { cases: [], combinations: [Combination { own_weight: 0.0, terms: [] }] }
+  loads = List.filled_by(sinks.size, foot => Load.settlement(foot, F64(sinks[foot]) / 1e6))
+  var split = copy idle
+  for foot, sink in sinks { split = sunk_in_parts(edit rng, split, foot, sink) }
+  (in_every_combination(idle, loads, 1.0), split)
+}
+
+test "a weightless frame with no ties just goes down, however each distance is split" (seed: u32) {
+  var rng = random.new(seed)
+  var frame = crooked.crooked_frame(edit rng)
+  frame.ties.clear()
+  for edit foot in frame.feet { foot.is_anchored = rng.chance(0.3) }
+  sink = rng.between(-9, 9) * 10.pow(rng.below(9))
+  (_, split) = whole_and_split(edit rng, List.filled(frame.feet.size, sink))
+  outcome = solve(frame, split).outcomes[0]
+  expect outcome.contacts.all(contact => contact is :planted)
+  expect outcome.response.feet.all(foot => foot.force == v(0, 0, 0))
+  for station in outcome.response.poles.flat_map(pole => pole.stations) {
+    expect (station.deflection - v(0, 0, -F64(sink) / 1e6)).length() < 1e-12
+  }
+}
+
+test "just the feet that sink a micrometer further lift, however each distance is split" (
+  seed: u32,
+) {
+  var rng = random.new(seed)
+  frame = lying_pole(4, rng.between(3, 8))
+
+  // The ends stay on the higher ground.
+  level = rng.between(-9, 9) * 10.pow(rng.below(7))
+  var sinks = List.filled(frame.feet.size, level)
+  for edit sink in sinks[1..frame.feet.size - 1] { sink += rng.below(2) }
+  (whole, split) = whole_and_split(edit rng, sinks)
+  expect solve(frame, split).outcomes[0].contacts == solve(frame, whole).outcomes[0].contacts
 }

@@ -18,7 +18,8 @@ None.
 9. Valid limits never change a deflection, force, contact or margin.
 10. With no settlement, every answer is as it was before there were settlements, and comes as fast.
 11. If the ground sinks equally under every foot of a frame that has no ties, the frame just goes
-    down with it, and no force or margin changes by more than rounding.
+    down with it, and no force or margin changes by more than rounding. That's so however I split
+    each distance among loads and factors.
 12. No foot is said to slide, in a report or when I'm told that the frame lifts off, if the frame
     would rest with the same feet down and all of them planted. It rests if it isn't loose, the
     ground pulls on no resting foot, and every lifted foot is clear of its ground.
@@ -58,6 +59,8 @@ None.
 - A settlement is a load that sinks the ground under one foot, anchored or resting, straight down. A
   negative one heaves. The foot follows through its own stiffness, and the wall stays where it is.
 - A combination's factor multiplies it, and those of one foot add up. It may be the only load.
+- Distances that differ only by the rounding of their sums and factors are equal, and in a tied
+  frame one that differs so from zero is zero. A thousandth of a millimeter is a real difference.
 - A resting foot lifts from, and lands on, the ground where that is now. So one that the ground has
   sunk away from is reported as lifted, even if it has gone down too.
 - If uneven ground leaves a frame free to rock between lifted feet, and no load brings it down on

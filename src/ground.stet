@@ -1,5 +1,6 @@
 // How far a combination's settlements sink the ground, in meters.
 
+import math
 import ./frame { Combination, Frame, Loading }
 
 pub data Ground {
@@ -10,6 +11,15 @@ pub data Ground {
   // How much further the ground sinks under each foot, in order.
   sinks: List<F64>,
 }
+
+// How far one support goes down, and how much of that may be rounding.
+type Sink { distance: F64, doubt: F64 }
+
+// That of the wall, or of a foot with no settlement.
+const unmoved = Sink { distance: 0.0, doubt: 0.0 }
+
+// Huge parts that cancel mustn't hide a real difference of a thousandth of a millimeter.
+const most_doubt = 2e-7
 
 // However far the ground moves, and however stiff the supports are, no more than this many newtons
 // are put down to rounding.
@@ -55,17 +65,44 @@ pub fn Ground.rounding(self, frame: Frame) -> F64 {
   if 0.0 <= error < most_rounding { error } else { most_rounding }
 }
 
+// Totals that differ only by rounding are made the same, so later code can compare them exactly.
 fn total_settlements(frame: Frame, loading: Loading, combination: Combination) -> List<F64> {
   claim if has_no_settlement(loading, combination) {
     every total in result { total == 0.0 }
   }
 
-  var totals = List.filled(frame.feet.size, 0.0)
+  var parts = List.filled(frame.feet.size, List<F64>())
   for term in combination.terms {
+    invariant if has_no_settlement(loading, combination) { parts.all(each => each.is_empty()) }
+
     for load in loading.cases[term.case].loads {
-      if load is :settlement(foot, distance) { totals[foot] += distance * term.factor }
+      invariant if has_no_settlement(loading, combination) { parts.all(each => each.is_empty()) }
+
+      if load is :settlement(foot, distance) { parts[foot].push(distance * term.factor) }
     }
   }
 
-  totals
+  var supports = parts.map(of_foot => sum_of(of_foot))
+  if not frame.ties.is_empty() { supports.push(unmoved) }
+  supports[..frame.feet.size].map(foot => surest_equal(foot, supports).distance)
+}
+
+fn sum_of(parts: [F64]) -> Sink {
+  claim if parts.is_empty() { result == unmoved }
+
+  if parts.is_empty() { return unmoved }
+
+  // A part is rounded with its distance and its factor, and so is each step of a caller's own sum.
+  distance = math.exact_sum(parts)
+  error = F64(parts.size + 2) * F64.epsilon() * math.sum_of(parts, part => part.abs())
+  Sink { distance, doubt: min(error, most_doubt + 2.0 * F64.epsilon() * distance.abs()) }
+}
+
+// Of the sinks that differ from this one only by rounding, returns the one that's least in doubt.
+fn surest_equal(own: Sink, all: [Sink]) -> Sink {
+  claim if own == unmoved { result == unmoved }
+
+  if own.doubt == 0.0 { return own }
+  equals = all.filter(other => (other.distance - own.distance).abs() < other.doubt + own.doubt)
+  equals.min_by(other => other.doubt) else own
 }

@@ -1,7 +1,8 @@
 //! The owner's scaffolds that stand on few feet, or on ground that has moved.
 
-use designer::{Bracing, Scaffold};
-use stet_bamboo::{solve, Contact, FramePart, Load, LoadCase, Outcome, Report, Term, Verdict};
+use designer::{vector, Bracing, Scaffold};
+use stet_bamboo::{solve, Contact, FramePart, Outcome, Report, Verdict};
+use stet_bamboo::{Load, LoadCase, Term, Vector};
 
 const OWN_WEIGHT: [f64; 6] = [1.0, 0.0, 0.0, 0.0, 0.0, 0.0];
 
@@ -105,5 +106,30 @@ fn a_weightless_scaffold_just_goes_down_however_a_foots_distance_is_given() {
         for station in outcome.response.poles.iter().flat_map(|pole| &pole.stations) {
             assert_close(station.deflection.z, -0.01);
         }
+    }
+}
+
+#[test]
+fn an_anchored_scaffold_follows_a_settlement_at_any_angle_on_the_map() {
+    for degrees in 0..90 {
+        let (sin, cos) = f64::from(degrees).to_radians().sin_cos();
+        let turned = |p: &Vector| vector(p.x * cos - p.y * sin, p.x * sin + p.y * cos, p.z);
+        let moved = |p: Vector| vector(p.x + 500_000.0, p.y + 5_400_000.0, p.z);
+        let mut scaffold = Scaffold::new(6, 6, Bracing::Cross);
+        for pole in &mut scaffold.frame.poles {
+            (pole.butt, pole.tip) = (moved(turned(&pole.butt)), moved(turned(&pole.tip)));
+        }
+        for tie in &mut scaffold.frame.ties {
+            tie.toward = turned(&tie.toward);
+        }
+        for foot in &mut scaffold.frame.feet {
+            foot.is_anchored = true;
+        }
+
+        let report = report(&scaffold, [0.0; 6], &[(7, 0.005, 1.0)]);
+        let foot = &report.outcomes[0].response.feet[7];
+        assert_close(foot.force.z, -1508.0);
+        assert_eq!(foot.point, scaffold.frame.poles[7].butt);
+        assert_holds(&report, 64.6);
     }
 }

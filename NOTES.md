@@ -49,6 +49,8 @@ None.
 - Poles that meet at less than about 6° are lapped: they roll about the line between them, and
   scissor about both other axes. With no roll stiffness, a lap also hinges out of its poles' plane,
   unless they're parallel to some millionths.
+- Where a frame is on the map changes only the points in its report, once its own coordinates have
+  been rounded to floats.
 - Poles are joined only by lashings, even where their ends coincide.
 - A lashing's two spots can't be more than twice the two poles' diameters apart.
 - A spot may be a millionth of its pole's length past an end.

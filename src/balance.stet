@@ -3,7 +3,7 @@
 
 import ./frame { Combination, Frame, Load, Loading, Pole, Vector, zero }
 import ./ground { Ground }
-import ./response { Action, Response, has_finite_forces }
+import ./response { Response, has_finite_forces }
 
 // What's left over may be this share of all the loads' sizes added up, plus any rounding that comes
 // from uneven ground. For moments, that's multiplied by the frame's reach.
@@ -29,7 +29,7 @@ pub fn is_balanced(
   for i, reaction in reactions {
     invariant if total.force.is_finite() { has_finite_forces(reactions[..i]) }
 
-    total.add_action(reaction)
+    total.add_action(frame.poles[spots[i].pole], spots[i].along, reaction.force, reaction.moment)
   }
 
   allowed = tolerance * total.load_size + Ground(frame, loading, combination).rounding(frame)
@@ -80,13 +80,13 @@ fn reach(frame: Frame, from: Vector) -> F64 {
   furthest
 }
 
-fn Total.add_action(edit self, action: Action) {
-  @force += action.force
-  @moment += action.moment + (action.point - @about).cross(action.force)
+fn Total.add_action(edit self, pole: Pole, along: F64, force: Vector, moment: Vector) {
+  @force += force
+  @moment += moment + pole.offset_at(along, @about).cross(force)
 }
 
-fn Total.add_force(edit self, point: Vector, force: Vector) {
-  @add_action(Action { point, force, moment: zero })
+fn Total.add_force(edit self, pole: Pole, along: F64, force: Vector) {
+  @add_action(pole, along, force, zero)
   @load_size += force.length()
 }
 
@@ -95,15 +95,15 @@ fn Total.add_weight(edit self, pole: Pole, factor: F64) {
   for (share, weight) in [(0.0, 1.0), (0.5, 4.0), (1.0, 1.0)] {
     along = share * pole.length()
     force = pole.weight_at(along) * (factor * pole.length() * weight / 6.0)
-    @add_force(pole.point_at(along), force)
+    @add_force(pole, along, force)
   }
 }
 
 fn Total.add_load(edit self, frame: Frame, load: Load, factor: F64) {
   match load {
-    :point(at, force) => @add_force(frame.point_at(at), force * factor)
+    :point(at, force) => @add_force(frame.poles[at.pole], at.along, force * factor)
     :line(pole, from, to, per_meter) => {
-      @add_force(frame.poles[pole].point_at((from + to) / 2.0), per_meter * ((to - from) * factor))
+      @add_force(frame.poles[pole], (from + to) / 2.0, per_meter * ((to - from) * factor))
     }
     // The forces that it causes are all among the reactions.
     :settlement(_, _) => {}

@@ -1,4 +1,5 @@
 import ./frame { Section }
+import ./response { Action }
 import ./samples { at, cantilever, multiples_of, v }
 
 const post = cantilever(v(0, 0, 2))

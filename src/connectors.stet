@@ -12,12 +12,19 @@ pub type Movement = shift | turn
 pub data Restraint { movement: Movement, axis: Vector, stiffness: F64 }
 
 // Joins the first spot to the second, or else to the ground. A restraint's stiffness may be zero.
-pub data Connector { point: Vector, first: Spot, second: Spot?, restraints: List<Restraint> }
+// Its `point` is only reported, and its `offset` is that place from the first pole's butt.
+pub data Connector {
+  point: Vector,
+  offset: Vector,
+  first: Spot,
+  second: Spot?,
+  restraints: List<Restraint>,
+}
 
 // A frame's connectors, in the order of its own lists.
 pub data Connectors { lashings: List<Connector>, feet: List<Connector>, ties: List<Connector> }
 
-// The node whose motion a spot follows.
+// The node whose motion a spot follows. Its position is an offset, as a connector's is.
 pub data Node { index: Int, position: Vector }
 
 // Poles that meet at less than this sine, which is about 6°, are lapped and not crossed.
@@ -39,6 +46,7 @@ fn of_lashing(frame: Frame, lashing: Lashing) -> Connector {
 
   Connector {
     point: frame.point_at(lashing.first).mix(frame.point_at(lashing.second), 0.5),
+    offset: frame.offset_of(lashing),
     first: lashing.first,
     second: lashing.second,
     restraints: about(:shift, up, lashing.slip, lashing.slip) + turns,
@@ -99,11 +107,11 @@ pub fn Connector.springs(self, node_of: fn(Spot) -> Node) -> List<Spring> {
   first = node_of(@first)
   second = @second.map(spot => node_of(spot))
   @restraints.map(restraint => {
-    on_a = lever(restraint.movement, restraint.axis, @point - first.position)
+    on_a = lever(restraint.movement, restraint.axis, @offset - first.position)
     var gauge = Gauge { a: first.index, on_a, b: first.index, on_b: [0.0; 6] }
     if second is some(node) {
       gauge.b = node.index
-      gauge.on_b = lever(restraint.movement, -restraint.axis, @point - node.position)
+      gauge.on_b = lever(restraint.movement, -restraint.axis, @offset - node.position)
     }
 
     Spring { gauge, stiffness: restraint.stiffness }
@@ -112,7 +120,7 @@ pub fn Connector.springs(self, node_of: fn(Spot) -> Node) -> List<Spring> {
 
 // Measures how far its point goes up, whatever restraints it has. `node` is its first spot's.
 pub fn Connector.height_gauge(self, node: Node) -> Gauge {
-  on_a = lever(:shift, up, @point - node.position)
+  on_a = lever(:shift, up, @offset - node.position)
   Gauge { a: node.index, on_a, b: node.index, on_b: [0.0; 6] }
 }
 
@@ -125,7 +133,13 @@ fn lever(movement: Movement, axis: Vector, arm: Vector) -> Six {
 }
 
 fn to_ground(frame: Frame, spot: Spot, take restraints: List<Restraint>) -> Connector {
-  Connector { point: frame.point_at(spot), first: spot, second: none, restraints }
+  Connector {
+    point: frame.point_at(spot),
+    offset: frame.offset_at(spot),
+    first: spot,
+    second: none,
+    restraints,
+  }
 }
 
 // Returns a restraint on the axis, and then two that are square to it.

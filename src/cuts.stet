@@ -6,7 +6,7 @@ import ./frame { Combination, Frame, Loading, Pole, Spot, Vector, zero }
 import ./mesh { Mesh }
 import ./response { Forces, Response, Station, split }
 import ./springs { angular, six }
-import ./stiffening { connector_actions }
+import ./stiffening { PoleAction, connector_actions }
 
 // A length of a pole between two neighboring stations, on which no load begins, ends or is applied.
 pub type Stretch {
@@ -75,10 +75,10 @@ pub fn stretches_of(
   }
 
   were = connector_actions(frame, unswayed)
-  for i, (spot, action) in connector_actions(frame, swayed) {
+  for i, PoleAction { spot, arm, action } in connector_actions(frame, swayed) {
     station =
       swayed.poles[spot.pole].stations[mesh.node_of(frame, spot).index - mesh.first_node[spot.pole]]
-    (arm, was) = (action.point - frame.point_at(spot), were[i].1.force)
+    was = were[i].action.force
 
     // The arm tilts with its station, and the force along it acts on that too.
     axis = arm.normalize_or_zero()

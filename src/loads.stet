@@ -57,7 +57,7 @@ pub fn MeshLoads.new(
 
 fn MeshLoads.add_point(edit self, frame: Frame, mesh: Mesh, at: Spot, force: Vector) {
   node = mesh.node_of(frame, at)
-  arm = frame.point_at(at) - node.position
+  arm = frame.offset_at(at) - node.position
   add_at(edit @at_nodes, node.index, six(force, arm.cross(force)), 1.0)
 }
 

@@ -6,7 +6,7 @@
 
 import random
 import ./connectors { Connector, Node }
-import ./frame { Frame, Pole, Vector }
+import ./frame { Frame, Pole, Spot, Vector }
 import ./sparse { Factor, Matrix, add_scaled, part_at }
 import ./springs { Spring, angular, assemble, holding_loads, linear }
 
@@ -116,7 +116,10 @@ fn unit_springs(frame: Frame, connector: Connector) -> List<Spring> {
     }
   }
 
-  unit.springs(spot => Node { index: spot.pole, position: frame.poles[spot.pole].butt })
+  unit.springs(spot => Node {
+    index: spot.pole,
+    position: frame.offset_at(Spot { ..spot, along: 0.0 }),
+  })
 }
 
 fn move_of(frame: Frame, motion: [F64], index: Size) -> LoosePole {

@@ -49,7 +49,7 @@ pub fn Mesh.new(frame: Frame, loading: Loading) -> Mesh {
 pub fn Mesh.node_of(self, frame: Frame, spot: Spot) -> Node {
   stations = @stations[spot.pole]
   station = nearest(stations, spot.along)
-  position = frame.poles[spot.pole].point_at(stations[station])
+  position = frame.offset_at(Spot { ..spot, along: stations[station] })
   Node { index: @first_node[spot.pole] + station, position }
 }
 

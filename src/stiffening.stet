@@ -7,6 +7,9 @@ import ./mesh { Mesh }
 import ./response { Action, Response }
 import ./springs { Gauge, Spring, six, square_to }
 
+// What a connector does to one pole. `arm` leads from the pole's spot to the action's point.
+pub data PoleAction { spot: Spot, arm: Vector, action: Action }
+
 // `response` is what the combination does to the frame.
 pub fn load_springs(
   frame: Frame,
@@ -25,14 +28,14 @@ pub fn load_springs(
     }
   }
 
-  for (spot, action) in connector_actions(frame, response) {
-    springs.append(of_arms(frame, mesh, spot, action.point, action.force))
+  for PoleAction { spot, arm, action } in connector_actions(frame, response) {
+    springs.append(of_arms(frame, mesh, spot, arm, action.force))
   }
 
   for term in combination.terms {
     for load in loading.cases[term.case].loads {
       springs.append(match load {
-        :point(at, force) => of_arms(frame, mesh, at, frame.point_at(at), force * term.factor)
+        :point(at, force) => of_arms(frame, mesh, at, zero, force * term.factor)
         :line(pole, from, to, per_meter) => {
           of_line_ends(frame, mesh, pole, from, to, per_meter * term.factor)
         }
@@ -47,25 +50,37 @@ pub fn load_springs(
 }
 
 // Returns what each foot, tie and lashing does to each pole that it holds.
-pub fn connector_actions(frame: Frame, response: Response) -> List<(Spot, Action)> {
-  var actions = List<(Spot, Action)>()
-  for i, foot in frame.feet { actions.push((foot.at, response.feet[i])) }
-  for i, tie in frame.ties { actions.push((tie.at, response.ties[i])) }
+pub fn connector_actions(frame: Frame, response: Response) -> List<PoleAction> {
+  var actions = List<PoleAction>()
+  for i, foot in frame.feet {
+    actions.push(PoleAction { spot: foot.at, arm: zero, action: response.feet[i] })
+  }
+
+  for i, tie in frame.ties {
+    actions.push(PoleAction { spot: tie.at, arm: zero, action: response.ties[i] })
+  }
+
   for i, lashing in frame.lashings {
-    action = response.lashings[i]
-    opposite = Action { ..action, force: -action.force, moment: -action.moment }
-    actions.extend([(lashing.first, action), (lashing.second, opposite)])
+    on_first = response.lashings[i]
+    on_second = Action { ..on_first, force: -on_first.force, moment: -on_first.moment }
+    for (spot, action) in [(lashing.first, on_first), (lashing.second, on_second)] {
+      actions.push(PoleAction {
+        spot,
+        arm: frame.offset_of(lashing) - frame.offset_at(spot),
+        action,
+      })
+    }
   }
 
   actions
 }
 
-// A force at a point reaches its node by two rigid arms: one to its spot, and one along the pole
-// from there. Like a pole, each resists tilting by its tension times its length.
-fn of_arms(frame: Frame, mesh: Mesh, spot: Spot, point: Vector, force: Vector) -> List<Spring> {
+// A force reaches its node by two rigid arms: the `outer` one from its spot to where it acts, and
+// one along the pole. Like a pole, each resists tilting by its tension times its length.
+fn of_arms(frame: Frame, mesh: Mesh, spot: Spot, outer: Vector, force: Vector) -> List<Spring> {
   node = mesh.node_of(frame, spot)
   var springs = List<Spring>()
-  for arm in [point - frame.point_at(spot), frame.point_at(spot) - node.position] {
+  for arm in [outer, frame.offset_at(spot) - node.position] {
     axis = arm.normalize() else continue
     for side in square_to(axis) {
       gauge = Gauge { a: node.index, on_a: six(zero, side), b: node.index, on_b: [0.0; 6] }

@@ -1,9 +1,10 @@
 // A level pole that lies on many feet, few of which it needs. The figures are the owner's.
 
+import math
 import /bamboo { solve }
 import /src/frame { Foot, Frame, Load, Loading }
 import /src/outcome { Outcome }
-import /src/samples { at, cantilever, only, v }
+import /src/samples { at, cantilever, is_close, only, v }
 
 // Its feet are evenly spaced, from end to end.
 pub fn lying_pole(length: F64, foot_count: Size) -> Frame {
@@ -53,4 +54,18 @@ test "a weightless pole goes down with all of its feet, if one's distance comes 
   // A thousandth of a millimeter is a real difference.
   further = only(ends + [:settlement(1, 0.010001)])
   expect_on(solve(lying_pole(4, 3), further).outcomes[0], [(0, 0.0), (2, 0.0)])
+}
+
+test "a pole on 61 feet gets a report, whichever end its load is nearer" {
+  (along, foot, pushes) = each(
+    (2.5, 37, [2513.0, 2513.0]),
+    (1.5, 22, [2513.0, 2513.0]),
+    (3.5, 52, [2577.0, 2443.0]),
+    (0.5, 7, [2443.0, 2577.0]),
+  )
+
+  loading = with_own_weight([:point(at(0, along), v(0, 0, -5000))])
+  feet = solve(lying_pole(4, 61), loading).outcomes[0].response.feet
+  expect is_close(math.sum_of(feet, each => each.force.z), 5053.0, 0.01)
+  for i, push in pushes { expect is_close(feet[foot + i].force.z, push, 0.05) }
 }

@@ -67,3 +67,11 @@ test "nor does a foot of a lattice frame, under loads in any direction" (seed: u
     }
   }
 }
+
+test "a pole that's pressed down on many feet comes to rest, wherever its load is" (seed: u32) {
+  set_time_limit(120s)
+  var rng = random.new(seed)
+  frame = lying_pole(4, rng.between(55, 80))
+  loading = pressed_down(edit rng, frame)
+  expect rests_on(frame, loading, solve(frame, loading).outcomes[0].contacts)
+}

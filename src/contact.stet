@@ -4,6 +4,7 @@
 
 import math
 import ./connectors { Connector, Connectors, Movement, is_vertical_first }
+import ./descent { Descent }
 import ./frame { Frame, Pole }
 import ./ground { Ground }
 import ./loads { MeshLoads }
@@ -36,6 +37,10 @@ type Footing { structure: Frozen<Structure>, fall: Fall? }
 
 // A frame is `unstable` if its own forces buckle it on the feet that are left.
 type Fall = loose(Looseness) | unstable
+
+// How a search chooses among the feet that are wrong. A `quick` one mostly ends in a few rounds,
+// but on many close feet it can wander for thousands. A `steady` one takes a few for each foot.
+pub type Pace = quick | steady
 
 // The search for the feet that lift didn't end.
 pub data Unsettled {}
@@ -131,14 +136,29 @@ pub fn come_to_rest(
   }
 
   // The search takes the grip from any foot that lifts often, though other feet may be the cause.
-  planted = List.filled(frame.feet.size, Contact.planted)
-  found = settle(frame, mesh, standing, planted, [], loads) catch LiftOff(told) {
+  found = search(frame, mesh, standing, loads) catch LiftOff(told) {
     if not told.contacts.has(:sliding) { fail told }
     return resting_planted(frame, mesh, standing.connectors, told.contacts, loads) else fail told
   }
 
   if not found.contacts.has(:sliding) { return found }
   resting_planted(frame, mesh, standing.connectors, found.contacts, loads) else found
+}
+
+// Begins with every foot planted, and begins again at a steady pace if a quick one doesn't end.
+fn search(frame: Frame, mesh: Mesh, standing: Frozen<Structure>, loads: MeshLoads) -> Settled {
+  proved require is_standing(frame, mesh, standing)
+
+  claim if succeeds {
+    is_solved_on_its_feet(result, frame, mesh, standing.connectors, [])
+  }
+
+  claim if fails LiftOff(told) { is_true_of(told, frame, standing.connectors) }
+
+  planted = List.filled(frame.feet.size, Contact.planted)
+  settle(frame, mesh, standing, planted, [], loads, :quick) catch Unsettled(_) {
+    settle(frame, mesh, standing, planted, [], loads, :steady)
+  }
 }
 
 // Plants every foot that isn't lifted. Returns none if the frame doesn't rest so, or can't be
@@ -176,6 +196,7 @@ pub fn settle(
   start: [Contact],
   from_loads: [Spring],
   loads: MeshLoads,
+  pace: Pace,
 ) -> Settled {
   proved require is_standing(frame, mesh, standing), anchors_hold(frame, start)
 
@@ -189,6 +210,7 @@ pub fn settle(
   var lift_counts = List.filled(frame.feet.size, 0)
   var footing = footing_on(frame, mesh, standing, contacts, from_loads, loads)
   var landing: Size? = none
+  var descent = Descent(frame.feet.size)
   load_size = total_force(loads.at_nodes)
 
   // Each foot's vertical spring, as if it were planted.
@@ -230,6 +252,7 @@ pub fn settle(
       }
     }
 
+    if pace is :steady { wrong = [descent.step(wrong, contacts, motion.clearances)] }
     if round >= quick_rounds { wrong.truncate(1) }
 
     // Ground that drags one foot down levers others up, and with no load they'd never come back.

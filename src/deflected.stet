@@ -52,7 +52,7 @@ pub fn deflect(
   loads = MeshLoads(frame, mesh, loading, combination)
   from_loads = load_springs(frame, mesh, loading, combination, outcome.response)
   Settled { contacts, structure, motion } = settle(
-    frame, mesh, standing, outcome.contacts, from_loads, loads,
+    frame, mesh, standing, outcome.contacts, from_loads, loads, :quick,
   ) catch _ {
     return none
   }

@@ -70,13 +70,18 @@ Read `report.worst` first: the whole frame often sways long before its `weakest_
 | `LiftsOff` | The same, once a combination has lifted some feet or set them sliding. It names those too, and `contacts` says which did what. |
 | `Unsettled`, `IllConditioned` | No answer could be trusted, as when stiffnesses are absurdly far apart. |
 
+A frame may be able to rest on more than one set of feet, and `solve` doesn't try every set. The
+order in which you list the feet can then change the margins and the verdict, or whether the frame
+lifts off.
+
 ### Settlement
 
 `Load::Settlement { foot: 7, distance: 0.005 }` sinks the ground under `frame.feet[7]` by 5 mm, and
 a negative distance heaves it. It goes in a load case like any other load, so a combination's factor
 multiplies it, and it grows with a margin. An anchored foot is dragged down. A resting one follows
 only while it's pressed, and is otherwise `Lifted`. The wall stays put. Deflections and movement are
-measured from where you drew the frame, so they include the sinking.
+measured from where you drew the frame, so they include the sinking. Distances that differ only by
+the rounding of their sums and factors are equal.
 
 ### Strength
 
@@ -119,9 +124,7 @@ The proofs are about calls that return a report or a problem. None says that a s
 report, or that a call can't panic. They also take as given the mesh and the springs that are made
 from your input, and what a settlement does to the frame. All of those are only tested.
 
-So are two searches: the one for a free swing, and the one for the feet that lift or slide. The
-second can take the grip from feet that should keep it, and so give `LiftsOff` for a frame that
-stands. REVIEWS.md has examples.
+So are two searches: the one for a free swing, and the one for the feet that lift or slide.
 
 ### Proved
 - **Input** is refused as `Invalid` just when it breaks a rule in src/sense.stet. Which part gets
@@ -163,6 +166,9 @@ It's proved that no report skips these checks. Their own sums and factoring are 
 - A settlement adds nothing to that total. If it moves one support against another, both checks
   allow up to 1 mN more for rounding, and otherwise nothing more. For the check of pull, it's proved
   that the allowance is at most 1 mN, and that there's none without a settlement.
+- Before a foot is said to slide, in `report.outcomes` or in `LiftsOff`, the frame is tried with the
+  same feet down and all of them planted, and isn't found to rest so. That this trial finds a rest
+  whenever there is one is only tested. The deflected frame has no such trial.
 - The meshed frame is still stable at the margin that's given for it, under that combination's own
   axial forces and on the feet that are left, so that margin isn't a higher mode's. An infinite one is
   checked at a billion, unless nothing is in compression. That a margin isn't too low is only
@@ -178,6 +184,13 @@ It's proved that no report skips these checks. Their own sums and factoring are 
   - One of zero changes no report and no refusal.
   - If the ground sinks equally under a frame with no ties, its deflections go down by that much,
     the rest of its outcome is exactly the same, and its parts' usages change only by rounding.
+  - With each distance split among drawn loads and factors, a weightless frame still just goes down,
+    and a thousandth of a millimeter more still lifts a foot.
+- **Sliding,** against the dense calculation, on drawn frames and poles that lie on up to 30 feet.
+  Where a foot slides, the frame wouldn't rest with the same feet all planted.
+- **Coming to rest on many feet,** against the dense calculation, on drawn poles with up to 80.
+- **Map coordinates,** on drawn frames up to 10,000 km out. The report or the refusal is exactly
+  that of the same shape at the origin, but for its points.
 - **The deflected frame,** against the textbook's beam-columns, and against the dense calculation on
   drawn frames with margins down to 1.05. Forces in lashings, feet and ties agree to 0.01% of the
   largest, and moments in poles to 1%.
@@ -225,6 +238,7 @@ another structural program or a real scaffold.
   clamped span's is, the sway is understated by about 1% at a margin of 2, and 8% at 1.1.
 - The search for feet is slow if uplift all but cancels the weight of a long frame. One such
   combination took 5 s with 30 bays, and two minutes with 100. So it is if many different settlements
-  are a weightless frame's only load, which took 11 s with 30 bays.
+  are a weightless frame's only load, which took 11 s with 30 bays. A pole that lies on many close
+  feet took up to 1 s with 130 of them, and 16 s with 800.
 - A frame that's nearly loose may get a report with huge deflections, or `IllConditioned`.
 - Lashings of 1e14 N/m or more can cost the frame's margin a few percent in rounding.

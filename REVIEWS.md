@@ -1,5 +1,7 @@
 # Reviews
 
+Bugs 1 to 5 below have since been fixed, and their inputs are tests.
+
 ## 2027-01-07, at b76d315, after settlements
 
 Two bugs. Both refuse a frame that stands. Unless it says otherwise, a pole is 80 mm across with an

@@ -76,8 +76,6 @@ fn total_settlements(frame: Frame, loading: Loading, combination: Combination) -
     invariant if has_no_settlement(loading, combination) { parts.all(each => each.is_empty()) }
 
     for load in loading.cases[term.case].loads {
-      invariant if has_no_settlement(loading, combination) { parts.all(each => each.is_empty()) }
-
       if load is :settlement(foot, distance) { parts[foot].push(distance * term.factor) }
     }
   }

@@ -16,7 +16,8 @@ None.
    give way or pass a limit.
 8. No part is used more, in any combination that stands, than the ranking says.
 9. Valid limits never change a deflection, force, contact or margin.
-10. With no settlement, every answer is as it was before there were settlements, and comes as fast.
+10. With no settlement, every answer is as it would be if there were no such load, and comes as
+    fast.
 11. If the ground sinks equally under every foot of a frame that has no ties, the frame just goes
     down with it, and no force or margin changes by more than rounding. That's so however I split
     each distance among loads and factors.
@@ -32,7 +33,8 @@ None.
 - Only axial forces count toward the frame's margin, so a bracket or a beam never rolls over.
 - The ground can't hold a foot down unless it's anchored. Any other foot keeps all its grip and its
   rocking stiffness until it's pulled, even if it bears nothing, and then it lifts.
-- The search for the feet that let go follows one path, and doesn't try every set of them.
+- The search for the feet that let go follows one path, and a second only if the first doesn't end.
+  It doesn't try every set of them.
 - Every tie both pulls and pushes, as a wire with a strut beside it does.
 - A span of a pole ends at a lashing, at a planted foot, or where ties hold it in two directions, of
   which a sliding foot may give one. It's judged by its thinnest section and its greatest
@@ -45,7 +47,7 @@ None.
 - If one combination lifts the frame loose, no combination gets margins. The first such is named,
   with every foot that has lifted or is sliding.
 - If a resting foot's grip keeps lifting it and it sinks without, it's reported as sliding, and only
-  holds the pole up.
+  holds the pole up. Sliding feet get their grip back all together by rule 12, or not at all.
 - Poles that meet at less than about 6° are lapped: they roll about the line between them, and
   scissor about both other axes. With no roll stiffness, a lap also hinges out of its poles' plane,
   unless they're parallel to some millionths.

@@ -1,8 +1,5 @@
 # Notes
 
-## Open questions
-None.
-
 ## Rules that must always hold
 1. The supports balance the loads I put on, in force and in moment, in every combination.
 2. When I'm told the weakest pole and the combination that governs it, no pole is closer to
@@ -16,14 +13,17 @@ None.
    give way or pass a limit.
 8. No part is used more, in any combination that stands, than the ranking says.
 9. Valid limits never change a deflection, force, contact or margin.
-10. With no settlement, every answer is as it would be if there were no such load, and comes as
-    fast.
-11. If the ground sinks equally under every foot of a frame that has no ties, the frame just goes
-    down with it, and no force or margin changes by more than rounding. That's so however I split
-    each distance among loads and factors.
-12. No foot is said to slide, in a report or when I'm told that the frame lifts off, if the frame
-    would rest with the same feet down and all of them planted. It rests if it isn't loose, the
-    ground pulls on no resting foot, and every lifted foot is clear of its ground.
+10. If the ground sinks equally under every foot of a frame that has no ties, the frame just goes
+    down with it, and no force or margin changes by more than rounding. In any frame, distances that
+    differ only by the rounding of their sums and factors are equal, however I split them among
+    loads and factors. In a tied frame, one that differs so from zero is zero. A thousandth of a
+    millimeter is a real difference.
+11. A foot slides only if its grip keeps lifting it and it sinks without, and then it only holds its
+    pole up. No foot is said to slide, in a report or when I'm told that the frame lifts off, if the
+    frame would rest with the same feet down and all of them planted. It rests if it isn't loose,
+    the ground pulls on no resting foot, and every lifted foot is clear of its ground. Sliding feet
+    get their grip back all together in that way, or not at all. In the deflected frame, a sliding
+    foot goes on sliding when sway presses it down, and gets no grip back unless it lifts first.
 
 ## Other rules
 
@@ -46,8 +46,6 @@ None.
   millionths of its size of being able to swing. Any other gets margins, however far it moves.
 - If one combination lifts the frame loose, no combination gets margins. The first such is named,
   with every foot that has lifted or is sliding.
-- If a resting foot's grip keeps lifting it and it sinks without, it's reported as sliding, and only
-  holds the pole up. Sliding feet get their grip back all together by rule 12, or not at all.
 - Poles that meet at less than about 6° are lapped: they roll about the line between them, and
   scissor about both other axes. With no roll stiffness, a lap also hinges out of its poles' plane,
   unless they're parallel to some millionths.
@@ -63,8 +61,6 @@ None.
 - A settlement is a load that sinks the ground under one foot, anchored or resting, straight down. A
   negative one heaves. The foot follows through its own stiffness, and the wall stays where it is.
 - A combination's factor multiplies it, and those of one foot add up. It may be the only load.
-- Distances that differ only by the rounding of their sums and factors are equal, and in a tied
-  frame one that differs so from zero is zero. A thousandth of a millimeter is a real difference.
 - A resting foot lifts from, and lands on, the ground where that is now. So one that the ground has
   sunk away from is reported as lifted, even if it has gone down too.
 - If uneven ground leaves a frame free to rock between lifted feet, and no load brings it down on
@@ -81,8 +77,7 @@ None.
   none, there's no strength check and no verdict.
 - Limits are judged in the deflected frame, where the axial forces behind the frame's margin also
   act on the deflections, in one pass. It starts on the feet that are reported. A resting foot may
-  then lift, and a lifted one may land. A sliding one goes on sliding when sway presses it down, and
-  gets no grip back unless it lifts first.
+  then lift, and a lifted one may land.
 - A combination gives way if its frame margin is 1 or less, or its deflected frame is loose,
   unstable or can't be solved. It then has no usages, and the ranking leaves it out.
 - Usage is demand over limit, and a part's is the greatest over its limits. Each force or moment

@@ -1,8 +1,8 @@
 //! The owner's scaffolds that stand on few feet, or on ground that has moved.
 
 use designer::{vector, Bracing, Scaffold};
-use stet_bamboo::{solve, Contact, FramePart, Outcome, Report, Verdict};
-use stet_bamboo::{Load, LoadCase, Term, Vector};
+use stet_bamboo::{solve, Bearing, Check, Contact, FramePart, Outcome, Report, Verdict};
+use stet_bamboo::{Load, LoadCase, Term, Usages, Vector};
 
 const OWN_WEIGHT: [f64; 6] = [1.0, 0.0, 0.0, 0.0, 0.0, 0.0];
 
@@ -51,6 +51,14 @@ fn assert_holds(report: &Report, frame_margin: f64) {
     assert_eq!(report.strength.as_ref().unwrap().verdict, Verdict::Holds);
 }
 
+#[track_caller]
+fn usages(report: &Report) -> &Usages {
+    match &report.strength.as_ref().unwrap().bearings[0] {
+        Bearing::Stands(usages) => usages,
+        Bearing::GivesWay => panic!("it gave way"),
+    }
+}
+
 #[test]
 fn a_storm_leaves_four_feet_planted_and_the_ties_hold() {
     let report = report(&Scaffold::new(6, 5, Bracing::Cross), [1.0, 0.0, 0.0, -1.5, 0.0, 1.2], &[]);
@@ -77,6 +85,53 @@ fn a_planted_foot_that_bears_little_can_lower_the_margin() {
     // It could also rest on feet 1 and 3, or on 1, 3 and 5, but the search doesn't go there.
     assert_pushes(outcome, &[0, 1, 5, 7], &[5.0, 275.0, 365.0, 150.0]);
     assert_close(outcome.frame_buckling.margin, 1.13);
+}
+
+#[test]
+fn a_foot_slides_if_its_grip_would_have_the_ground_pull_it() {
+    let mut scaffold = Scaffold::new(2, 2, Bracing::Cross);
+    let factors = [1.0, 0.0, 0.0, 1.0, 1.5, 0.0];
+    let sliding = report(&scaffold, factors, &[]);
+    let outcome = &sliding.outcomes[0];
+    for (foot, push) in [93.2, 53.9, 124.0, 50.6, 93.4, 348.0].into_iter().enumerate() {
+        let contact = if foot == 1 { Contact::Sliding } else { Contact::Planted };
+        assert_eq!(outcome.contacts[foot], contact);
+        assert_close(outcome.response.feet[foot].force.z, push);
+    }
+    let force = &outcome.response.feet[1].force;
+    assert_eq!((force.x, force.y), (0.0, 0.0));
+    assert_holds(&sliding, 7.0);
+
+    // The span above the foot has a free end.
+    let span = &outcome.pole_buckling[1];
+    assert_eq!((span.from, span.to), (0.0, 0.5));
+    assert_close(span.capacity, 169_000.0);
+
+    // It goes on sliding under sway, so no sideways force governs it.
+    let usage = usages(&sliding).feet[1].as_ref().unwrap();
+    assert_close(usage.ratio, 0.00528);
+    assert_eq!(usage.check, Check::Push);
+
+    scaffold.frame.feet[1].is_anchored = true;
+    assert_close(report(&scaffold, factors, &[]).outcomes[0].response.feet[1].force.z, -39.0);
+}
+
+#[test]
+fn of_a_parts_limits_that_are_used_equally_the_first_is_named() {
+    let report = report(&Scaffold::new(2, 2, Bracing::Cross), [0.0; 6], &[]);
+    let usages = usages(&report);
+    for (parts, check) in [
+        (&usages.poles, Check::AxialAndBending { along: 0.0 }),
+        (&usages.lashings, Check::Force),
+        (&usages.feet, Check::Push),
+        (&usages.ties, Check::Push),
+    ] {
+        assert!(!parts.is_empty());
+        for usage in parts.iter().map(|usage| usage.as_ref().unwrap()) {
+            assert_eq!((usage.ratio, &usage.check), (0.0, &check));
+        }
+    }
+    assert_eq!(report.strength.unwrap().verdict, Verdict::Holds);
 }
 
 #[test]

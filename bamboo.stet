@@ -6,16 +6,16 @@ import ./src/connectors { Connectors }
 import ./src/contact { LiftOff, Unsettled, is_standing, is_true_of, slides_only_if_it_must }
 import ./src/flaws { Flaw, validate }
 import ./src/frame { Frame, Loading }
+import ./src/ill_conditioned { IllConditioned }
 import ./src/judgment { covers_all, has_no_limits, has_right_verdict, is_in, is_limited }
 import ./src/judgment { is_ranking, lists_the_rest, usage_in }
 import ./src/loads { MeshLoads }
-import ./src/looseness { IllConditioned, Looseness }
+import ./src/looseness { Looseness }
 import ./src/mesh { Mesh }
-import ./src/outcome {
-  Outcome, has_no_swing, is_stable_at_margin, margins_fit_forces, reactions_fit_contacts,
-}
-import ./src/ranking { Governing, Worst, rank_poles, worst_of }
-import ./src/ranking { covers_poles, governs, is_worst, no_pole_under }
+import ./src/outcome { Outcome, has_no_swing, is_stable_at_margin, margins_fit_forces }
+import ./src/outcome { reactions_fit_contacts }
+import ./src/ranking { Governing, Worst, covers_poles, governs, is_worst, no_pole_under }
+import ./src/ranking { rank_poles, worst_of }
 import ./src/sense { makes_sense }
 import ./src/strength { FramePart, Strength, judge }
 import ./src/structure { Structure }

@@ -7,8 +7,9 @@ import ./connectors { Connector, Connectors, Movement, is_vertical_first }
 import ./descent { Descent }
 import ./frame { Frame, Pole }
 import ./ground { Ground }
+import ./ill_conditioned { IllConditioned }
 import ./loads { MeshLoads }
-import ./looseness { IllConditioned, Looseness }
+import ./looseness { Looseness }
 import ./mesh { Mesh }
 import ./sparse { part_at }
 import ./springs { Spring, add_at, holding_loads, linear }
@@ -108,6 +109,10 @@ const lifts_before_sliding = 3
 // only the first wrong one changes, which is Murty's rule.
 const quick_rounds = 12
 const rounds_per_foot = 20
+
+// At its softest, a tether is at least this many times softer than the restraint that it replaces.
+// Otherwise a foot that's softer than its pole would be held as firmly as if it hadn't let go.
+const times_softer = 1000.0
 
 // A tether that's ten times as firm wins back one of a float's digits.
 const float_digits = 16
@@ -472,8 +477,8 @@ fn tethered(frame: Frame, all: Connectors, contacts: [Contact], firmness: F64) -
     pole = frame.poles[connector.first.pole]
     kept = kept_count(connector, contact)
     for edit restraint in connector.restraints[kept..] {
-      restraint.stiffness =
-        firmness * min(restraint.stiffness / 1000.0, tether_stiffness(pole, restraint.movement))
+      restraint.stiffness = firmness
+        * min(restraint.stiffness / times_softer, tether_stiffness(pole, restraint.movement))
     }
   }
 

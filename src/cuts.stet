@@ -2,11 +2,11 @@
 // past all that acts on the pole, each at its own spot even if that shares a station.
 
 import ./beam { three_points }
-import ./frame { Combination, Frame, Loading, Pole, Spot, Vector, zero }
+import ./frame { Combination, Frame, Loading, Pole, Vector, zero }
 import ./mesh { Mesh }
+import ./pole_actions { PoleAction, connector_actions }
 import ./response { Forces, Response, Station, split }
-import ./springs { angular, six }
-import ./stiffening { PoleAction, connector_actions }
+import ./springs { six }
 
 // A length of a pole between two neighboring stations, on which no load begins, ends or is applied.
 pub type Stretch {

@@ -3,8 +3,8 @@
 // those changes, stops being positive definite.
 
 import ./frame { Spot, Vector }
+import ./ill_conditioned { IllConditioned }
 import ./lanczos
-import ./looseness { IllConditioned }
 import ./margin { Margin, unlimited }
 import ./mesh { Mesh }
 import ./sparse { Factor, part_at }

@@ -21,6 +21,11 @@ const unmoved = Sink { distance: 0.0, doubt: 0.0 }
 // Huge parts that cancel mustn't hide a real difference of a thousandth of a millimeter.
 const most_doubt = 2e-7
 
+// Sunken ground drags a foot by its stiffness times the distance, and the frame's following cancels
+// nearly all of that. A float holds such a drag to 2e-16 of its size, so this share of the largest
+// leaves room for some thousands of roundings in the solution.
+const drag_error = 1e-12
+
 // However far the ground moves, and however stiff the supports are, no more than this many newtons
 // are put down to rounding.
 const most_rounding = 1e-3
@@ -61,7 +66,7 @@ pub fn Ground.rounding(self, frame: Frame) -> F64 {
     frame.feet.map(foot => foot.stiffness) + frame.ties.map(tie => max(tie.stiffness, tie.sideways))
   stiffest = stiffnesses.max() else panic("uneven ground has a foot on it")
   furthest = @sinks.map(sink => sink.abs()).max() else panic("uneven ground has a foot on it")
-  error = 1e-12 * stiffest * furthest
+  error = drag_error * stiffest * furthest
   if 0.0 <= error < most_rounding { error } else { most_rounding }
 }
 

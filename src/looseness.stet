@@ -7,6 +7,7 @@
 import random
 import ./connectors { Connector, Node }
 import ./frame { Frame, Pole, Spot, Vector }
+import ./ill_conditioned { IllConditioned }
 import ./sparse { Factor, Matrix, add_scaled, part_at }
 import ./springs { Spring, angular, assemble, holding_loads, linear }
 
@@ -34,9 +35,6 @@ pub Looseness is Shown {
     "poles {@poles.map(each => each.pole)} move, and lashings {@hinges} turn"
   }
 }
-
-// The frame's sizes or stiffnesses are too far apart for floats to give an answer.
-pub data IllConditioned {}
 
 // A motion is free if it strains the connectors by less than the root of this, or some millionths
 // of its own size. That allows for coordinates that were rounded.

@@ -1,6 +1,6 @@
 // A margin is the factor by which all of a combination's loads could grow before something buckles.
 
-import ./looseness { IllConditioned }
+import ./ill_conditioned { IllConditioned }
 
 // Under 1, it has buckled already. It's infinite if nothing is in enough compression to buckle.
 pub type Margin = F64 where it > 0.0

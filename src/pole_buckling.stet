@@ -7,9 +7,7 @@ import ./frame { Frame, Pole, Vector }
 import ./margin { Margin }
 import ./mesh { Mesh }
 import ./response { PoleResponse, Segment }
-import ./spans {
-  describes, ends_span, euler_load, greatest_compression, is_a_span, is_weakest_span,
-}
+import ./spans { ends_span, euler_load, greatest_compression, is_a_span, is_weakest_span }
 import ./spans { least_inertia, margin_of, margin_under, start_of }
 
 // The span of a pole that's closest to buckling, between two distances from the butt.

@@ -4,11 +4,9 @@
 import ./beam { Tension }
 import ./frame { Combination, Frame, Loading, Spot, Vector, zero }
 import ./mesh { Mesh }
-import ./response { Action, Response }
+import ./pole_actions { PoleAction, connector_actions }
+import ./response { Response }
 import ./springs { Gauge, Spring, six, square_to }
-
-// What a connector does to one pole. `arm` leads from the pole's spot to the action's point.
-pub data PoleAction { spot: Spot, arm: Vector, action: Action }
 
 // `response` is what the combination does to the frame.
 pub fn load_springs(
@@ -47,32 +45,6 @@ pub fn load_springs(
   // Most arms have no length, and most loads none along their pole.
   springs.retain(spring => spring.stiffness != 0.0)
   springs
-}
-
-// Returns what each foot, tie and lashing does to each pole that it holds.
-pub fn connector_actions(frame: Frame, response: Response) -> List<PoleAction> {
-  var actions = List<PoleAction>()
-  for i, foot in frame.feet {
-    actions.push(PoleAction { spot: foot.at, arm: zero, action: response.feet[i] })
-  }
-
-  for i, tie in frame.ties {
-    actions.push(PoleAction { spot: tie.at, arm: zero, action: response.ties[i] })
-  }
-
-  for i, lashing in frame.lashings {
-    on_first = response.lashings[i]
-    on_second = Action { ..on_first, force: -on_first.force, moment: -on_first.moment }
-    for (spot, action) in [(lashing.first, on_first), (lashing.second, on_second)] {
-      actions.push(PoleAction {
-        spot,
-        arm: frame.offset_of(lashing) - frame.offset_at(spot),
-        action,
-      })
-    }
-  }
-
-  actions
 }
 
 // A force reaches its node by two rigid arms: the `outer` one from its spot to where it acts, and

@@ -4,8 +4,8 @@ import math
 import ./beam
 import ./connectors { Connector, Connectors }
 import ./frame { Frame }
+import ./ill_conditioned { IllConditioned }
 import ./loads { MeshLoads }
-import ./looseness { IllConditioned }
 import ./mesh { Mesh }
 import ./sparse { Factor, Matrix, add_scaled }
 import ./springs { Gauge, Spring, add_holding, assemble, holding_loads }

@@ -3,7 +3,7 @@
 import ./cuts { Stretch }
 import ./deflected { Deflected }
 import ./frame { Combination, Foot, Frame, Lashing, Pole, PoleLimits, Spot, Tie, up }
-import ./looseness { IllConditioned }
+import ./ill_conditioned { IllConditioned }
 import ./peak { Peak, higher, highest }
 import ./response { Action }
 

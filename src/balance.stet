@@ -82,7 +82,10 @@ fn reach(frame: Frame, from: Vector) -> F64 {
 
 fn Total.add_action(edit self, pole: Pole, along: F64, force: Vector, moment: Vector) {
   @force += force
-  @moment += moment + pole.offset_at(along, @about).cross(force)
+
+  // The butts are subtracted first, since a point far out on the map would lose digits.
+  arm = pole.butt - @about + pole.axis() * along
+  @moment += moment + arm.cross(force)
 }
 
 fn Total.add_force(edit self, pole: Pole, along: F64, force: Vector) {

@@ -3,6 +3,7 @@
 // side by side.
 
 import ./frame { Foot, Frame, Lashing, Spot, Tie, Vector, up, zero }
+import ./offset { Offset }
 import ./sparse { Six }
 import ./springs { Gauge, Spring, six, square_to }
 
@@ -12,10 +13,10 @@ pub type Movement = shift | turn
 pub data Restraint { movement: Movement, axis: Vector, stiffness: F64 }
 
 // Joins the first spot to the second, or else to the ground. A restraint's stiffness may be zero.
-// Its `point` is only reported, and its `offset` is that place from the first pole's butt.
+// Its springs meet at `offset`, and `point` is that place on the map, which is only reported.
 pub data Connector {
   point: Vector,
-  offset: Vector,
+  offset: Offset,
   first: Spot,
   second: Spot?,
   restraints: List<Restraint>,
@@ -24,8 +25,8 @@ pub data Connector {
 // A frame's connectors, in the order of its own lists.
 pub data Connectors { lashings: List<Connector>, feet: List<Connector>, ties: List<Connector> }
 
-// The node whose motion a spot follows. Its position is an offset, as a connector's is.
-pub data Node { index: Int, position: Vector }
+// The node whose motion a spot follows.
+pub data Node { index: Int, offset: Offset }
 
 // Poles that meet at less than this sine, which is about 6°, are lapped and not crossed.
 const lap_sine = 0.1
@@ -46,7 +47,7 @@ fn of_lashing(frame: Frame, lashing: Lashing) -> Connector {
 
   Connector {
     point: frame.point_at(lashing.first).mix(frame.point_at(lashing.second), 0.5),
-    offset: frame.offset_of(lashing),
+    offset: Offset.of_lashing(frame, lashing),
     first: lashing.first,
     second: lashing.second,
     restraints: about(:shift, up, lashing.slip, lashing.slip) + turns,
@@ -107,11 +108,11 @@ pub fn Connector.springs(self, node_of: fn(Spot) -> Node) -> List<Spring> {
   first = node_of(@first)
   second = @second.map(spot => node_of(spot))
   @restraints.map(restraint => {
-    on_a = lever(restraint.movement, restraint.axis, @offset - first.position)
+    on_a = lever(restraint.movement, restraint.axis, first.offset.arm_to(@offset))
     var gauge = Gauge { a: first.index, on_a, b: first.index, on_b: [0.0; 6] }
     if second is some(node) {
       gauge.b = node.index
-      gauge.on_b = lever(restraint.movement, -restraint.axis, @offset - node.position)
+      gauge.on_b = lever(restraint.movement, -restraint.axis, node.offset.arm_to(@offset))
     }
 
     Spring { gauge, stiffness: restraint.stiffness }
@@ -120,7 +121,7 @@ pub fn Connector.springs(self, node_of: fn(Spot) -> Node) -> List<Spring> {
 
 // Measures how far its point goes up, whatever restraints it has. `node` is its first spot's.
 pub fn Connector.height_gauge(self, node: Node) -> Gauge {
-  on_a = lever(:shift, up, @offset - node.position)
+  on_a = lever(:shift, up, node.offset.arm_to(@offset))
   Gauge { a: node.index, on_a, b: node.index, on_b: [0.0; 6] }
 }
 
@@ -135,7 +136,7 @@ fn lever(movement: Movement, axis: Vector, arm: Vector) -> Six {
 fn to_ground(frame: Frame, spot: Spot, take restraints: List<Restraint>) -> Connector {
   Connector {
     point: frame.point_at(spot),
-    offset: frame.offset_at(spot),
+    offset: Offset.of_spot(frame, spot),
     first: spot,
     second: none,
     restraints,

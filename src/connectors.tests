@@ -11,7 +11,7 @@ fn loads_to_move(other: Pole, post_motion: Six, other_motion: Six) -> List<F64> 
   post = pole_between(v(0, 0, 0), v(0, 0, 2))
   frame = Frame { poles: [post, other], lashings: [lashing], feet: [], ties: [] }
   springs = of_lashing(frame, lashing).springs(spot => {
-    Node { index: spot.pole, position: frame.poles[spot.pole].butt }
+    Node { index: spot.pole, offset: Offset.of_spot(frame, at(spot.pole, 0)) }
   })
 
   holding_loads(springs, [post_motion, other_motion].flat_map(part => part.map(x => x)))

@@ -154,9 +154,6 @@ pub fn Pole.axis(self) -> Vector { (@tip - @butt) / @length() }
 
 pub fn Pole.point_at(self, along: F64) -> Vector { @butt + @axis() * along }
 
-// The same point, as seen from another. Far out on a map, this keeps digits that `point_at` loses.
-pub fn Pole.offset_at(self, along: F64, from: Vector) -> Vector { @butt - from + @axis() * along }
-
 pub fn Pole.section_at(self, along: F64) -> Section {
   share = along / @length()
   Section {
@@ -171,14 +168,3 @@ pub fn Pole.weight_at(self, along: F64) -> Vector {
 }
 
 pub fn Frame.point_at(self, spot: Spot) -> Vector { @poles[spot.pole].point_at(spot.along) }
-
-// Where a spot is, from the first pole's butt. Lever arms come from offsets and never from points,
-// whose rounding on a map is enough to upset the balance of moments.
-pub fn Frame.offset_at(self, spot: Spot) -> Vector {
-  @poles[spot.pole].offset_at(spot.along, @poles[0].butt)
-}
-
-// The offset at which a lashing's springs meet.
-pub fn Frame.offset_of(self, lashing: Lashing) -> Vector {
-  @offset_at(lashing.first).mix(@offset_at(lashing.second), 0.5)
-}

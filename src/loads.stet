@@ -3,7 +3,8 @@
 import ./beam { EndLoads }
 import ./frame { Combination, Frame, Loading, Spot, Vector }
 import ./ground { Ground }
-import ./mesh { Element, Mesh }
+import ./mesh { Mesh }
+import ./offset { Offset }
 import ./springs { add_at, six }
 
 pub data MeshLoads {
@@ -57,7 +58,7 @@ pub fn MeshLoads.new(
 
 fn MeshLoads.add_point(edit self, frame: Frame, mesh: Mesh, at: Spot, force: Vector) {
   node = mesh.node_of(frame, at)
-  arm = frame.offset_at(at) - node.position
+  arm = node.offset.arm_to(Offset.of_spot(frame, at))
   add_at(edit @at_nodes, node.index, six(force, arm.cross(force)), 1.0)
 }
 

@@ -8,6 +8,7 @@ import random
 import ./connectors { Connector, Node }
 import ./frame { Frame, Pole, Spot, Vector }
 import ./ill_conditioned { IllConditioned }
+import ./offset { Offset }
 import ./sparse { Factor, Matrix, add_scaled, part_at }
 import ./springs { Spring, angular, assemble, holding_loads, linear }
 
@@ -116,7 +117,7 @@ fn unit_springs(frame: Frame, connector: Connector) -> List<Spring> {
 
   unit.springs(spot => Node {
     index: spot.pole,
-    position: frame.offset_at(Spot { ..spot, along: 0.0 }),
+    offset: Offset.of_spot(frame, Spot { ..spot, along: 0.0 }),
   })
 }
 

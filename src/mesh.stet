@@ -2,6 +2,7 @@
 
 import ./connectors { Node }
 import ./frame { Frame, Loading, Pole, Spot }
+import ./offset { Offset }
 
 // Each stretch between two marks is divided into this many elements. With four, the buckling load
 // of a span is within 0.06% if it's pinned, and 0.8% if it's clamped.
@@ -49,8 +50,8 @@ pub fn Mesh.new(frame: Frame, loading: Loading) -> Mesh {
 pub fn Mesh.node_of(self, frame: Frame, spot: Spot) -> Node {
   stations = @stations[spot.pole]
   station = nearest(stations, spot.along)
-  position = frame.offset_at(Spot { ..spot, along: stations[station] })
-  Node { index: @first_node[spot.pole] + station, position }
+  offset = Offset.of_spot(frame, Spot { ..spot, along: stations[station] })
+  Node { index: @first_node[spot.pole] + station, offset }
 }
 
 // Returns a pole's elements, from its butt to its tip.

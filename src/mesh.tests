@@ -14,7 +14,7 @@ test "each stretch between fastenings and loads has at least four elements" {
 test "a tie keeps its node when a load is right beside it" {
   frame = Frame { ..cantilever(v(0, 0, 4)), ties: [tie(at(0, 1.3), v(1, 0, 0))] }
   mesh = Mesh(frame, only([:point(at(0, 1.31), v(0, 0, -1))]))
-  expect mesh.node_of(frame, at(0, 1.31)).position == v(0, 0, 1.3)
+  expect mesh.node_of(frame, at(0, 1.31)).offset.from_first_butt == v(0, 0, 1.3)
 }
 
 test "no element is a sliver, and no spot is far from its node" (spots: List<Millimeters>) {
@@ -23,7 +23,7 @@ test "no element is a sliver, and no spot is far from its node" (spots: List<Mil
   mesh = Mesh(frame, only([]))
   expect mesh.elements(0).all(element => 0.039 < element.length() < 0.6)
   for each in ties {
-    expect mesh.node_of(frame, each.at).position.z.is_near(each.at.along, 0.04)
+    expect mesh.node_of(frame, each.at).offset.from_first_butt.z.is_near(each.at.along, 0.04)
   }
 }
 
@@ -37,6 +37,6 @@ test "loads never change where a pole is held" (tied: List<Bunched>, loaded: Lis
   loads = loaded.map(spot => Load.point(at(0, F64(spot) / 1000.0), v(0, 0, -1)))
   (bare, mesh) = (Mesh(frame, only([])), Mesh(frame, only(loads)))
   for each in ties {
-    expect mesh.node_of(frame, each.at).position == bare.node_of(frame, each.at).position
+    expect mesh.node_of(frame, each.at).offset == bare.node_of(frame, each.at).offset
   }
 }

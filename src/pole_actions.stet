@@ -1,6 +1,7 @@
 // Sees the forces in a response from the side of the poles that they act on.
 
 import ./frame { Frame, Spot, Vector, zero }
+import ./offset { Offset }
 import ./response { Action, Response }
 
 // What a connector does to one pole. `arm` leads from the pole's spot to the action's point.
@@ -23,7 +24,7 @@ pub fn connector_actions(frame: Frame, response: Response) -> List<PoleAction> {
     for (spot, action) in [(lashing.first, on_first), (lashing.second, on_second)] {
       actions.push(PoleAction {
         spot,
-        arm: frame.offset_of(lashing) - frame.offset_at(spot),
+        arm: Offset.of_spot(frame, spot).arm_to(Offset.of_lashing(frame, lashing)),
         action,
       })
     }

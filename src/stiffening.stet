@@ -4,6 +4,7 @@
 import ./beam { Tension }
 import ./frame { Combination, Frame, Loading, Spot, Vector, zero }
 import ./mesh { Mesh }
+import ./offset { Offset }
 import ./pole_actions { PoleAction, connector_actions }
 import ./response { Response }
 import ./springs { Gauge, Spring, six, square_to }
@@ -52,7 +53,7 @@ pub fn load_springs(
 fn of_arms(frame: Frame, mesh: Mesh, spot: Spot, outer: Vector, force: Vector) -> List<Spring> {
   node = mesh.node_of(frame, spot)
   var springs = List<Spring>()
-  for arm in [outer, frame.offset_at(spot) - node.position] {
+  for arm in [outer, node.offset.arm_to(Offset.of_spot(frame, spot))] {
     axis = arm.normalize() else continue
     for side in square_to(axis) {
       gauge = Gauge { a: node.index, on_a: six(zero, side), b: node.index, on_b: [0.0; 6] }

@@ -22,8 +22,17 @@ pub data Connector {
   restraints: List<Restraint>,
 }
 
+// A foot, in the two parts that it can lose separately.
+pub data FootConnector {
+  // The stiffness of the vertical spring that holds it up, or none if it has lifted.
+  prop: F64?,
+
+  // Its restraints against sliding and rocking.
+  grip: Connector,
+}
+
 // A frame's connectors, in the order of its own lists.
-pub data Connectors { lashings: List<Connector>, feet: List<Connector>, ties: List<Connector> }
+pub data Connectors { lashings: List<Connector>, feet: List<FootConnector>, ties: List<Connector> }
 
 // The node whose motion a spot follows.
 pub data Node { index: Int, offset: Offset }
@@ -69,20 +78,9 @@ fn lap_turns(lashing: Lashing, a: Vector, b: Vector) -> List<Restraint> {
   ]
 }
 
-// A foot that slides keeps only its first restraint, so that has to be the vertical one.
-pub spec fn is_vertical_first(foot: Connector) -> Bool {
-  foot.restraints.size > 0 and is_vertical(foot.restraints[0])
-}
-
-pub spec fn is_vertical(restraint: Restraint) -> Bool {
-  restraint.movement is :shift and identical(restraint.axis, up)
-}
-
-fn of_foot(frame: Frame, foot: Foot) -> Connector {
-  claim is_vertical_first(result)
-
-  shifts = about(:shift, up, foot.stiffness, foot.stiffness)
-  to_ground(frame, foot.at, shifts + about(:turn, up, foot.rocking, foot.rocking))
+fn of_foot(frame: Frame, foot: Foot) -> FootConnector {
+  grip = off_axis(:shift, up, foot.stiffness) + about(:turn, up, foot.rocking, foot.rocking)
+  FootConnector { prop: foot.stiffness, grip: to_ground(frame, foot.at, grip) }
 }
 
 fn of_tie(frame: Frame, tie: Tie) -> Connector {
@@ -92,7 +90,6 @@ fn of_tie(frame: Frame, tie: Tie) -> Connector {
 
 pub fn Connectors.new(frame: Frame) -> Connectors {
   claim result.feet.size == frame.feet.size
-  claim every foot in result.feet { is_vertical_first(foot) }
 
   Connectors {
     lashings: frame.lashings.map(lashing => of_lashing(frame, lashing)),
@@ -101,7 +98,16 @@ pub fn Connectors.new(frame: Frame) -> Connectors {
   }
 }
 
-pub fn Connectors.all(self) -> List<Connector> { @lashings + @feet + @ties }
+pub fn Connectors.all(self) -> List<Connector> {
+  @lashings + @feet.map(foot => foot.whole()) + @ties
+}
+
+// The prop and the grip as one connector.
+fn FootConnector.whole(self) -> Connector {
+  stiffness = @prop else return @grip
+  prop = Restraint { movement: :shift, axis: up, stiffness }
+  Connector { ..@grip, restraints: [prop] + @grip.restraints }
+}
 
 // Returns a spring for each restraint, in order.
 pub fn Connector.springs(self, node_of: fn(Spot) -> Node) -> List<Spring> {
@@ -119,9 +125,9 @@ pub fn Connector.springs(self, node_of: fn(Spot) -> Node) -> List<Spring> {
   })
 }
 
-// Measures how far its point goes up, whatever restraints it has. `node` is its first spot's.
-pub fn Connector.height_gauge(self, node: Node) -> Gauge {
-  on_a = lever(:shift, up, node.offset.arm_to(@offset))
+// Measures how far the foot goes up, which is the stretch of its prop. `node` is its spot's.
+pub fn FootConnector.height_gauge(self, node: Node) -> Gauge {
+  on_a = lever(:shift, up, node.offset.arm_to(@grip.offset))
   Gauge { a: node.index, on_a, b: node.index, on_b: [0.0; 6] }
 }
 
@@ -143,12 +149,12 @@ fn to_ground(frame: Frame, spot: Spot, take restraints: List<Restraint>) -> Conn
   }
 }
 
-// Returns a restraint on the axis, and then two that are square to it.
-fn about(movement: Movement, axis: Vector, on_axis: F64, off_axis: F64) -> List<Restraint> {
-  [first, second] = square_to(axis)
-  [
-    Restraint { movement, axis, stiffness: on_axis },
-    Restraint { movement, axis: first, stiffness: off_axis },
-    Restraint { movement, axis: second, stiffness: off_axis },
-  ]
+// Returns a restraint on the axis, and two that are square to it.
+fn about(movement: Movement, axis: Vector, on: F64, off: F64) -> List<Restraint> {
+  [Restraint { movement, axis, stiffness: on }] + off_axis(movement, axis, off)
+}
+
+// Returns two restraints that are square to the axis, and to each other.
+fn off_axis(movement: Movement, axis: Vector, stiffness: F64) -> List<Restraint> {
+  square_to(axis).map(side => Restraint { movement, axis: side, stiffness })
 }

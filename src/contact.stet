@@ -3,7 +3,7 @@
 // again.
 
 import math
-import ./connectors { Connector, Connectors, Movement, is_vertical_first }
+import ./connectors { Connector, Connectors, FootConnector, Movement }
 import ./descent { Descent }
 import ./frame { Frame, Pole }
 import ./ground { Ground }
@@ -12,7 +12,7 @@ import ./loads { MeshLoads }
 import ./looseness { Looseness }
 import ./mesh { Mesh }
 import ./sparse { part_at }
-import ./springs { Spring, add_at, holding_loads, linear }
+import ./springs { Spring, add_holding, holding_loads, linear }
 import ./structure { Motion, Structure, is_built, springs_of }
 
 // A foot that's `sliding` touches the ground, but so lightly that any grip would lift it. It's held
@@ -50,7 +50,6 @@ pub data Unsettled {}
 pub spec fn is_standing(frame: Frame, mesh: Mesh, structure: Structure) -> Bool {
   is_built(frame, mesh, [], structure)
     and structure.connectors.feet.size == frame.feet.size
-    and (every foot in structure.connectors.feet { is_vertical_first(foot) })
     and looseness.find(frame, structure.connectors.all()) returns none
 }
 
@@ -218,9 +217,6 @@ pub fn settle(
   var descent = Descent(frame.feet.size)
   load_size = total_force(loads.at_nodes)
 
-  // Each foot's vertical spring, as if it were planted.
-  props = standing.connectors.feet.map(foot => springs_of(frame, mesh, foot)[0])
-
   for round in 0..quick_rounds + rounds_per_foot * frame.feet.size {
     invariant anchors_hold(frame, contacts)
     invariant if landing is some(foot) {
@@ -275,7 +271,7 @@ pub fn settle(
     if is_losing_a_prop
         and looseness.find(frame, remaining(standing.connectors, contacts).all())
           is some(looseness) {
-      landing = first_to_land(structure, props, contacts, wrong[0], motion)
+      landing = first_to_land(structure, contacts, wrong[0], motion)
       if landing is none { fail LiftOff { feet: let_go(contacts), contacts, looseness } }
     }
 
@@ -339,20 +335,17 @@ fn footing_on(
 
 // The structure is sound, but only because of one sliding foot, which the ground is pulling down.
 // Returns the lifted foot that lands first as that one rises, or none if the frame swings clear.
-fn first_to_land(
-  structure: Structure,
-  props: [Spring],
-  contacts: [Contact],
-  rising: Size,
-  motion: Motion,
-) -> Size? {
+fn first_to_land(structure: Structure, contacts: [Contact], rising: Size, motion: Motion) -> Size? {
   claim if succeeds and result is some(foot) { foot < contacts.size and contacts[foot] is :lifted }
 
-  // Nothing but that foot's own spring resists a force there, so the frame moves just as it swings.
+  // Nothing but that foot's prop resists a force there, so the frame moves just as it swings.
+  height = structure.height_gauge(rising)
   var lift = List.filled(motion.of_nodes.size, 0.0)
-  add_at(edit lift, props[rising].gauge.a, props[rising].gauge.on_a, 1.0)
+  add_holding(edit lift, height, 1.0)
   swing = structure.motion_under(lift)
-  drops = props.map(prop => -prop.gauge.reading(swing) / props[rising].gauge.reading(swing))
+  drops = List.filled_by(contacts.size, foot => {
+    -structure.height_gauge(foot).reading(swing) / height.reading(swing)
+  })
 
   falling = let_go(contacts).filter(foot => contacts[foot] is :lifted and drops[foot] > least_drop)
   falling.min_by(foot => motion.clearances[foot] / drops[foot])
@@ -370,11 +363,12 @@ fn first_across_gap(
 ) -> Size? {
   claim if succeeds and result is some(foot) { foot < contacts.size and contacts[foot] is :lifted }
 
-  feet = structure.connectors.feet
-  springs = feet.map(foot => springs_of(frame, mesh, foot))
   var tethers = List<Spring>()
   for foot, contact in contacts {
-    tethers.extend(springs[foot][kept_count(feet[foot], contact)..])
+    if contact is :lifted { tethers.push(prop_tether(structure, foot)) }
+    if contact is not :planted {
+      tethers.append(springs_of(frame, mesh, structure.connectors.feet[foot].grip))
+    }
   }
 
   // Only the tethers resist the swing, so their forces bring all of it back, and little else.
@@ -385,10 +379,16 @@ fn first_across_gap(
 
   tolerance = least_pull * total_force(loads.at_nodes)
   falling = let_go(contacts).filter(foot => {
-    contacts[foot] is :lifted and springs[foot][0].tension(swing) < -tolerance
+    contacts[foot] is :lifted and prop_tether(structure, foot).tension(swing) < -tolerance
   })
 
-  falling.min_by(foot => motion.clearances[foot] / -springs[foot][0].gauge.reading(swing))
+  falling.min_by(foot => motion.clearances[foot] / -structure.height_gauge(foot).reading(swing))
+}
+
+// The tether that stands in for a lifted foot's prop.
+fn prop_tether(structure: Structure, foot: Size) -> Spring {
+  stiffness = structure.connectors.feet[foot].prop else panic("each lost prop has a tether")
+  Spring { gauge: structure.height_gauge(foot), stiffness }
 }
 
 // Returns the resting feet that the ground pulls on, and the lifted ones that have sunk into it.
@@ -428,23 +428,25 @@ pub fn remaining(all: Connectors, contacts: [Contact]) -> Connectors {
   claim every foot, contact in contacts { is_left_of(result.feet[foot], all.feet[foot], contact) }
   claim if every contact in contacts { contact is :planted } { identical(result, all) }
 
-  feet = List.filled_by(contacts.size, foot => {
-    connector = all.feet[foot]
-    Connector {
-      ..connector,
-      restraints: connector.restraints.first_items(kept_count(connector, contacts[foot])),
-    }
-  })
-
+  feet = List.filled_by(contacts.size, foot => left_of(all.feet[foot], contacts[foot]))
   Connectors { ..all, feet }
 }
 
-spec fn is_left_of(left: Connector, whole: Connector, contact: Contact) -> Bool {
-  identical(left, Connector { ..whole, restraints: left.restraints }) and match contact {
-    :planted => identical(left.restraints, whole.restraints)
-    :sliding => identical(left.restraints, whole.restraints.first_items(1))
-    :lifted => left.restraints.size == 0
+fn left_of(foot: FootConnector, contact: Contact) -> FootConnector {
+  match contact {
+    :planted => foot
+    :sliding => FootConnector { prop: foot.prop, grip: Connector { ..foot.grip, restraints: [] } }
+    :lifted => FootConnector { prop: none, grip: Connector { ..foot.grip, restraints: [] } }
   }
+}
+
+spec fn is_left_of(left: FootConnector, whole: FootConnector, contact: Contact) -> Bool {
+  identical(left.grip, Connector { ..whole.grip, restraints: left.grip.restraints })
+    and match contact {
+      :planted => identical(left, whole)
+      :sliding => identical(left.prop, whole.prop) and left.grip.restraints.size == 0
+      :lifted => left.prop is none and left.grip.restraints.size == 0
+    }
 }
 
 // Soft tethers show best which way a loose frame tips, but in a tall or a stiff one they're lost in
@@ -474,33 +476,31 @@ fn tethered(frame: Frame, all: Connectors, contacts: [Contact], firmness: F64) -
   var connectors = copy all
   for foot, contact in contacts {
     edit connector = connectors.feet[foot]
-    pole = frame.poles[connector.first.pole]
-    kept = kept_count(connector, contact)
-    for edit restraint in connector.restraints[kept..] {
-      restraint.stiffness = firmness
-        * min(restraint.stiffness / times_softer, tether_stiffness(pole, restraint.movement))
+    pole = frame.poles[connector.grip.first.pole]
+    if contact is :lifted {
+      connector.prop = connector.prop.map(lost => firmness * softest_tether(pole, :shift, lost))
+    }
+
+    if contact is not :planted {
+      for edit lost in connector.grip.restraints {
+        lost.stiffness = firmness * softest_tether(pole, lost.movement, lost.stiffness)
+      }
     }
   }
 
   connectors
 }
 
-// How many of its restraints a foot keeps, from the first, which is the vertical one.
-fn kept_count(foot: Connector, contact: Contact) -> Size {
-  match contact {
-    :planted => foot.restraints.size
-    :sliding => 1
-    :lifted => 0
-  }
-}
-
-// At its softest, a tether is far softer than the whole length of its pole is in bending.
-fn tether_stiffness(pole: Pole, movement: Movement) -> F64 {
+// It's far softer than the whole length of its pole is in bending, and than the stiffness that the
+// foot has lost.
+fn softest_tether(pole: Pole, movement: Movement, lost: F64) -> F64 {
   turning = pole.material.elastic_modulus * pole.butt_section.inertia() / pole.length() / 100.0
-  match movement {
+  for_pole = match movement {
     :shift => turning / pole.length().powi(2)
     :turn => turning
   }
+
+  min(lost / times_softer, for_pole)
 }
 
 fn let_go(contacts: [Contact]) -> List<Size> {

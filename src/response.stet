@@ -1,7 +1,7 @@
 // Reads deflections and forces out of a solved structure. Vectors are in the frame's own axes.
 
 import ./beam
-import ./connectors { Connector, is_vertical }
+import ./connectors { Connector, FootConnector }
 import ./frame { Frame, Pole, Vector, up, zero }
 import ./loads { MeshLoads }
 import ./mesh { Element, Mesh }
@@ -42,13 +42,12 @@ pub data Response {
   ties: List<Action>,
 }
 
-// With no restraints there's no action, and with just a vertical one there's only a vertical force.
-pub spec fn can_exert(connector: Connector, action: Action) -> Bool {
-  restraints = connector.restraints
-  (if restraints.size == 0 { is_nothing(action) })
-    and (if restraints.size == 1 and is_vertical(restraints[0]) and action.force.is_finite() {
-      is_only_vertical(action)
-    })
+// A foot with no grip has only a vertical force, and none at all if it has no prop either.
+pub spec fn can_exert(foot: FootConnector, action: Action) -> Bool {
+  if foot.grip.restraints.size == 0 {
+    (if action.force.is_finite() { is_only_vertical(action) })
+      and (if foot.prop is none { is_nothing(action) })
+  }
 }
 
 pub spec fn is_nothing(action: Action) -> Bool { action.force == zero and action.moment == zero }
@@ -79,34 +78,35 @@ pub fn Response.new(
       frame.poles.size,
       pole => pole_response(frame, mesh, pole, loads, of_nodes),
     ),
-    lashings: connectors.lashings.map(each => action_of(frame, mesh, each, of_nodes, none)),
+    lashings: connectors.lashings.map(each => action_of(frame, mesh, each, of_nodes)),
     feet: List.filled_by(connectors.feet.size, i => {
-      action_of(frame, mesh, connectors.feet[i], of_nodes, motion.clearances[i])
+      foot_action(frame, mesh, connectors.feet[i], of_nodes, motion.clearances[i])
     }),
-    ties: connectors.ties.map(each => action_of(frame, mesh, each, of_nodes, none)),
+    ties: connectors.ties.map(each => action_of(frame, mesh, each, of_nodes)),
   }
 }
 
-// A foot has a clearance, which is the stretch of its first spring.
-fn action_of(
+// The clearance is the stretch of the foot's prop.
+fn foot_action(
   frame: Frame,
   mesh: Mesh,
-  connector: Connector,
+  foot: FootConnector,
   motion: [F64],
-  clearance: F64?,
+  clearance: F64,
 ) -> Action {
-  claim can_exert(connector, result)
+  claim can_exert(foot, result)
+
+  var action = action_of(frame, mesh, foot.grip, motion)
+  if foot.prop is some(stiffness) { action.force -= up * (stiffness * clearance) }
+  action
+}
+
+fn action_of(frame: Frame, mesh: Mesh, connector: Connector, motion: [F64]) -> Action {
+  claim if connector.restraints.size == 0 { is_nothing(result) }
 
   var action = Action { point: connector.point, force: zero, moment: zero }
   for i, spring in springs_of(frame, mesh, connector) {
-    invariant if i == 0 { is_nothing(action) }
-    invariant if i == 1 and is_vertical(connector.restraints[0]) and action.force.is_finite() {
-      is_only_vertical(action)
-    }
-
-    restraint = connector.restraints[i]
-    stretch = if i == 0 and clearance is some(gap) { gap } else { spring.gauge.reading(motion) }
-    tension = spring.stiffness * stretch
+    (restraint, tension) = (connector.restraints[i], spring.tension(motion))
     match restraint.movement {
       :shift => action.force -= restraint.axis * tension
       :turn => action.moment -= restraint.axis * tension

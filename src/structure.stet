@@ -24,8 +24,8 @@ pub type Structure {
   soles: List<Sole>,
 }
 
-// Where a foot meets the ground. `spring` is the position of its vertical spring, if it has one.
-type Sole { height: Gauge, spring: Size? }
+// Where a foot meets the ground. If it has a prop, `prop_index` is that one's place in `springs`.
+type Sole { height: Gauge, prop_index: Size? = none }
 
 pub data Motion {
   // How each node moves, apart from the ground's shared sink.
@@ -56,10 +56,14 @@ pub fn Structure.new(
   var springs = connectors.lashings.flat_map(lashing => stiff_springs_of(frame, mesh, lashing))
   var soles = List<Sole>()
   for foot in connectors.feet {
-    is_propped = foot.restraints.first() is some(vertical) and vertical.stiffness != 0.0
-    height = foot.height_gauge(mesh.node_of(frame, foot.first))
-    soles.push(Sole { height, spring: if is_propped { some(springs.size) } else { none } })
-    springs.append(stiff_springs_of(frame, mesh, foot))
+    var sole = Sole { height: foot.height_gauge(mesh.node_of(frame, foot.grip.first)) }
+    if foot.prop is some(stiffness) and stiffness != 0.0 {
+      sole.prop_index = springs.size
+      springs.push(Spring { gauge: sole.height, stiffness })
+    }
+
+    soles.push(sole)
+    springs.append(stiff_springs_of(frame, mesh, foot.grip))
   }
 
   for tie in connectors.ties { springs.append(stiff_springs_of(frame, mesh, tie)) }
@@ -82,6 +86,9 @@ pub fn Structure.factor_with(self, more: [Spring], multiple: F64) -> Factor? {
   stiffness.factor()
 }
 
+// Measures how far a foot goes up, whether or not it has a prop.
+pub fn Structure.height_gauge(self, foot: Size) -> Gauge { @soles[foot].height }
+
 pub fn springs_of(frame: Frame, mesh: Mesh, connector: Connector) -> List<Spring> {
   connector.springs(spot => mesh.node_of(frame, spot))
 }
@@ -90,7 +97,7 @@ fn stiff_springs_of(frame: Frame, mesh: Mesh, connector: Connector) -> List<Spri
   springs_of(frame, mesh, connector).filter(spring => spring.stiffness != 0.0)
 }
 
-// On uneven ground, the frame first follows the ground, which drags each foot by its spring. That
+// On uneven ground, the frame first follows the ground, which drags each foot by its prop. That
 // drag can dwarf every real force, so the loads wait for a second solution, which also takes up
 // what the first has left out of balance.
 pub fn Structure.solve(self, loads: MeshLoads) -> Motion fails IllConditioned {
@@ -102,7 +109,7 @@ pub fn Structure.solve(self, loads: MeshLoads) -> Motion fails IllConditioned {
   var motion = @following(loads)
   var tensions = @springs.map(spring => spring.tension(motion.of_nodes))
   for foot, sole in @soles {
-    if sole.spring is some(i) {
+    if sole.prop_index is some(i) {
       tensions[i] = @springs[i].stiffness * motion.clearances[foot]
     }
   }
@@ -120,7 +127,7 @@ fn Structure.following(self, loads: MeshLoads) -> Motion fails IllConditioned {
   sinks = loads.ground.sinks
   var drag = List.filled(loads.at_nodes.size, 0.0)
   for foot, sole in @soles {
-    if sole.spring is some(i) {
+    if sole.prop_index is some(i) {
       add_holding(edit drag, sole.height, -@springs[i].stiffness * sinks[foot])
     }
   }

@@ -4,6 +4,7 @@
 import ./src/balance { is_balanced, only_anchors_pull }
 import ./src/connectors { Connectors }
 import ./src/contact { LiftOff, Unsettled, is_standing, is_true_of, slides_only_if_it_must }
+import ./src/factored { FactoredLoads }
 import ./src/flaws { Flaw, validate }
 import ./src/frame { Frame, Loading }
 import ./src/ill_conditioned { IllConditioned }
@@ -117,7 +118,7 @@ export fn solve(frame: Frame, loading: Loading) -> Report fails Problem {
   // No foot is said to slide if the frame would rest with the same feet down and all planted.
   claim if succeeds {
     every i, combination in loading.combinations {
-      loads = MeshLoads(frame, Mesh(frame, loading), loading, combination)
+      loads = MeshLoads(frame, Mesh(frame, loading), FactoredLoads(frame, loading, combination))
       slides_only_if_it_must(
         frame,
         Mesh(frame, loading),
@@ -129,7 +130,8 @@ export fn solve(frame: Frame, loading: Loading) -> Report fails Problem {
   }
 
   claim if fails :lifts_off(i, told) {
-    loads = MeshLoads(frame, Mesh(frame, loading), loading, loading.combinations[i])
+    loads =
+      MeshLoads(frame, Mesh(frame, loading), FactoredLoads(frame, loading, loading.combinations[i]))
     slides_only_if_it_must(frame, Mesh(frame, loading), Connectors(frame), told.contacts, loads)
   }
 
@@ -264,7 +266,7 @@ fn checked_outcome(
     combination == index and is_true_of(told, frame, standing.connectors)
   }
 
-  spec loads = MeshLoads(frame, mesh, loading, loading.combinations[index])
+  spec loads = MeshLoads(frame, mesh, FactoredLoads(frame, loading, loading.combinations[index]))
   claim if succeeds {
     slides_only_if_it_must(frame, mesh, standing.connectors, result.contacts, loads)
   }

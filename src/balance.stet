@@ -1,8 +1,8 @@
 // Checks the supports against the loads. It works from the caller's own input and the finished
 // response, and knows nothing of the mesh, so that a mistake there can't cancel out here.
 
+import ./factored { FactoredLoads }
 import ./frame { Combination, Frame, Load, Loading, Pole, Vector, zero }
-import ./ground { Ground }
 import ./response { Response, has_finite_forces }
 
 // What's left over may be this share of all the loads' sizes added up, plus any rounding that comes
@@ -32,7 +32,7 @@ pub fn is_balanced(
     total.add_action(frame.poles[spots[i].pole], spots[i].along, reaction.force, reaction.moment)
   }
 
-  allowed = tolerance * total.load_size + Ground(frame, loading, combination).rounding(frame)
+  allowed = tolerance * total.load_size + ground_rounding(frame, loading, combination)
   allowed.is_finite()
     and total.force.length() <= allowed
     and total.moment.length() <= allowed * reach(frame, total.about)
@@ -48,17 +48,21 @@ pub fn only_anchors_pull(
   // The limit is written out, so that it can't be loosened unnoticed.
   claim if response.feet.size == frame.feet.size {
     millionth = 1e-6 * total_load(frame, loading, combination).load_size
-    limit = millionth + Ground(frame, loading, combination).rounding(frame)
+    limit = millionth + FactoredLoads(frame, loading, combination).ground.rounding(frame)
     result == every i, foot in frame.feet { foot.is_anchored or response.feet[i].force.z >= -limit }
   }
 
   allowed = tolerance * total_load(frame, loading, combination).load_size
-    + Ground(frame, loading, combination).rounding(frame)
+    + ground_rounding(frame, loading, combination)
   for i, foot in frame.feet {
     if not (foot.is_anchored or response.feet[i].force.z >= -allowed) { return false }
   }
 
   true
+}
+
+fn ground_rounding(frame: Frame, loading: Loading, combination: Combination) -> F64 {
+  FactoredLoads(frame, loading, combination).ground.rounding(frame)
 }
 
 fn total_load(frame: Frame, loading: Loading, combination: Combination) -> Total {

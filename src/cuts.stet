@@ -2,7 +2,8 @@
 // past all that acts on the pole, each at its own spot even if that shares a station.
 
 import ./beam { three_points }
-import ./frame { Combination, Frame, Loading, Pole, Vector, zero }
+import ./factored { FactoredLoads }
+import ./frame { Frame, Pole, Spot, Vector, zero }
 import ./mesh { Mesh }
 import ./pole_actions { PoleAction, connector_actions }
 import ./response { Forces, Response, Station, split }
@@ -48,29 +49,17 @@ const least_gap = 1e-5
 pub fn stretches_of(
   frame: Frame,
   mesh: Mesh,
-  loading: Loading,
-  combination: Combination,
+  factored: FactoredLoads,
   unswayed: Response,
   swayed: Response,
 ) -> List<List<Stretch>> {
   var burdens = List.filled(frame.poles.size, Burden {})
-  for term in combination.terms {
-    for load in loading.cases[term.case].loads {
-      match load {
-        :point(at, whole) => {
-          force = whole * term.factor
-          burdens[at.pole].applied.push(Applied {
-            along: at.along,
-            force,
-            moment: zero,
-            unswayed: force,
-          })
-        }
-        :line(pole, from, to, per_meter) => {
-          burdens[pole].lines.push(Line { from, to, per_meter: per_meter * term.factor })
-        }
-        :settlement(_, _) => {}
+  for load in factored.on_poles {
+    match load {
+      :point(Spot { pole, along }, force) => {
+        burdens[pole].applied.push(Applied { along, force, moment: zero, unswayed: force })
       }
+      :line(pole, from, to, per_meter) => burdens[pole].lines.push(Line { from, to, per_meter })
     }
   }
 
@@ -93,7 +82,7 @@ pub fn stretches_of(
   }
 
   List.filled_by(frame.poles.size, i => {
-    walk(frame.poles[i], swayed.poles[i].stations, burdens[i], combination.own_weight)
+    walk(frame.poles[i], swayed.poles[i].stations, burdens[i], factored.own_weight)
   })
 }
 

@@ -4,6 +4,7 @@
 import ./balance { only_anchors_pull }
 import ./contact { Contact, Settled, anchors_hold, is_standing, remaining, settle }
 import ./cuts { Stretch, stretches_of }
+import ./factored { FactoredLoads }
 import ./frame { Combination, Frame, Loading }
 import ./loads { MeshLoads }
 import ./looseness
@@ -43,14 +44,15 @@ pub fn deflect(
         frame,
         mesh,
         left,
-        load_springs(frame, mesh, loading, combination, outcome.response),
+        load_springs(frame, mesh, FactoredLoads(frame, loading, combination), outcome.response),
       ) succeeds
   }
 
   if outcome.frame_buckling.margin <= 1.0 { return none }
 
-  loads = MeshLoads(frame, mesh, loading, combination)
-  from_loads = load_springs(frame, mesh, loading, combination, outcome.response)
+  factored = FactoredLoads(frame, loading, combination)
+  loads = MeshLoads(frame, mesh, factored)
+  from_loads = load_springs(frame, mesh, factored, outcome.response)
   Settled { contacts, structure, motion } = settle(
     frame, mesh, standing, outcome.contacts, from_loads, loads, :quick,
   ) catch _ {
@@ -60,6 +62,6 @@ pub fn deflect(
   // Its segments leave out the sway, so stretches take their place.
   swayed = Response(frame, mesh, structure, loads, motion)
   if not only_anchors_pull(frame, loading, combination, swayed) { return none }
-  poles = stretches_of(frame, mesh, loading, combination, outcome.response, swayed)
+  poles = stretches_of(frame, mesh, factored, outcome.response, swayed)
   Deflected { contacts, poles, lashings: swayed.lashings, feet: swayed.feet, ties: swayed.ties }
 }

@@ -1,7 +1,7 @@
 // How far a combination's settlements sink the ground, in meters.
 
 import math
-import ./frame { Combination, Frame, Loading }
+import ./frame { Frame }
 
 pub data Ground {
   // The frame goes down by this much as a whole. That strains nothing, so it's kept out of the
@@ -30,19 +30,15 @@ const drag_error = 1e-12
 // are put down to rounding.
 const most_rounding = 1e-3
 
-spec fn has_no_settlement(loading: Loading, combination: Combination) -> Bool {
-  every term in combination.terms {
-    term.case < loading.cases.size
-      and every load in loading.cases[term.case].loads { load is not :settlement(_, _) }
-  }
-}
+// `settlements` has a list of distances for each foot, with their factors applied.
+pub fn Ground.new(frame: Frame, settlements: [List<F64>]) -> Ground {
+  require settlements.size == frame.feet.size
 
-pub fn Ground.new(frame: Frame, loading: Loading, combination: Combination) -> Ground {
-  claim if has_no_settlement(loading, combination) {
+  claim if settlements.all(each => each.is_empty()) {
     result.is_even() and result.shared_sink == 0.0
   }
 
-  totals = total_settlements(frame, loading, combination)
+  totals = total_settlements(frame, settlements)
   if frame.ties.is_empty() and totals.min_by(total => total.abs()) is some(least) {
     return Ground { shared_sink: least, sinks: totals.map(total => total - least) }
   }
@@ -71,21 +67,14 @@ pub fn Ground.rounding(self, frame: Frame) -> F64 {
 }
 
 // Totals that differ only by rounding are made the same, so later code can compare them exactly.
-fn total_settlements(frame: Frame, loading: Loading, combination: Combination) -> List<F64> {
-  claim if has_no_settlement(loading, combination) {
+fn total_settlements(frame: Frame, settlements: [List<F64>]) -> List<F64> {
+  require settlements.size == frame.feet.size
+
+  claim if settlements.all(each => each.is_empty()) {
     every total in result { total == 0.0 }
   }
 
-  var parts = List.filled(frame.feet.size, List<F64>())
-  for term in combination.terms {
-    invariant if has_no_settlement(loading, combination) { parts.all(each => each.is_empty()) }
-
-    for load in loading.cases[term.case].loads {
-      if load is :settlement(foot, distance) { parts[foot].push(distance * term.factor) }
-    }
-  }
-
-  var supports = parts.map(of_foot => sum_of(of_foot))
+  var supports = settlements.map(of_foot => sum_of(of_foot))
   if not frame.ties.is_empty() { supports.push(unmoved) }
   supports[..frame.feet.size].map(foot => surest_equal(foot, supports).distance)
 }

@@ -1,9 +1,10 @@
+import ./factored { FactoredLoads }
 import ./frame { Load }
 import ./samples { multiples_of, portal }
 
 fn ground_under(frame: Frame, loads: [Load], factor: F64) -> Ground {
   loading = multiples_of(loads, [factor])
-  Ground(frame, loading, loading.combinations[0])
+  FactoredLoads(frame, loading, loading.combinations[0]).ground
 }
 
 test "a foot's settlements add up, and the factor multiplies them" {

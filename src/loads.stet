@@ -1,7 +1,8 @@
-// Turns a combination of load cases into loads on a mesh.
+// Puts a combination's loads on a mesh.
 
 import ./beam { EndLoads }
-import ./frame { Combination, Frame, Loading, Spot, Vector }
+import ./factored { FactoredLoads }
+import ./frame { Frame, Spot, Vector }
 import ./ground { Ground }
 import ./mesh { Mesh }
 import ./offset { Offset }
@@ -18,33 +19,24 @@ pub data MeshLoads {
   ground: Ground,
 }
 
-pub fn MeshLoads.new(
-  frame: Frame,
-  mesh: Mesh,
-  loading: Loading,
-  combination: Combination,
-) -> MeshLoads {
+pub fn MeshLoads.new(frame: Frame, mesh: Mesh, factored: FactoredLoads) -> MeshLoads {
   var loads = MeshLoads {
     at_nodes: List.filled(6 * mesh.node_count, 0.0),
     on_elements: List.filled(mesh.node_count, EndLoads {}),
-    ground: Ground(frame, loading, combination),
+    ground: factored.ground,
   }
 
   for index, pole in frame.poles {
     loads.add_line(frame, mesh, index, 0.0, pole.length(), along => {
-      pole.weight_at(along) * combination.own_weight
+      pole.weight_at(along) * factored.own_weight
     })
   }
 
-  for term in combination.terms {
-    for load in loading.cases[term.case].loads {
-      match load {
-        :point(at, force) => loads.add_point(frame, mesh, at, force * term.factor)
-        :line(pole, from, to, per_meter) => {
-          loads.add_line(frame, mesh, pole, from, to, _ => per_meter * term.factor)
-        }
-        :settlement(_, _) => {}
-      }
+  for load in factored.on_poles {
+    match load {
+      :point(at, force) => loads.add_point(frame, mesh, at, force)
+      :line(pole, from, to, per_meter) =>
+        loads.add_line(frame, mesh, pole, from, to, _ => per_meter)
     }
   }
 

@@ -1,4 +1,4 @@
-import ./frame { gravity, zero }
+import ./frame { Combination, Loading, gravity, zero }
 import ./samples { at, cantilever, multiples_of, only, v }
 import ./sparse { part_at }
 import ./springs { angular, linear }
@@ -7,7 +7,7 @@ import ./springs { angular, linear }
 fn adds_up(loading: Loading, force: Vector, moment: Vector) -> Bool {
   frame = cantilever(v(4, 0, 0))
   mesh = Mesh(frame, loading)
-  loads = MeshLoads(frame, mesh, loading, loading.combinations[0])
+  loads = MeshLoads(frame, mesh, FactoredLoads(frame, loading, loading.combinations[0]))
   var total_force = zero, total_moment = zero
   for node, along in mesh.stations[0] {
     part = part_at(loads.at_nodes, node)

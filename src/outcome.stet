@@ -1,10 +1,9 @@
 // Works out all that one combination does to a frame.
 
 import ./connectors { Connectors }
-import ./contact {
-  Contact, LiftOff, Settled, anchors_hold, come_to_rest, is_standing, is_true_of, remaining,
-  slides_only_if_it_must,
-}
+import ./contact { Contact, LiftOff, Settled, anchors_hold, come_to_rest, is_standing, is_true_of }
+import ./contact { remaining, slides_only_if_it_must }
+import ./factored { FactoredLoads }
 import ./frame { Combination, Frame, Loading }
 import ./frame_buckling { FrameBuckling, is_stable_at }
 import ./loads { MeshLoads }
@@ -87,7 +86,7 @@ pub spec fn is_stable_at_margin(
     and is_stable_at(
       outcome.frame_buckling.margin,
       structure,
-      load_springs(frame, mesh, loading, combination, outcome.response),
+      load_springs(frame, mesh, FactoredLoads(frame, loading, combination), outcome.response),
     )
 }
 
@@ -114,7 +113,7 @@ pub fn Outcome.new(
 
   claim if fails LiftOff(told) { is_true_of(told, frame, standing.connectors) }
 
-  spec on_mesh = MeshLoads(frame, mesh, loading, combination)
+  spec on_mesh = MeshLoads(frame, mesh, FactoredLoads(frame, loading, combination))
   claim if succeeds {
     slides_only_if_it_must(frame, mesh, standing.connectors, result.contacts, on_mesh)
   }
@@ -123,11 +122,12 @@ pub fn Outcome.new(
     slides_only_if_it_must(frame, mesh, standing.connectors, told.contacts, on_mesh)
   }
 
-  loads = MeshLoads(frame, mesh, loading, combination)
+  factored = FactoredLoads(frame, loading, combination)
+  loads = MeshLoads(frame, mesh, factored)
   Settled { contacts, structure, motion } = come_to_rest(frame, mesh, standing, loads)
   response = Response(frame, mesh, structure, loads, motion)
   is_held = held_stations(frame, mesh, structure.connectors.all())
-  from_loads = load_springs(frame, mesh, loading, combination, response)
+  from_loads = load_springs(frame, mesh, factored, response)
   Outcome {
     pole_buckling: pole_buckling.of_poles(frame, is_held, response.poles),
     frame_buckling: frame_buckling.of_frame(mesh, structure, from_loads),

@@ -2,19 +2,19 @@
 // carries a force has to be counted, or the frame's margin would be that of a shorter frame.
 
 import ./beam { Tension }
-import ./frame { Combination, Frame, Loading, Spot, Vector, zero }
+import ./factored { FactoredLoads }
+import ./frame { Frame, Spot, Vector, zero }
 import ./mesh { Mesh }
 import ./offset { Offset }
 import ./pole_actions { PoleAction, connector_actions }
 import ./response { Response }
 import ./springs { Gauge, Spring, six, square_to }
 
-// `response` is what the combination does to the frame.
+// `response` is what the loads do to the frame.
 pub fn load_springs(
   frame: Frame,
   mesh: Mesh,
-  loading: Loading,
-  combination: Combination,
+  factored: FactoredLoads,
   response: Response,
 ) -> List<Spring> {
   var springs = List<Spring>()
@@ -31,16 +31,11 @@ pub fn load_springs(
     springs.append(of_arms(frame, mesh, spot, arm, action.force))
   }
 
-  for term in combination.terms {
-    for load in loading.cases[term.case].loads {
-      springs.append(match load {
-        :point(at, force) => of_arms(frame, mesh, at, zero, force * term.factor)
-        :line(pole, from, to, per_meter) => {
-          of_line_ends(frame, mesh, pole, from, to, per_meter * term.factor)
-        }
-        :settlement(_, _) => []
-      })
-    }
+  for load in factored.on_poles {
+    springs.append(match load {
+      :point(at, force) => of_arms(frame, mesh, at, zero, force)
+      :line(pole, from, to, per_meter) => of_line_ends(frame, mesh, pole, from, to, per_meter)
+    })
   }
 
   // Most arms have no length, and most loads none along their pole.

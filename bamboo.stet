@@ -3,23 +3,20 @@
 
 import ./src/balance { is_balanced, only_anchors_pull }
 import ./src/connectors { Connectors }
-import ./src/contact { LiftOff, Unsettled, is_standing, is_true_of, slides_only_if_it_must }
-import ./src/factored { FactoredLoads }
+import ./src/contact { LiftOff, Unsettled, is_true_of, slides_only_if_it_must }
 import ./src/flaws { Flaw, validate }
 import ./src/frame { Frame, Loading }
 import ./src/ill_conditioned { IllConditioned }
 import ./src/judgment { covers_all, has_no_limits, has_right_verdict, is_in, is_limited }
 import ./src/judgment { is_ranking, lists_the_rest, usage_in }
-import ./src/loads { MeshLoads }
 import ./src/looseness { Looseness }
-import ./src/mesh { Mesh }
+import ./src/model { Model }
 import ./src/outcome { Outcome, has_no_swing, is_stable_at_margin, margins_fit_forces }
 import ./src/outcome { reactions_fit_contacts }
 import ./src/ranking { Governing, Worst, covers_poles, governs, is_worst, no_pole_under }
 import ./src/ranking { rank_poles, worst_of }
 import ./src/sense { makes_sense }
 import ./src/strength { FramePart, Strength, judge }
-import ./src/structure { Structure }
 
 // Why there's no report.
 pub type Problem =
@@ -89,14 +86,19 @@ export fn solve(frame: Frame, loading: Loading) -> Report fails Problem {
     looseness.find(frame, Connectors(frame).all()) returns some(_)
   }
 
-  // The same goes for what's left of the frame once a combination has lifted feet or set them
-  // sliding, and the caller is told which feet those are.
+  // All that follows is worked out on a model of the caller's own input.
+  claim if succeeds or fails :lifts_off(_, _) {
+    Model(frame, loading) returns built and built.is_of(frame, loading)
+  }
+
+  // Nor is a swing found in what's left of the frame once a combination has lifted feet or set them
+  // sliding, or else the caller is told which feet those are.
   claim if succeeds {
-    every outcome in result.outcomes { has_no_swing(frame, Connectors(frame), outcome) }
+    every outcome in result.outcomes { has_no_swing(Model(frame, loading), outcome) }
   }
 
   claim if fails :lifts_off(combination, told) {
-    combination < loading.combinations.size and is_true_of(told, frame, Connectors(frame))
+    combination < loading.combinations.size and is_true_of(told, Model(frame, loading))
   }
 
   // Every combination has an outcome, in which the supports balance the loads, and the ground
@@ -118,41 +120,27 @@ export fn solve(frame: Frame, loading: Loading) -> Report fails Problem {
   // No foot is said to slide if the frame would rest with the same feet down and all planted.
   claim if succeeds {
     every i, combination in loading.combinations {
-      loads = MeshLoads(frame, Mesh(frame, loading), FactoredLoads(frame, loading, combination))
-      slides_only_if_it_must(
-        frame,
-        Mesh(frame, loading),
-        Connectors(frame),
-        result.outcomes[i].contacts,
-        loads,
-      )
+      built = Model(frame, loading)
+      loads = built.mesh_loads(built.factored(combination))
+      slides_only_if_it_must(built, result.outcomes[i].contacts, loads)
     }
   }
 
   claim if fails :lifts_off(i, told) {
-    loads =
-      MeshLoads(frame, Mesh(frame, loading), FactoredLoads(frame, loading, loading.combinations[i]))
-    slides_only_if_it_must(frame, Mesh(frame, loading), Connectors(frame), told.contacts, loads)
+    built = Model(frame, loading)
+    loads = built.mesh_loads(built.factored(loading.combinations[i]))
+    slides_only_if_it_must(built, told.contacts, loads)
   }
 
   // A pole's margin in a combination comes from the forces that are reported for that combination.
   claim if succeeds {
-    every outcome in result.outcomes {
-      margins_fit_forces(frame, Mesh(frame, loading), Connectors(frame), outcome)
-    }
+    every outcome in result.outcomes { margins_fit_forces(Model(frame, loading), outcome) }
   }
 
   // The whole frame's margin is never one at which it wasn't found to be stable.
   claim if succeeds {
     every i, combination in loading.combinations {
-      is_stable_at_margin(
-        frame,
-        Mesh(frame, loading),
-        Connectors(frame),
-        loading,
-        combination,
-        result.outcomes[i],
-      )
+      is_stable_at_margin(Model(frame, loading), combination, result.outcomes[i])
     }
   }
 
@@ -194,9 +182,10 @@ export fn solve(frame: Frame, loading: Loading) -> Report fails Problem {
       and has_right_verdict(strength, result.outcomes)
   }
 
+  // It's the judgment of these very outcomes, so by the claims of `judge`, each combination's
+  // usages come from its own deflected frame.
   claim if succeeds {
-    whole = Frozen.of(Structure(frame, Mesh(frame, loading), Connectors(frame), []))
-    identical(result.strength, judge(frame, Mesh(frame, loading), whole, loading, result.outcomes))
+    identical(result.strength, judge(Model(frame, loading), result.outcomes))
   }
 
   // A frame that's said to hold has no part that went unchecked, or that buckles or passes a limit.
@@ -218,71 +207,58 @@ export fn solve(frame: Frame, loading: Loading) -> Report fails Problem {
   }
 
   validate(frame, loading) catch flaw { fail :invalid(flaw) }
-  connectors = Connectors(frame)
-  swing = looseness.find(frame, connectors.all()) catch _ { fail :ill_conditioned }
-  if swing is some(found) { fail :loose(found) }
+  model = Model(frame, loading) catch e {
+    match e {
+      Looseness(swing) => fail :loose(swing)
+      IllConditioned(_) => fail :ill_conditioned
+    }
+  }
 
-  mesh = Mesh(frame, loading)
-  standing = Frozen.of(Structure(frame, mesh, connectors, []) catch _ { fail :ill_conditioned })
-  outcomes = List.filled_by(loading.combinations.size, index => {
-    checked_outcome(frame, mesh, standing, loading, index)
-  })
-
+  outcomes = List.filled_by(loading.combinations.size, index => checked_outcome(model, index))
   ranking = rank_poles(outcomes, frame.poles.size)
   least = worst_of(outcomes, ranking[0])
   weakest_pole = if ranking[0].margin.is_finite() { some(ranking[0]) } else { none }
   worst = if least.margin.is_finite() { some(least) } else { none }
-  strength = judge(frame, mesh, standing, loading, outcomes)
+  strength = judge(model, outcomes)
   Report { outcomes, ranking, weakest_pole, worst, strength }
 }
 
-fn checked_outcome(
-  frame: Frame,
-  mesh: Mesh,
-  standing: Frozen<Structure>,
-  loading: Loading,
-  index: Size,
-) -> Outcome fails Problem {
-  require index < loading.combinations.size
-  proved require is_standing(frame, mesh, standing)
-
+fn checked_outcome(model: Model, index: Size) -> Outcome fails Problem {
+  require index < model.loading.combinations.size
   claim never fails :invalid(_)
   claim never fails :loose(_)
-  claim if succeeds { has_no_swing(frame, standing.connectors, result) }
-  claim if succeeds { reactions_fit_contacts(frame, result) }
+  claim if succeeds { has_no_swing(model, result) }
+  claim if succeeds { reactions_fit_contacts(model.frame, result) }
   claim if succeeds {
-    is_stable_at_margin(
-      frame,
-      mesh,
-      standing.connectors,
-      loading,
-      loading.combinations[index],
-      result,
-    )
+    is_stable_at_margin(model, model.loading.combinations[index], result)
   }
 
-  claim if succeeds { margins_fit_forces(frame, mesh, standing.connectors, result) }
-  claim if fails :lifts_off(combination, told) {
-    combination == index and is_true_of(told, frame, standing.connectors)
-  }
+  claim if succeeds { margins_fit_forces(model, result) }
+  claim if fails :lifts_off(combination, told) { combination == index and is_true_of(told, model) }
 
-  spec loads = MeshLoads(frame, mesh, FactoredLoads(frame, loading, loading.combinations[index]))
-  claim if succeeds {
-    slides_only_if_it_must(frame, mesh, standing.connectors, result.contacts, loads)
-  }
+  spec loads = model.mesh_loads(model.factored(model.loading.combinations[index]))
+  claim if succeeds { slides_only_if_it_must(model, result.contacts, loads) }
 
-  claim if fails :lifts_off(_, told) {
-    slides_only_if_it_must(frame, mesh, standing.connectors, told.contacts, loads)
-  }
+  claim if fails :lifts_off(_, told) { slides_only_if_it_must(model, told.contacts, loads) }
 
   claim if succeeds {
-    result.pole_buckling.size == frame.poles.size
-      and is_balanced(frame, loading, loading.combinations[index], result.response)
-      and only_anchors_pull(frame, loading, loading.combinations[index], result.response)
+    result.pole_buckling.size == model.frame.poles.size
+      and is_balanced(
+        model.frame,
+        model.loading,
+        model.loading.combinations[index],
+        result.response,
+      )
+      and only_anchors_pull(
+        model.frame,
+        model.loading,
+        model.loading.combinations[index],
+        result.response,
+      )
   }
 
-  combination = loading.combinations[index]
-  outcome = Outcome(frame, mesh, standing, loading, combination) catch e {
+  combination = model.loading.combinations[index]
+  outcome = Outcome(model, combination) catch e {
     match e {
       LiftOff(lift_off) => fail :lifts_off(index, lift_off)
       Unsettled(_) => fail :unsettled(index)
@@ -290,7 +266,13 @@ fn checked_outcome(
     }
   }
 
-  if not is_balanced(frame, loading, combination, outcome.response) { fail :ill_conditioned }
-  if not only_anchors_pull(frame, loading, combination, outcome.response) { fail :ill_conditioned }
+  if not is_balanced(model.frame, model.loading, combination, outcome.response) {
+    fail :ill_conditioned
+  }
+
+  if not only_anchors_pull(model.frame, model.loading, combination, outcome.response) {
+    fail :ill_conditioned
+  }
+
   outcome
 }

@@ -10,7 +10,7 @@ import ./ground { Ground }
 import ./ill_conditioned { IllConditioned }
 import ./loads { MeshLoads }
 import ./looseness { Looseness }
-import ./mesh { Mesh }
+import ./model { Model }
 import ./sparse { part_at }
 import ./springs { Spring, add_holding, holding_loads, linear }
 import ./structure { Motion, Structure, is_built, springs_of }
@@ -46,13 +46,6 @@ pub type Pace = quick | steady
 // The search for the feet that lift didn't end.
 pub data Unsettled {}
 
-// The structure is the frame with every foot planted, in which no swing was found.
-pub spec fn is_standing(frame: Frame, mesh: Mesh, structure: Structure) -> Bool {
-  is_built(frame, mesh, [], structure)
-    and structure.connectors.feet.size == frame.feet.size
-    and looseness.find(frame, structure.connectors.all()) returns none
-}
-
 // Each foot has a contact, and one that's anchored is planted.
 pub spec fn anchors_hold(frame: Frame, contacts: [Contact]) -> Bool {
   contacts.size == frame.feet.size and every i, foot in frame.feet {
@@ -61,38 +54,32 @@ pub spec fn anchors_hold(frame: Frame, contacts: [Contact]) -> Bool {
 }
 
 // It names just the feet that have let go, and the swing that's found without their hold.
-pub spec fn is_true_of(told: LiftOff, frame: Frame, all: Connectors) -> Bool {
-  anchors_hold(frame, told.contacts)
+pub spec fn is_true_of(told: LiftOff, model: Model) -> Bool {
+  anchors_hold(model.frame, told.contacts)
     and told.feet.size > 0
-    and (every foot in told.feet { foot < frame.feet.size })
+    and (every foot in told.feet { foot < model.frame.feet.size })
     and (every foot, contact in told.contacts { told.feet.has(foot) == (contact is not :planted) })
-    and looseness.find(frame, remaining(all, told.contacts).all()) returns some(found)
+    and looseness.find(
+      model.frame,
+      remaining(model.planted.connectors, told.contacts).all(),
+    ) returns some(found)
     and identical(found, told.looseness)
 }
 
 // The frame is solved on just what's left of its feet, and no swing is found there.
-spec fn is_solved_on_its_feet(
-  settled: Settled,
-  frame: Frame,
-  mesh: Mesh,
-  all: Connectors,
-  from_loads: [Spring],
-) -> Bool {
-  anchors_hold(frame, settled.contacts)
-    and is_built(frame, mesh, from_loads, settled.structure)
-    and identical(settled.structure.connectors, remaining(all, settled.contacts))
-    and looseness.find(frame, settled.structure.connectors.all()) returns none
+spec fn is_solved_on_its_feet(settled: Settled, model: Model, from_loads: [Spring]) -> Bool {
+  anchors_hold(model.frame, settled.contacts)
+    and is_built(model.frame, model.mesh, from_loads, settled.structure)
+    and identical(
+      settled.structure.connectors,
+      remaining(model.planted.connectors, settled.contacts),
+    )
+    and looseness.find(model.frame, settled.structure.connectors.all()) returns none
 }
 
 // If a foot slides, the frame isn't found to rest with the same feet down and all of them planted.
-pub spec fn slides_only_if_it_must(
-  frame: Frame,
-  mesh: Mesh,
-  all: Connectors,
-  contacts: [Contact],
-  loads: MeshLoads,
-) -> Bool {
-  not contacts.has(:sliding) or resting_planted(frame, mesh, all, contacts, loads) is none
+pub spec fn slides_only_if_it_must(model: Model, contacts: [Contact], loads: MeshLoads) -> Bool {
+  not contacts.has(:sliding) or resting_planted(model, contacts, loads) is none
 }
 
 // A pull that's less than this share of all the loads is rounding error.
@@ -120,127 +107,104 @@ const float_digits = 16
 // tethers.
 const swing_rounds = 8
 
-// Finds the feet that are reported. `standing` is the frame with every foot planted.
-pub fn come_to_rest(
-  frame: Frame,
-  mesh: Mesh,
-  standing: Frozen<Structure>,
-  loads: MeshLoads,
-) -> Settled {
-  proved require is_standing(frame, mesh, standing)
-
+// Finds the feet that are reported.
+pub fn come_to_rest(model: Model, loads: MeshLoads) -> Settled {
   claim if succeeds {
-    is_solved_on_its_feet(result, frame, mesh, standing.connectors, [])
-      and slides_only_if_it_must(frame, mesh, standing.connectors, result.contacts, loads)
+    is_solved_on_its_feet(result, model, [])
+      and slides_only_if_it_must(model, result.contacts, loads)
   }
 
   claim if fails LiftOff(told) {
-    is_true_of(told, frame, standing.connectors)
-      and slides_only_if_it_must(frame, mesh, standing.connectors, told.contacts, loads)
+    is_true_of(told, model) and slides_only_if_it_must(model, told.contacts, loads)
   }
 
   // The search takes the grip from any foot that lifts often, though other feet may be the cause.
-  found = search(frame, mesh, standing, loads) catch LiftOff(told) {
+  found = search(model, loads) catch LiftOff(told) {
     if not told.contacts.has(:sliding) { fail told }
-    return resting_planted(frame, mesh, standing.connectors, told.contacts, loads) else fail told
+    return resting_planted(model, told.contacts, loads) else fail told
   }
 
   if not found.contacts.has(:sliding) { return found }
-  resting_planted(frame, mesh, standing.connectors, found.contacts, loads) else found
+  resting_planted(model, found.contacts, loads) else found
 }
 
 // Begins with every foot planted, and begins again at a steady pace if a quick one doesn't end.
-fn search(frame: Frame, mesh: Mesh, standing: Frozen<Structure>, loads: MeshLoads) -> Settled {
-  proved require is_standing(frame, mesh, standing)
+fn search(model: Model, loads: MeshLoads) -> Settled {
+  claim if succeeds { is_solved_on_its_feet(result, model, []) }
 
-  claim if succeeds {
-    is_solved_on_its_feet(result, frame, mesh, standing.connectors, [])
-  }
+  claim if fails LiftOff(told) { is_true_of(told, model) }
 
-  claim if fails LiftOff(told) { is_true_of(told, frame, standing.connectors) }
-
-  planted = List.filled(frame.feet.size, Contact.planted)
-  settle(frame, mesh, standing, planted, [], loads, :quick) catch Unsettled(_) {
-    settle(frame, mesh, standing, planted, [], loads, :steady)
+  planted = List.filled(model.frame.feet.size, Contact.planted)
+  settle(model, planted, [], loads, :quick) catch Unsettled(_) {
+    settle(model, planted, [], loads, :steady)
   }
 }
 
 // Plants every foot that isn't lifted. Returns none if the frame doesn't rest so, or can't be
 // solved.
-fn resting_planted(
-  frame: Frame,
-  mesh: Mesh,
-  all: Connectors,
-  given: [Contact],
-  loads: MeshLoads,
-) -> Settled? {
-  claim if anchors_hold(frame, given) and result is some(settled) {
-    is_solved_on_its_feet(settled, frame, mesh, all, []) and not settled.contacts.has(:sliding)
+fn resting_planted(model: Model, given: [Contact], loads: MeshLoads) -> Settled? {
+  claim if anchors_hold(model.frame, given) and result is some(settled) {
+    is_solved_on_its_feet(settled, model, []) and not settled.contacts.has(:sliding)
   }
 
   contacts = given.map(contact => if contact is :sliding { Contact.planted } else { contact })
-  left = remaining(all, contacts)
+  left = remaining(model.planted.connectors, contacts)
   {
-    if looseness.find(frame, left.all()) is not none { return none }
-    structure = Frozen.of(Structure(frame, mesh, left, []))
+    if looseness.find(model.frame, left.all()) is not none { return none }
+    structure = Frozen.of(Structure(model.frame, model.mesh, left, []))
     motion = structure.solve(loads)
-    if not wrong_feet(frame, contacts, loads, motion).is_empty() { return none }
+    if not wrong_feet(model.frame, contacts, loads, motion).is_empty() { return none }
     Settled { contacts, structure, motion }
   } catch IllConditioned(_) {
     none
   }
 }
 
-// `standing` is the frame with every foot planted, and the search begins with the feet as in
-// `start`. `from_loads` is any stiffness that the frame gains or loses from its forces.
+// The search begins with the feet as in `start`. `from_loads` is any stiffness that the frame gains
+// or loses from its forces.
 pub fn settle(
-  frame: Frame,
-  mesh: Mesh,
-  standing: Frozen<Structure>,
+  model: Model,
   start: [Contact],
   from_loads: [Spring],
   loads: MeshLoads,
   pace: Pace,
 ) -> Settled {
-  proved require is_standing(frame, mesh, standing), anchors_hold(frame, start)
+  proved require anchors_hold(model.frame, start)
 
-  claim if succeeds {
-    is_solved_on_its_feet(result, frame, mesh, standing.connectors, from_loads)
-  }
+  claim if succeeds { is_solved_on_its_feet(result, model, from_loads) }
 
-  claim if fails LiftOff(told) { is_true_of(told, frame, standing.connectors) }
+  claim if fails LiftOff(told) { is_true_of(told, model) }
 
   var contacts = copy start
-  var lift_counts = List.filled(frame.feet.size, 0)
-  var footing = footing_on(frame, mesh, standing, contacts, from_loads, loads)
+  var lift_counts = List.filled(model.frame.feet.size, 0)
+  var footing = footing_on(model, contacts, from_loads, loads)
   var landing: Size? = none
-  var descent = Descent(frame.feet.size)
+  var descent = Descent(model.frame.feet.size)
   load_size = total_force(loads.at_nodes)
 
-  for round in 0..quick_rounds + rounds_per_foot * frame.feet.size {
-    invariant anchors_hold(frame, contacts)
+  for round in 0..quick_rounds + rounds_per_foot * model.frame.feet.size {
+    invariant anchors_hold(model.frame, contacts)
     invariant if landing is some(foot) {
-      foot < frame.feet.size and not frame.feet[foot].is_anchored
+      foot < model.frame.feet.size and not model.frame.feet[foot].is_anchored
     }
 
     invariant is_footing_on(
       footing,
-      frame,
-      mesh,
-      remaining(standing.connectors, contacts),
+      model,
+      remaining(model.planted.connectors, contacts),
       from_loads,
     )
 
     structure = footing.structure
     motion = structure.solve(loads)
-    var wrong = wrong_feet(frame, contacts, loads, motion)
+    var wrong = wrong_feet(model.frame, contacts, loads, motion)
     if landing.take() is some(foot) { wrong = [foot] }
 
     // On uneven ground, the tethers may be all that keeps a foot from crossing the gap under it.
     if wrong.is_empty()
         and footing.fall is some(:loose(_))
         and not loads.ground.is_even()
-        and first_across_gap(frame, mesh, structure, contacts, loads, motion) is some(foot)
+        and first_across_gap(model, structure, contacts, loads, motion) is some(foot)
         and lift_counts[foot] <= lifts_before_sliding {
       wrong = [foot]
     }
@@ -261,7 +225,7 @@ pub fn settle(
     is_losing_a_prop =
       round >= quick_rounds and footing.fall is none and contacts[wrong[0]] is :sliding
     for foot in wrong {
-      invariant anchors_hold(frame, contacts)
+      invariant anchors_hold(model.frame, contacts)
 
       if contacts[foot] is not :lifted { lift_counts[foot] += 1 }
       contacts[foot] = opposite(contacts[foot], lift_counts[foot])
@@ -269,13 +233,13 @@ pub fn settle(
 
     // Tethers bend the frame too, and could bring that same foot down again and again.
     if is_losing_a_prop
-        and looseness.find(frame, remaining(standing.connectors, contacts).all())
+        and looseness.find(model.frame, remaining(model.planted.connectors, contacts).all())
           is some(looseness) {
       landing = first_to_land(structure, contacts, wrong[0], motion)
       if landing is none { fail LiftOff { feet: let_go(contacts), contacts, looseness } }
     }
 
-    footing = footing_on(frame, mesh, standing, contacts, from_loads, loads)
+    footing = footing_on(model, contacts, from_loads, loads)
   }
 
   fail Unsettled {}
@@ -284,52 +248,48 @@ pub fn settle(
 // It's loose just if the search finds a swing on what's left, and has only that unless it falls.
 spec fn is_footing_on(
   footing: Footing,
-  frame: Frame,
-  mesh: Mesh,
+  model: Model,
   left: Connectors,
   from_loads: [Spring],
 ) -> Bool {
-  looseness.find(frame, left.all()) returns found and match footing.fall {
+  looseness.find(model.frame, left.all()) returns found and match footing.fall {
     none => found is none
-      and is_built(frame, mesh, from_loads, footing.structure)
+      and is_built(model.frame, model.mesh, from_loads, footing.structure)
       and identical(footing.structure.connectors, left)
     some(:loose(told)) => found is some(swing) and identical(swing, told)
     some(:unstable) => found is none
   }
 }
 
-fn footing_on(
-  frame: Frame,
-  mesh: Mesh,
-  standing: Frozen<Structure>,
-  contacts: [Contact],
-  from_loads: [Spring],
-  loads: MeshLoads,
-) -> Footing fails IllConditioned {
-  proved require is_standing(frame, mesh, standing), contacts.size == frame.feet.size
+fn footing_on(model: Model, contacts: [Contact], from_loads: [Spring], loads: MeshLoads) -> Footing
+    fails IllConditioned {
+  proved require contacts.size == model.frame.feet.size
 
   claim if succeeds {
-    is_footing_on(result, frame, mesh, remaining(standing.connectors, contacts), from_loads)
+    is_footing_on(result, model, remaining(model.planted.connectors, contacts), from_loads)
   }
 
   if from_loads.is_empty() and contacts.all(contact => contact is :planted) {
-    return Footing { structure: standing, fall: none }
+    return Footing { structure: model.planted, fall: none }
   }
 
-  left = remaining(standing.connectors, contacts)
+  left = remaining(model.planted.connectors, contacts)
   var fall = Fall.unstable
-  if looseness.find(frame, left.all()) is some(swing) {
+  if looseness.find(model.frame, left.all()) is some(swing) {
     fall = :loose(swing)
   } else {
     {
-      return Footing { structure: Frozen.of(Structure(frame, mesh, left, from_loads)), fall: none }
+      return Footing {
+        structure: Frozen.of(Structure(model.frame, model.mesh, left, from_loads)),
+        fall: none,
+      }
     } catch e {
       // With no forces to soften it, only rounding can be at fault.
       if from_loads.is_empty() { fail e }
     }
   }
 
-  structure = on_softest_tethers(frame, mesh, standing.connectors, contacts, from_loads, loads)
+  structure = on_softest_tethers(model, contacts, from_loads, loads)
   Footing { structure: Frozen.of(structure), fall }
 }
 
@@ -354,8 +314,7 @@ fn first_to_land(structure: Structure, contacts: [Contact], rising: Size, motion
 // The structure is a loose frame on tethers. Returns the lifted foot that would land first without
 // them, or none if the loads swing no foot down.
 fn first_across_gap(
-  frame: Frame,
-  mesh: Mesh,
+  model: Model,
   structure: Structure,
   contacts: [Contact],
   loads: MeshLoads,
@@ -367,7 +326,7 @@ fn first_across_gap(
   for foot, contact in contacts {
     if contact is :lifted { tethers.push(prop_tether(structure, foot)) }
     if contact is not :planted {
-      tethers.append(springs_of(frame, mesh, structure.connectors.feet[foot].grip))
+      tethers.append(springs_of(model.frame, model.mesh, structure.connectors.feet[foot].grip))
     }
   }
 
@@ -452,18 +411,16 @@ spec fn is_left_of(left: FootConnector, whole: FootConnector, contact: Contact) 
 // Soft tethers show best which way a loose frame tips, but in a tall or a stiff one they're lost in
 // rounding, and they may not keep it stable. So they're made firmer until it can be solved.
 fn on_softest_tethers(
-  frame: Frame,
-  mesh: Mesh,
-  all: Connectors,
+  model: Model,
   contacts: [Contact],
   from_loads: [Spring],
   loads: MeshLoads,
 ) -> Structure fails IllConditioned {
-  claim if succeeds { is_built(frame, mesh, from_loads, result) }
+  claim if succeeds { is_built(model.frame, model.mesh, from_loads, result) }
 
   for power in 0..float_digits {
-    connectors = tethered(frame, all, contacts, 10.0.powi(power))
-    structure = Structure(frame, mesh, connectors, from_loads) catch _ { continue }
+    connectors = tethered(model, contacts, 10.0.powi(power))
+    structure = Structure(model.frame, model.mesh, connectors, from_loads) catch _ { continue }
     _ = structure.solve(loads) catch _ { continue }
     return structure
   }
@@ -472,11 +429,11 @@ fn on_softest_tethers(
 }
 
 // Returns the connectors with a tether in place of each restraint that the feet have lost.
-fn tethered(frame: Frame, all: Connectors, contacts: [Contact], firmness: F64) -> Connectors {
-  var connectors = copy all
+fn tethered(model: Model, contacts: [Contact], firmness: F64) -> Connectors {
+  var connectors = copy model.planted.connectors
   for foot, contact in contacts {
     edit connector = connectors.feet[foot]
-    pole = frame.poles[connector.grip.first.pole]
+    pole = model.frame.poles[connector.grip.first.pole]
     if contact is :lifted {
       connector.prop = connector.prop.map(lost => firmness * softest_tether(pole, :shift, lost))
     }

@@ -2,13 +2,11 @@
 // act on the deflections. That's one second-order pass, so those forces aren't worked out again.
 
 import ./balance { only_anchors_pull }
-import ./contact { Contact, Settled, anchors_hold, is_standing, remaining, settle }
+import ./contact { Contact, Settled, anchors_hold, remaining, settle }
 import ./cuts { Stretch, stretches_of }
-import ./factored { FactoredLoads }
-import ./frame { Combination, Frame, Loading }
-import ./loads { MeshLoads }
+import ./frame { Combination }
 import ./looseness
-import ./mesh { Mesh }
+import ./model { Model }
 import ./outcome { Outcome }
 import ./response { Action, Response }
 import ./stiffening { load_springs }
@@ -23,45 +21,38 @@ pub data Deflected {
   ties: List<Action>,
 }
 
-// Returns none if the combination gives way. `standing` is the frame with every foot planted.
-pub fn deflect(
-  frame: Frame,
-  mesh: Mesh,
-  standing: Frozen<Structure>,
-  loading: Loading,
-  combination: Combination,
-  outcome: Outcome,
-) -> Deflected? {
-  proved require is_standing(frame, mesh, standing), anchors_hold(frame, outcome.contacts)
+// Returns none if the combination gives way.
+pub fn deflect(model: Model, combination: Combination, outcome: Outcome) -> Deflected? {
+  proved require anchors_hold(model.frame, outcome.contacts)
 
   // It's neither buckled, nor loose or unstable on the feet that its sway leaves down.
   claim if result is some(deflected) {
-    left = remaining(standing.connectors, deflected.contacts)
+    left = remaining(model.planted.connectors, deflected.contacts)
     outcome.frame_buckling.margin > 1.0
-      and anchors_hold(frame, deflected.contacts)
-      and looseness.find(frame, left.all()) is none
+      and anchors_hold(model.frame, deflected.contacts)
+      and looseness.find(model.frame, left.all()) is none
       and Structure(
-        frame,
-        mesh,
+        model.frame,
+        model.mesh,
         left,
-        load_springs(frame, mesh, FactoredLoads(frame, loading, combination), outcome.response),
+        load_springs(model.frame, model.mesh, model.factored(combination), outcome.response),
       ) succeeds
   }
 
   if outcome.frame_buckling.margin <= 1.0 { return none }
 
-  factored = FactoredLoads(frame, loading, combination)
-  loads = MeshLoads(frame, mesh, factored)
-  from_loads = load_springs(frame, mesh, factored, outcome.response)
+  factored = model.factored(combination)
+  loads = model.mesh_loads(factored)
+  from_loads = load_springs(model.frame, model.mesh, factored, outcome.response)
   Settled { contacts, structure, motion } = settle(
-    frame, mesh, standing, outcome.contacts, from_loads, loads, :quick,
+    model, outcome.contacts, from_loads, loads, :quick,
   ) catch _ {
     return none
   }
 
   // Its segments leave out the sway, so stretches take their place.
-  swayed = Response(frame, mesh, structure, loads, motion)
-  if not only_anchors_pull(frame, loading, combination, swayed) { return none }
-  poles = stretches_of(frame, mesh, factored, outcome.response, swayed)
+  swayed = Response(model.frame, model.mesh, structure, loads, motion)
+  if not only_anchors_pull(model.frame, model.loading, combination, swayed) { return none }
+  poles = stretches_of(model.frame, model.mesh, factored, outcome.response, swayed)
   Deflected { contacts, poles, lashings: swayed.lashings, feet: swayed.feet, ties: swayed.ties }
 }

@@ -1,13 +1,11 @@
 import /bamboo { solve }
-import ./connectors { Connectors }
+import ./frame { Frame, Loading }
 import ./samples { at, cantilever, ei, is_close, only, post_on_sill, v }
 
 // The first combination's outcome, and its deflected frame.
 pub fn solve_deflected(frame: Frame, loading: Loading) -> (Outcome, Deflected?) {
   outcome = solve(frame, loading).outcomes[0]
-  mesh = Mesh(frame, loading)
-  standing = Frozen.of(Structure(frame, mesh, Connectors(frame), []))
-  (outcome, deflect(frame, mesh, standing, loading, loading.combinations[0], outcome))
+  (outcome, deflect(Model(frame, loading), loading.combinations[0], outcome))
 }
 
 fn on_top(sideways: F64, down: F64) -> Loading { only([:point(at(0, 3), v(sideways, 0, -down))]) }

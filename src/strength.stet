@@ -1,13 +1,12 @@
 // Judges whether the frame is strong enough, over every combination.
 
-import ./contact { anchors_hold, is_standing }
+import ./contact { anchors_hold }
 import ./deflected { deflect }
-import ./frame { Combination, Frame, Loading }
+import ./frame { Combination, Frame }
 import ./judgment { covers_all, has_no_limits, has_right_verdict, is_before, is_in, is_limited }
 import ./judgment { is_most_used, is_ranking, lists_the_rest, usage_in }
-import ./mesh { Mesh }
+import ./model { Model }
 import ./outcome { Outcome }
-import ./structure { Structure }
 import ./usage { Usage, Usages, covers }
 
 // A part of the frame, by its position in its list.
@@ -46,66 +45,52 @@ pub data Strength {
   verdict: Verdict,
 }
 
-// Returns none if there are no limits anywhere. `standing` is the frame with every foot planted.
-pub fn judge(
-  frame: Frame,
-  mesh: Mesh,
-  standing: Frozen<Structure>,
-  loading: Loading,
-  outcomes: [Outcome],
-) -> Strength? {
-  require outcomes.size == loading.combinations.size
-  proved require is_standing(frame, mesh, standing)
-  proved require every outcome in outcomes { anchors_hold(frame, outcome.contacts) }
+// Returns none if there are no limits anywhere.
+pub fn judge(model: Model, outcomes: [Outcome]) -> Strength? {
+  require outcomes.size == model.loading.combinations.size
+  proved require every outcome in outcomes { anchors_hold(model.frame, outcome.contacts) }
 
-  claim (result is none) == has_no_limits(frame, loading)
+  claim (result is none) == has_no_limits(model.frame, model.loading)
   claim if result is some(strength) {
-    covers_all(strength.bearings, frame, loading, outcomes)
+    covers_all(strength.bearings, model.frame, model.loading, outcomes)
       and is_ranking(strength.ranking, strength.bearings)
-      and lists_the_rest(strength, frame)
+      and lists_the_rest(strength, model.frame)
       and has_right_verdict(strength, outcomes)
   }
 
   // A combination's usages are those of its own deflected frame.
   claim if result is some(strength) {
-    every i, combination in loading.combinations {
+    every i, combination in model.loading.combinations {
       if strength.bearings[i] is :stands(usages) {
-        deflect(frame, mesh, standing, loading, combination, outcomes[i]) is some(deflected)
-          and identical(usages, Usages(frame, combination, deflected))
+        deflect(model, combination, outcomes[i]) is some(deflected)
+          and identical(usages, Usages(model.frame, combination, deflected))
       }
     }
   }
 
-  has_a_limit = parts_of(frame).any(part => has_limits(frame, part))
-    or loading.combinations.any(combination => combination.movement_limit is not none)
+  has_a_limit = parts_of(model.frame).any(part => has_limits(model.frame, part))
+    or model.loading.combinations.any(combination => combination.movement_limit is not none)
   if not has_a_limit { return none }
 
   bearings = List.filled_by(outcomes.size, i => {
-    bearing_of(frame, mesh, standing, loading, loading.combinations[i], outcomes[i])
+    bearing_of(model, model.loading.combinations[i], outcomes[i])
   })
 
-  summarize(frame, outcomes, bearings)
+  summarize(model.frame, outcomes, bearings)
 }
 
-fn bearing_of(
-  frame: Frame,
-  mesh: Mesh,
-  standing: Frozen<Structure>,
-  loading: Loading,
-  combination: Combination,
-  outcome: Outcome,
-) -> Bearing {
-  proved require is_standing(frame, mesh, standing), anchors_hold(frame, outcome.contacts)
+fn bearing_of(model: Model, combination: Combination, outcome: Outcome) -> Bearing {
+  proved require anchors_hold(model.frame, outcome.contacts)
 
   claim if result is :stands(usages) {
     outcome.frame_buckling.margin > 1.0
-      and covers(usages, frame, combination)
-      and deflect(frame, mesh, standing, loading, combination, outcome) is some(deflected)
-      and identical(usages, Usages(frame, combination, deflected))
+      and covers(usages, model.frame, combination)
+      and deflect(model, combination, outcome) is some(deflected)
+      and identical(usages, Usages(model.frame, combination, deflected))
   }
 
-  deflected = deflect(frame, mesh, standing, loading, combination, outcome) else return :gives_way
-  :stands(Usages(frame, combination, deflected) catch _ { return :gives_way })
+  deflected = deflect(model, combination, outcome) else return :gives_way
+  :stands(Usages(model.frame, combination, deflected) catch _ { return :gives_way })
 }
 
 fn summarize(frame: Frame, outcomes: [Outcome], take bearings: List<Bearing>) -> Strength {

@@ -1,9 +1,8 @@
 // Shows how a bamboo scaffold bends, which poles are closest to buckling, under which loads, and
 // whether it's strong enough.
 
-import ./src/balance { is_balanced, only_anchors_pull }
 import ./src/connectors { Connectors }
-import ./src/contact { LiftOff, Unsettled, is_true_of, slides_only_if_it_must }
+import ./src/contact { LiftOff, Unsettled }
 import ./src/flaws { Flaw, validate }
 import ./src/frame { Frame, Loading }
 import ./src/ill_conditioned { IllConditioned }
@@ -11,8 +10,7 @@ import ./src/judgment { covers_all, has_no_limits, has_right_verdict, is_in, is_
 import ./src/judgment { is_ranking, lists_the_rest, usage_in }
 import ./src/looseness { Looseness }
 import ./src/model { Model }
-import ./src/outcome { Outcome, has_no_swing, is_stable_at_margin, margins_fit_forces }
-import ./src/outcome { reactions_fit_contacts }
+import ./src/outcome { Outcome, is_true_lift_off, is_true_outcome }
 import ./src/ranking { Governing, Worst, covers_poles, governs, is_worst, no_pole_under }
 import ./src/ranking { rank_poles, worst_of }
 import ./src/sense { makes_sense }
@@ -91,57 +89,19 @@ export fn solve(frame: Frame, loading: Loading) -> Report fails Problem {
     Model(frame, loading) returns built and built.is_of(frame, loading)
   }
 
-  // Nor is a swing found in what's left of the frame once a combination has lifted feet or set them
-  // sliding, or else the caller is told which feet those are.
-  claim if succeeds {
-    every outcome in result.outcomes { has_no_swing(Model(frame, loading), outcome) }
-  }
-
-  claim if fails :lifts_off(combination, told) {
-    combination < loading.combinations.size and is_true_of(told, Model(frame, loading))
-  }
-
-  // Every combination has an outcome, in which the supports balance the loads, and the ground
-  // holds down only what is anchored.
+  // Every combination has an outcome, whose supports balance the loads, and whose contacts and
+  // margins fit its forces. `is_true_outcome` has the whole list.
   claim if succeeds { result.outcomes.size == loading.combinations.size }
   claim if succeeds {
     every i, combination in loading.combinations {
-      is_balanced(frame, loading, combination, result.outcomes[i].response)
-        and only_anchors_pull(frame, loading, combination, result.outcomes[i].response)
+      is_true_outcome(result.outcomes[i], Model(frame, loading), combination)
     }
   }
 
-  // Only a foot that isn't anchored lets go. If it has lifted it holds nothing, and if it's sliding
-  // it has only a vertical force, which by the claim above doesn't pull.
-  claim if succeeds {
-    every outcome in result.outcomes { reactions_fit_contacts(frame, outcome) }
-  }
-
-  // No foot is said to slide if the frame would rest with the same feet down and all planted.
-  claim if succeeds {
-    every i, combination in loading.combinations {
-      built = Model(frame, loading)
-      loads = built.mesh_loads(built.factored(combination))
-      slides_only_if_it_must(built, result.outcomes[i].contacts, loads)
-    }
-  }
-
+  // If a combination's feet let go and leave a swing, the caller is told which feet, and where.
   claim if fails :lifts_off(i, told) {
-    built = Model(frame, loading)
-    loads = built.mesh_loads(built.factored(loading.combinations[i]))
-    slides_only_if_it_must(built, told.contacts, loads)
-  }
-
-  // A pole's margin in a combination comes from the forces that are reported for that combination.
-  claim if succeeds {
-    every outcome in result.outcomes { margins_fit_forces(Model(frame, loading), outcome) }
-  }
-
-  // The whole frame's margin is never one at which it wasn't found to be stable.
-  claim if succeeds {
-    every i, combination in loading.combinations {
-      is_stable_at_margin(Model(frame, loading), combination, result.outcomes[i])
-    }
+    i < loading.combinations.size
+      and is_true_lift_off(told, Model(frame, loading), loading.combinations[i])
   }
 
   // Each pole is ranked by its worst combination, and nothing is weaker than the one that's named.
@@ -214,65 +174,20 @@ export fn solve(frame: Frame, loading: Loading) -> Report fails Problem {
     }
   }
 
-  outcomes = List.filled_by(loading.combinations.size, index => checked_outcome(model, index))
+  outcomes = List.filled_by(loading.combinations.size, i => {
+    Outcome(model, loading.combinations[i]) catch e {
+      match e {
+        LiftOff(lift_off) => fail Problem.lifts_off(i, lift_off)
+        Unsettled(_) => fail Problem.unsettled(i)
+        IllConditioned(_) => fail Problem.ill_conditioned
+      }
+    }
+  })
+
   ranking = rank_poles(outcomes, frame.poles.size)
   least = worst_of(outcomes, ranking[0])
   weakest_pole = if ranking[0].margin.is_finite() { some(ranking[0]) } else { none }
   worst = if least.margin.is_finite() { some(least) } else { none }
   strength = judge(model, outcomes)
   Report { outcomes, ranking, weakest_pole, worst, strength }
-}
-
-fn checked_outcome(model: Model, index: Size) -> Outcome fails Problem {
-  require index < model.loading.combinations.size
-  claim never fails :invalid(_)
-  claim never fails :loose(_)
-  claim if succeeds { has_no_swing(model, result) }
-  claim if succeeds { reactions_fit_contacts(model.frame, result) }
-  claim if succeeds {
-    is_stable_at_margin(model, model.loading.combinations[index], result)
-  }
-
-  claim if succeeds { margins_fit_forces(model, result) }
-  claim if fails :lifts_off(combination, told) { combination == index and is_true_of(told, model) }
-
-  spec loads = model.mesh_loads(model.factored(model.loading.combinations[index]))
-  claim if succeeds { slides_only_if_it_must(model, result.contacts, loads) }
-
-  claim if fails :lifts_off(_, told) { slides_only_if_it_must(model, told.contacts, loads) }
-
-  claim if succeeds {
-    result.pole_buckling.size == model.frame.poles.size
-      and is_balanced(
-        model.frame,
-        model.loading,
-        model.loading.combinations[index],
-        result.response,
-      )
-      and only_anchors_pull(
-        model.frame,
-        model.loading,
-        model.loading.combinations[index],
-        result.response,
-      )
-  }
-
-  combination = model.loading.combinations[index]
-  outcome = Outcome(model, combination) catch e {
-    match e {
-      LiftOff(lift_off) => fail :lifts_off(index, lift_off)
-      Unsettled(_) => fail :unsettled(index)
-      IllConditioned(_) => fail :ill_conditioned
-    }
-  }
-
-  if not is_balanced(model.frame, model.loading, combination, outcome.response) {
-    fail :ill_conditioned
-  }
-
-  if not only_anchors_pull(model.frame, model.loading, combination, outcome.response) {
-    fail :ill_conditioned
-  }
-
-  outcome
 }

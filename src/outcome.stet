@@ -1,13 +1,15 @@
 // Works out all that one combination does to a frame.
 
+import ./balance { is_balanced, only_anchors_pull }
 import ./contact { Contact, LiftOff, Settled, anchors_hold, come_to_rest, is_true_of, remaining }
 import ./contact { slides_only_if_it_must }
 import ./frame { Combination, Frame }
 import ./frame_buckling { FrameBuckling, is_stable_at }
+import ./ill_conditioned { IllConditioned }
 import ./looseness
 import ./model { Model }
 import ./pole_buckling { PoleBuckling, held_stations }
-import ./response { Response, has_finite_forces, is_nothing, is_only_vertical }
+import ./response { Response, is_nothing, is_only_vertical }
 import ./spans { is_weakest_span }
 import ./stiffening { load_springs }
 import ./structure { Structure }
@@ -24,17 +26,28 @@ pub data Outcome {
   frame_buckling: FrameBuckling,
 }
 
-// The search finds no swing in what's left of the frame once its feet have lifted or slid.
-pub spec fn has_no_swing(model: Model, outcome: Outcome) -> Bool {
-  outcome.contacts.size == model.frame.feet.size
-    and looseness.find(
-      model.frame,
-      remaining(model.planted.connectors, outcome.contacts).all(),
-    ) returns none
+// All that's claimed of a combination's outcome.
+pub spec fn is_true_outcome(outcome: Outcome, model: Model, combination: Combination) -> Bool {
+  reactions_fit_contacts(model.frame, outcome)
+    and supports_fit_loads(model, combination, outcome.response)
+    and has_no_swing(model, outcome)
+    and slides_only_if_it_must(
+      model,
+      outcome.contacts,
+      model.mesh_loads(model.factored(combination)),
+    )
+    and margins_fit_forces(model, outcome)
+    and is_stable_at_margin(model, combination, outcome)
+}
+
+// All that's claimed of a combination that lifts the frame off.
+pub spec fn is_true_lift_off(told: LiftOff, model: Model, combination: Combination) -> Bool {
+  is_true_of(told, model)
+    and slides_only_if_it_must(model, told.contacts, model.mesh_loads(model.factored(combination)))
 }
 
 // An anchored foot stays planted, a lifted one holds nothing, and a sliding one has no grip.
-pub spec fn reactions_fit_contacts(frame: Frame, outcome: Outcome) -> Bool {
+spec fn reactions_fit_contacts(frame: Frame, outcome: Outcome) -> Bool {
   anchors_hold(frame, outcome.contacts)
     and outcome.response.feet.size == frame.feet.size
     and every foot, reaction in outcome.response.feet {
@@ -46,16 +59,28 @@ pub spec fn reactions_fit_contacts(frame: Frame, outcome: Outcome) -> Bool {
     }
 }
 
+// The supports balance the loads, and the ground holds down only what is anchored.
+spec fn supports_fit_loads(model: Model, combination: Combination, response: Response) -> Bool {
+  is_balanced(model.frame, model.loading, combination, response)
+    and only_anchors_pull(model.frame, model.loading, combination, response)
+}
+
+// No swing is found in what's left of the frame once its feet have lifted or slid.
+spec fn has_no_swing(model: Model, outcome: Outcome) -> Bool {
+  outcome.contacts.size == model.frame.feet.size
+    and looseness.find(
+      model.frame,
+      remaining(model.planted.connectors, outcome.contacts).all(),
+    ) returns none
+}
+
 // Each pole has the margin of its weakest span, under this outcome's own forces and on the feet
 // that are left.
-pub spec fn margins_fit_forces(model: Model, outcome: Outcome) -> Bool {
+spec fn margins_fit_forces(model: Model, outcome: Outcome) -> Bool {
   require outcome.contacts.size == model.planted.connectors.feet.size
 
-  is_held = held_stations(
-    model.frame,
-    model.mesh,
-    remaining(model.planted.connectors, outcome.contacts).all(),
-  )
+  left = remaining(model.planted.connectors, outcome.contacts)
+  is_held = held_stations(model.frame, model.mesh, left.all())
   outcome.pole_buckling.size == model.frame.poles.size
     and outcome.response.poles.size == model.frame.poles.size
     and is_held.size == model.frame.poles.size
@@ -71,15 +96,11 @@ pub spec fn margins_fit_forces(model: Model, outcome: Outcome) -> Bool {
 
 // The frame passed the check for stability at its margin, under this outcome's own forces and on
 // the feet that are left.
-pub spec fn is_stable_at_margin(model: Model, combination: Combination, outcome: Outcome) -> Bool {
+spec fn is_stable_at_margin(model: Model, combination: Combination, outcome: Outcome) -> Bool {
   require outcome.contacts.size == model.planted.connectors.feet.size
 
-  Structure(
-    model.frame,
-    model.mesh,
-    remaining(model.planted.connectors, outcome.contacts),
-    [],
-  ) returns structure
+  left = remaining(model.planted.connectors, outcome.contacts)
+  Structure(model.frame, model.mesh, left, []) returns structure
     and is_stable_at(
       outcome.frame_buckling.margin,
       structure,
@@ -88,32 +109,19 @@ pub spec fn is_stable_at_margin(model: Model, combination: Combination, outcome:
 }
 
 pub fn Outcome.new(model: Model, combination: Combination) -> Outcome {
-  claim if succeeds { result.pole_buckling.size == model.frame.poles.size }
-  claim if succeeds { has_no_swing(model, result) }
-  claim if succeeds and has_finite_forces(result.response.feet) {
-    reactions_fit_contacts(model.frame, result)
-  }
+  claim if succeeds { is_true_outcome(result, model, combination) }
+  claim if fails LiftOff(told) { is_true_lift_off(told, model, combination) }
 
-  claim if succeeds { margins_fit_forces(model, result) }
-  claim if succeeds { is_stable_at_margin(model, combination, result) }
-
-  claim if fails LiftOff(told) { is_true_of(told, model) }
-
-  spec on_mesh = model.mesh_loads(model.factored(combination))
-  claim if succeeds { slides_only_if_it_must(model, result.contacts, on_mesh) }
-
-  claim if fails LiftOff(told) { slides_only_if_it_must(model, told.contacts, on_mesh) }
-
+  (frame, mesh) = (model.frame, model.mesh)
   factored = model.factored(combination)
   loads = model.mesh_loads(factored)
   Settled { contacts, structure, motion } = come_to_rest(model, loads)
-  response = Response(model.frame, model.mesh, structure, loads, motion)
-  is_held = held_stations(model.frame, model.mesh, structure.connectors.all())
-  from_loads = load_springs(model.frame, model.mesh, factored, response)
-  Outcome {
-    pole_buckling: pole_buckling.of_poles(model.frame, is_held, response.poles),
-    frame_buckling: frame_buckling.of_frame(model.mesh, structure, from_loads),
-    response,
-    contacts,
-  }
+  response = Response(frame, mesh, structure, loads, motion)
+  is_held = held_stations(frame, mesh, structure.connectors.all())
+  of_poles = pole_buckling.of_poles(frame, is_held, response.poles)
+  of_frame = frame_buckling.of_frame(mesh, structure, load_springs(frame, mesh, factored, response))
+
+  if not is_balanced(frame, model.loading, combination, response) { fail IllConditioned {} }
+  if not only_anchors_pull(frame, model.loading, combination, response) { fail IllConditioned {} }
+  Outcome { response, contacts, pole_buckling: of_poles, frame_buckling: of_frame }
 }

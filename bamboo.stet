@@ -2,7 +2,7 @@
 // whether it's strong enough.
 
 import ./src/connectors { Connectors }
-import ./src/contact { LiftOff, Unsettled }
+import ./src/contact { LiftOff }
 import ./src/flaws { Flaw, validate }
 import ./src/frame { Frame, Loading }
 import ./src/ill_conditioned { IllConditioned }
@@ -13,6 +13,7 @@ import ./src/model { Model }
 import ./src/outcome { Outcome, is_true_lift_off, is_true_outcome }
 import ./src/ranking { Governing, Worst, covers_poles, governs, is_worst, no_pole_under }
 import ./src/ranking { rank_poles, worst_of }
+import ./src/search { OutOfRounds }
 import ./src/sense { makes_sense }
 import ./src/strength { FramePart, Strength, judge }
 
@@ -178,7 +179,7 @@ export fn solve(frame: Frame, loading: Loading) -> Report fails Problem {
     Outcome(model, loading.combinations[i]) catch e {
       match e {
         LiftOff(lift_off) => fail Problem.lifts_off(i, lift_off)
-        Unsettled(_) => fail Problem.unsettled(i)
+        OutOfRounds(_) => fail Problem.unsettled(i)
         IllConditioned(_) => fail Problem.ill_conditioned
       }
     }

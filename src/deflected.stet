@@ -2,13 +2,14 @@
 // act on the deflections. That's one second-order pass, so those forces aren't worked out again.
 
 import ./balance { only_anchors_pull }
-import ./contact { Contact, Settled, anchors_hold, remaining, settle }
+import ./contact { Contact, anchors_hold, remaining }
 import ./cuts { Stretch, stretches_of }
 import ./frame { Combination }
 import ./looseness
 import ./model { Model }
 import ./outcome { Outcome }
 import ./response { Action, Response }
+import ./search { Stance, search_from }
 import ./stiffening { load_springs }
 import ./structure { Structure }
 
@@ -27,7 +28,7 @@ pub fn deflect(model: Model, combination: Combination, outcome: Outcome) -> Defl
 
   // It's neither buckled, nor loose or unstable on the feet that its sway leaves down.
   claim if result is some(deflected) {
-    left = remaining(model.planted.connectors, deflected.contacts)
+    left = remaining(model, deflected.contacts)
     outcome.frame_buckling.margin > 1.0
       and anchors_hold(model.frame, deflected.contacts)
       and looseness.find(model.frame, left.all()) is none
@@ -44,7 +45,7 @@ pub fn deflect(model: Model, combination: Combination, outcome: Outcome) -> Defl
   factored = model.factored(combination)
   loads = model.mesh_loads(factored)
   from_loads = load_springs(model.frame, model.mesh, factored, outcome.response)
-  Settled { contacts, structure, motion } = settle(
+  Stance { contacts, structure, motion } = search_from(
     model, outcome.contacts, from_loads, loads, :quick,
   ) catch _ {
     return none

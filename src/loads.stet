@@ -1,12 +1,14 @@
 // Puts a combination's loads on a mesh.
 
+import math
 import ./beam { EndLoads }
 import ./factored { FactoredLoads }
 import ./frame { Frame, Spot, Vector }
 import ./ground { Ground }
 import ./mesh { Mesh }
 import ./offset { Offset }
-import ./springs { add_at, six }
+import ./sparse { part_at }
+import ./springs { add_at, linear, six }
 
 pub data MeshLoads {
   // All of the load, as a force and a moment at each node.
@@ -46,6 +48,11 @@ pub fn MeshLoads.new(frame: Frame, mesh: Mesh, factored: FactoredLoads) -> MeshL
   }
 
   loads
+}
+
+// The sizes of the forces at the nodes, added up.
+pub fn MeshLoads.total_force(self) -> F64 {
+  math.sum(List.filled_by(@at_nodes.size / 6, node => linear(part_at(@at_nodes, node)).length()))
 }
 
 fn MeshLoads.add_point(edit self, frame: Frame, mesh: Mesh, at: Spot, force: Vector) {

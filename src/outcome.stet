@@ -1,15 +1,16 @@
 // Works out all that one combination does to a frame.
 
 import ./balance { is_balanced, only_anchors_pull }
-import ./contact { Contact, LiftOff, Settled, anchors_hold, come_to_rest, is_true_of, remaining }
-import ./contact { slides_only_if_it_must }
+import ./contact { Contact, LiftOff, anchors_hold, names_its_swing, remaining }
 import ./frame { Combination, Frame }
 import ./frame_buckling { FrameBuckling, is_stable_at }
 import ./ill_conditioned { IllConditioned }
 import ./looseness
 import ./model { Model }
 import ./pole_buckling { PoleBuckling, held_stations }
+import ./reported_feet { reported_stance, slides_only_if_it_must }
 import ./response { Response, is_nothing, is_only_vertical }
+import ./search { Stance }
 import ./spans { is_weakest_span }
 import ./stiffening { load_springs }
 import ./structure { Structure }
@@ -42,7 +43,7 @@ pub spec fn is_true_outcome(outcome: Outcome, model: Model, combination: Combina
 
 // All that's claimed of a combination that lifts the frame off.
 pub spec fn is_true_lift_off(told: LiftOff, model: Model, combination: Combination) -> Bool {
-  is_true_of(told, model)
+  names_its_swing(told, model)
     and slides_only_if_it_must(model, told.contacts, model.mesh_loads(model.factored(combination)))
 }
 
@@ -68,18 +69,15 @@ spec fn supports_fit_loads(model: Model, combination: Combination, response: Res
 // No swing is found in what's left of the frame once its feet have lifted or slid.
 spec fn has_no_swing(model: Model, outcome: Outcome) -> Bool {
   outcome.contacts.size == model.frame.feet.size
-    and looseness.find(
-      model.frame,
-      remaining(model.planted.connectors, outcome.contacts).all(),
-    ) returns none
+    and looseness.find(model.frame, remaining(model, outcome.contacts).all()) returns none
 }
 
 // Each pole has the margin of its weakest span, under this outcome's own forces and on the feet
 // that are left.
 spec fn margins_fit_forces(model: Model, outcome: Outcome) -> Bool {
-  require outcome.contacts.size == model.planted.connectors.feet.size
+  require outcome.contacts.size == model.frame.feet.size
 
-  left = remaining(model.planted.connectors, outcome.contacts)
+  left = remaining(model, outcome.contacts)
   is_held = held_stations(model.frame, model.mesh, left.all())
   outcome.pole_buckling.size == model.frame.poles.size
     and outcome.response.poles.size == model.frame.poles.size
@@ -97,9 +95,9 @@ spec fn margins_fit_forces(model: Model, outcome: Outcome) -> Bool {
 // The frame passed the check for stability at its margin, under this outcome's own forces and on
 // the feet that are left.
 spec fn is_stable_at_margin(model: Model, combination: Combination, outcome: Outcome) -> Bool {
-  require outcome.contacts.size == model.planted.connectors.feet.size
+  require outcome.contacts.size == model.frame.feet.size
 
-  left = remaining(model.planted.connectors, outcome.contacts)
+  left = remaining(model, outcome.contacts)
   Structure(model.frame, model.mesh, left, []) returns structure
     and is_stable_at(
       outcome.frame_buckling.margin,
@@ -115,7 +113,7 @@ pub fn Outcome.new(model: Model, combination: Combination) -> Outcome {
   (frame, mesh) = (model.frame, model.mesh)
   factored = model.factored(combination)
   loads = model.mesh_loads(factored)
-  Settled { contacts, structure, motion } = come_to_rest(model, loads)
+  Stance { contacts, structure, motion } = reported_stance(model, loads)
   response = Response(frame, mesh, structure, loads, motion)
   is_held = held_stations(frame, mesh, structure.connectors.all())
   of_poles = pole_buckling.of_poles(frame, is_held, response.poles)

@@ -12,7 +12,7 @@ import ./springs { Gauge, Spring, add_holding, assemble, holding_loads }
 
 // A solution is accepted once a correction has less than this share of its energy, which makes it
 // right to about eight digits.
-const settled_energy = 1e-16
+const converged_energy = 1e-16
 const max_corrections = 12
 
 // A frame that's ready to be solved for any loads.
@@ -148,7 +148,7 @@ pub fn Structure.motion_under(self, loads: [F64]) -> List<F64> fails IllConditio
     add_scaled(edit motion, correction, 1.0)
 
     energy = math.dot(motion, loads)
-    if energy.is_finite() and math.dot(correction, left_over).abs() <= settled_energy * energy {
+    if energy.is_finite() and math.dot(correction, left_over).abs() <= converged_energy * energy {
       return motion
     }
   }

@@ -29,6 +29,10 @@ pub spec fn anchors_hold(frame: Frame, contacts: [Contact]) -> Bool {
   }
 }
 
+pub spec fn can_let_go(frame: Frame, foot: Size) -> Bool {
+  foot < frame.feet.size and not frame.feet[foot].is_anchored
+}
+
 // It names just the feet that have let go, and the swing that's found without their hold.
 pub spec fn names_its_swing(told: LiftOff, model: Model) -> Bool {
   anchors_hold(model.frame, told.contacts)
@@ -49,7 +53,7 @@ pub fn wrong_feet(
   loads: MeshLoads,
   motion: Motion,
 ) -> List<Size> {
-  claim every foot in result { foot < frame.feet.size and not frame.feet[foot].is_anchored }
+  claim every foot in result { can_let_go(frame, foot) }
 
   // It's a tenth of the pull that the finished answer is checked against.
   tolerance = least_pull * loads.total_force() + loads.ground.rounding(frame) / 10.0
@@ -114,7 +118,7 @@ pub fn let_go(contacts: [Contact]) -> List<Size> {
 }
 
 fn unanchored_feet(frame: Frame) -> List<Size> {
-  claim every foot in result { foot < frame.feet.size and not frame.feet[foot].is_anchored }
+  claim every foot in result { can_let_go(frame, foot) }
 
   var feet = List<Size>()
   for index, foot in frame.feet {

@@ -1,6 +1,5 @@
 // Builds the frame on one set of feet, for a round of the search.
 
-import ./connectors { Connectors }
 import ./contact { Contact, remaining }
 import ./ill_conditioned { IllConditioned }
 import ./loads { MeshLoads }
@@ -11,28 +10,27 @@ import ./structure { Structure, is_built }
 import ./tethers { on_softest_tethers }
 
 // The frame on one set of feet. If it would fall there, its structure has tethers.
-pub data Footing { structure: Frozen<Structure>, fall: Fall? }
+pub data Footing { contacts: List<Contact>, structure: Frozen<Structure>, fall: Fall? }
 
 // A frame is `unstable` if its own forces buckle it on the feet that are left.
 pub type Fall = loose(Looseness) | unstable
 
-// It's loose just if a swing is found on what's left, and has only that unless it falls.
-pub spec fn is_footing_on(
-  footing: Footing,
-  model: Model,
-  left: Connectors,
-  from_loads: [Spring],
-) -> Bool {
-  looseness.find(model.frame, left.all()) returns found and match footing.fall {
+// It's loose just if a swing is found on what's left of its feet, and has only that unless it
+// falls.
+pub spec fn Footing.is_of(self, model: Model, from_loads: [Spring]) -> Bool {
+  require @contacts.size == model.frame.feet.size
+
+  left = remaining(model, @contacts)
+  looseness.find(model.frame, left.all()) returns found and match @fall {
     none => found is none
-      and is_built(model.frame, model.mesh, from_loads, footing.structure)
-      and identical(footing.structure.connectors, left)
+      and is_built(model.frame, model.mesh, from_loads, @structure)
+      and identical(@structure.connectors, left)
     some(:loose(told)) => found is some(swing) and identical(swing, told)
     some(:unstable) => found is none
   }
 }
 
-pub fn footing_on(
+pub fn Footing.new(
   model: Model,
   contacts: [Contact],
   from_loads: [Spring],
@@ -41,11 +39,11 @@ pub fn footing_on(
   proved require contacts.size == model.frame.feet.size
 
   claim if succeeds {
-    is_footing_on(result, model, remaining(model, contacts), from_loads)
+    result.contacts == contacts and result.is_of(model, from_loads)
   }
 
   if from_loads.is_empty() and contacts.all(contact => contact is :planted) {
-    return Footing { structure: model.planted, fall: none }
+    return Footing { contacts, structure: model.planted, fall: none }
   }
 
   left = remaining(model, contacts)
@@ -54,16 +52,14 @@ pub fn footing_on(
     fall = :loose(swing)
   } else {
     {
-      return Footing {
-        structure: Frozen.of(Structure(model.frame, model.mesh, left, from_loads)),
-        fall: none,
-      }
+      sound = Structure(model.frame, model.mesh, left, from_loads)
+      return Footing { contacts, structure: Frozen.of(sound), fall: none }
     } catch e {
       // With no forces to soften it, only rounding can be at fault.
       if from_loads.is_empty() { fail e }
     }
   }
 
-  structure = on_softest_tethers(model, contacts, from_loads, loads)
-  Footing { structure: Frozen.of(structure), fall }
+  tethered = on_softest_tethers(model, contacts, from_loads, loads)
+  Footing { contacts, structure: Frozen.of(tethered), fall }
 }

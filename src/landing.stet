@@ -2,6 +2,7 @@
 // tethers doesn't show that.
 
 import ./contact { Contact, least_pull, let_go }
+import ./footing { Footing }
 import ./loads { MeshLoads }
 import ./model { Model }
 import ./springs { add_holding, holding_loads }
@@ -38,16 +39,14 @@ pub fn first_to_land(
   falling.min_by(foot => motion.clearances[foot] / drops[foot])
 }
 
-// The structure is a loose frame on tethers. Returns the lifted foot that would land first without
+// The footing is a loose frame on tethers. Returns the lifted foot that would land first without
 // them, or none if the loads swing no foot down.
-pub fn first_across_gap(
-  model: Model,
-  structure: Structure,
-  contacts: [Contact],
-  loads: MeshLoads,
-  motion: Motion,
-) -> Size? {
-  claim if succeeds and result is some(foot) { foot < contacts.size and contacts[foot] is :lifted }
+pub fn first_across_gap(model: Model, footing: Footing, loads: MeshLoads, motion: Motion) -> Size? {
+  claim if succeeds and result is some(foot) {
+    foot < footing.contacts.size and footing.contacts[foot] is :lifted
+  }
+
+  (contacts, structure) = (footing.contacts, footing.structure)
 
   // Only the tethers resist the swing, so their forces bring all of it back, and little else.
   tethers = tethers_in(model, structure, contacts)

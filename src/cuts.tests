@@ -1,6 +1,6 @@
 import math { pi }
-import ./deflected { solve_deflected }
 import ./frame { Load, Loading }
+import ./readings { solve_deflected }
 import ./samples { at, cantilever, ei, fixed, is_close, only, tie, v, weight_per_meter }
 
 fn first_pole(frame: Frame, loading: Loading) -> List<Stretch> {

@@ -1,14 +1,5 @@
-import /bamboo { solve }
-import ./frame { Frame, Loading }
-import ./samples { at, cantilever, ei, is_close, only, post_on_sill, v }
-
-// The first combination's outcome, and its deflected frame.
-pub fn solve_deflected(frame: Frame, loading: Loading) -> (Outcome, Deflected?) {
-  outcome = solve(frame, loading).outcomes[0]
-  (outcome, deflect(Model(frame, loading), loading.combinations[0], outcome))
-}
-
-fn on_top(sideways: F64, down: F64) -> Loading { only([:point(at(0, 3), v(sideways, 0, -down))]) }
+import ./readings { solve_deflected }
+import ./samples { cantilever, ei, is_close, on_top, post_on_sill, v }
 
 test "a post's foot takes H tan(kL) / k in compression, and H tanh(kL) / k in tension" {
   down = each(1500.0, 3000.0, -1500.0)

@@ -1,8 +1,8 @@
-// Parts and frames that several tests share.
+// Parts, frames and loads that several tests share. readings.tests has helpers for their reports.
 
 import math { pi }
-import ./frame { Combination, Foot, Frame, Lashing, Load, LoadCase, Loading, Material, Pole }
-import ./frame { PoleLimits, Section, Spot, Term, Tie, Vector }
+import ./frame { Combination, Foot, FootLimits, Frame, Lashing, LashingLimits, Load, LoadCase }
+import ./frame { Loading, Material, Pole, PoleLimits, Section, Spot, Term, Tie, TieLimits, Vector }
 
 // A stiffness, in N/m or N·m/rad, at which a spring's give is lost beside a pole's.
 pub const rigid = 1e13
@@ -75,6 +75,62 @@ pub fn post_on_sill(feet: [F64]) -> Frame {
   }
 }
 
+// A level pole along x, on unanchored feet that are evenly spaced from end to end.
+pub fn lying_pole(
+  length: F64,
+  foot_count: Size,
+  stiffness: F64 = 1e10,
+  rocking: F64 = 1.0,
+) -> Frame {
+  var frame = cantilever(v(length, 0, 0))
+  frame.poles[0].material.shear_modulus = 8e8
+  frame.poles[0].material.density = 750.0
+  frame.feet = List.filled_by(foot_count, i => {
+    Foot { at: at(0, length * F64(i) / F64(foot_count - 1)), stiffness, rocking }
+  })
+
+  frame
+}
+
+pub const endless = F64.infinity()
+pub const any_foot = FootLimits { push: endless, pull: endless, sideways: endless, moment: endless }
+
+// Gives a frame the material, strengths and stiffnesses of the owner's cases, and infinite limits.
+pub fn standard(take given: Frame) -> Frame {
+  var frame = given
+  for edit pole in frame.poles {
+    pole.material = Material { elastic_modulus: 1e10, shear_modulus: 8e8, density: 0.0 }
+    pole.limits = strengths
+  }
+
+  for edit lashing in frame.lashings {
+    lashing.limits = LashingLimits { force: endless, moment: endless }
+  }
+
+  for edit foot in frame.feet {
+    foot = Foot { ..foot, stiffness: 1e10, rocking: min(foot.rocking, 1e10), limits: any_foot }
+  }
+
+  for edit each in frame.ties {
+    each.stiffness = 1e10
+    each.limits = TieLimits { push: endless, pull: endless, sideways: endless }
+  }
+
+  frame
+}
+
+// The owner's beam of 4 m, with a foot at each end and one in the middle.
+pub fn beam(is_anchored: Bool = false) -> Frame {
+  var frame = standard(lying_pole(4, 3))
+  for edit foot in frame.feet { foot.is_anchored = is_anchored }
+  frame
+}
+
+// An even load on all of that beam.
+pub const deck = Load.line(0, 0.0, 4.0, v(0, 0, -500))
+
+pub fn down(pole: Size, along: F64, force: F64) -> Load { :point(at(pole, along), v(0, 0, -force)) }
+
 // One case, with a combination for each factor, and no own weight.
 pub fn multiples_of(loads: [Load], factors: [F64]) -> Loading {
   Loading {
@@ -86,3 +142,14 @@ pub fn multiples_of(loads: [Load], factors: [F64]) -> Loading {
 }
 
 pub fn only(loads: [Load]) -> Loading { multiples_of(loads, [1.0]) }
+
+pub fn with_own_weight(loads: [Load]) -> Loading {
+  var loading = only(loads)
+  loading.combinations[0].own_weight = 1.0
+  loading
+}
+
+// A load on the top of a post of 3 m, which is the first pole.
+pub fn on_top(sideways: F64, weight: F64) -> Loading {
+  only([:point(at(0, 3), v(sideways, 0, -weight))])
+}

@@ -1,21 +1,12 @@
-import ./deflected { solve_deflected }
-import ./frame { FootLimits, LashingLimits, Load, Loading, Section, TieLimits, Vector }
+import ./frame { FootLimits, LashingLimits, Load, Section, TieLimits }
+import ./readings { is_usage, usages_in }
 import ./samples { at, cantilever, ei, fixed, is_close, joint, only, pinned, pole_between }
-import ./samples { strengths, tie, v }
-
-fn usages_in(frame: Frame, loading: Loading) -> Usages {
-  deflected = solve_deflected(frame, loading).1 else panic("it stands")
-  Usages(frame, loading.combinations[0], deflected)
-}
+import ./samples { strengths, v }
 
 fn first_pole(take frame: Frame, loads: [Load]) -> Usage {
   var limited = frame
   limited.poles[0].limits = strengths
   usages_in(limited, only(loads)).poles[0] else panic("it has limits")
-}
-
-fn is_usage(found: Usage?, ratio: F64, check: Check) -> Bool {
-  found is some(usage) and is_close(usage.ratio, ratio) and usage.check == check
 }
 
 // The sample pole's area, and its second moment over its radius.

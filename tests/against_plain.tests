@@ -6,6 +6,7 @@ import random
 import /bamboo { solve }
 import /src/frame { Frame, Loading, Spot, Tie, Vector }
 import /src/outcome { Outcome }
+import /src/readings { furthest_move, stations_of }
 import /src/samples { at, v }
 import ./crooked { any_loading, crooked_frame }
 import ./lattice { lattice_frame }
@@ -18,15 +19,6 @@ const sure_margin = 1e5
 fn expect_margin(plain: PlainFrame, margin: F64, share: F64) {
   expect plain.is_stable(min(margin, sure_margin) * (1.0 - share))
   if margin < sure_margin { expect not plain.is_stable(margin * (1.0 + share)) }
-}
-
-pub fn stations_of(outcome: Outcome) -> List<List<F64>> {
-  outcome.response.poles.map(pole => pole.stations.map(station => station.along))
-}
-
-pub fn furthest_move(outcome: Outcome) -> F64 {
-  outcome.response.poles.flat_map(pole => pole.stations.map(each => each.deflection.length())).max()
-    else 0.0
 }
 
 // Returns the stations at which a pole can't bow in any direction.

@@ -5,11 +5,10 @@ import /bamboo { solve }
 import /src/contact { Contact }
 import /src/frame { Frame, Load, Loading }
 import /src/mesh { Mesh }
-import /src/samples { at, v }
+import /src/samples { at, lying_pole, v, with_own_weight }
 import ./any_strength { is_at_rest }
 import ./crooked { add_settlements, any_loading }
 import ./lattice { lattice_frame }
-import ./lying { lying_pole, with_own_weight }
 import ./plain_frame { PlainFrame }
 import ./plain_swing { plain_swing }
 

@@ -3,12 +3,12 @@
 import random
 import /bamboo { solve }
 import /src/frame { Combination, Frame, Load, LoadCase, Loading, Term, Vector }
+import /src/readings { furthest_move }
 import /src/response { Action }
-import /src/samples { v }
-import ./against_plain { expect_the_same, furthest_move }
+import /src/samples { lying_pole, v }
+import ./against_plain { expect_the_same }
 import ./any_strength { add_limits, any_frame }
 import ./crooked { add_settlements, any_loading, crooked_frame }
-import ./lying { lying_pole }
 
 fn in_every_combination(take given: Loading, take loads: List<Load>, factor: F64) -> Loading {
   var loading = given

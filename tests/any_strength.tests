@@ -3,9 +3,10 @@
 import random
 import /bamboo { solve }
 import /src/contact { Contact }
-import /src/deflected { Deflected, solve_deflected }
+import /src/deflected { Deflected }
 import /src/frame { FootLimits, Frame, LashingLimits, Loading, PoleLimits, TieLimits, Vector }
-import ./against_plain { furthest_move, stations_of, tied_frame }
+import /src/readings { furthest_move, solve_deflected, stations_of }
+import ./against_plain { tied_frame }
 import ./crooked { add_settlements, any_loading }
 import ./lattice { lattice_frame }
 import ./plain_frame { PlainFrame, area_at, axis_of, diameters_at, inertia_at }

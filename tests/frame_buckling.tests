@@ -4,14 +4,12 @@ import math { pi }
 import /bamboo { solve }
 import /src/frame { Combination, Foot, Frame, Load, Loading }
 import /src/frame_buckling { FrameBuckling }
-import /src/samples { at, cantilever, ei, fixed, is_close, only, pole_between, portal, tie, v }
-import /src/samples { joint, weight_per_meter }
+import /src/samples { at, cantilever, down, ei, fixed, is_close, joint, only, pole_between, portal }
+import /src/samples { tie, v, weight_per_meter }
 
 fn buckling(frame: Frame, loads: [Load]) -> FrameBuckling {
   solve(frame, only(loads)).outcomes[0].frame_buckling
 }
-
-fn down(pole: Size, along: F64, force: F64) -> Load { :point(at(pole, along), v(0, 0, -force)) }
 
 // A post of 4 m between pins. Its foot has just enough stiffness to keep it from spinning.
 fn pinned_post() -> Frame {

@@ -3,22 +3,16 @@
 import math { pi }
 import /bamboo { Problem, solve }
 import /src/frame { Foot, Frame, Lashing, Load, Tie }
-import /src/samples { at, cantilever, ei, is_close, multiples_of, only, pinned, portal, rigid, v }
-import /src/samples { pole_between }
+import /src/samples { at, cantilever, ei, is_close, lying_pole, multiples_of, only, pinned }
+import /src/samples { pole_between, portal, rigid, v }
 
 fn resting(foot: Foot) -> Foot { Foot { ..foot, is_anchored: false } }
 
-// A pole that lies along x on resting feet. They have just enough stiffness to keep it from
-// rolling.
-fn lying_on(length: F64, spots: [F64]) -> Frame {
-  feet = spots.map(along => resting(pinned(at(0, along))))
-  var frame = Frame { ..cantilever(v(length, 0, 0)), feet }
-  for edit foot in frame.feet { foot.rocking = 1e-4 }
-  frame
-}
+// These feet are rigid, and have just enough rocking stiffness to keep their pole from rolling.
+const two_spans = lying_pole(4, 3, stiffness: rigid, rocking: 1e-4)
 
 test "a load on one of two spans lifts the far foot, which would otherwise pull by 3P/32" {
-  var frame = lying_on(4, [0.0, 2.0, 4.0])
+  var frame = two_spans
   loading = only([:point(at(0, 1), v(0, 0, -320))])
   outcome = solve(frame, loading).outcomes[0]
   expect outcome.contacts == [:planted, :planted, :lifted]
@@ -69,7 +63,7 @@ test "a lifted foot hands its load to a fixing above, and no longer steadies its
 }
 
 test "a seesaw whose ends are both pulled at first comes to rest on one of them" {
-  var frame = lying_on(4, [0.0, 2.0, 4.0])
+  var frame = two_spans
   frame.feet[1].rocking = 0.0
   loads: List<Load> = [
     :point(at(0, 1), v(0, 0, 100)),

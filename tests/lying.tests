@@ -2,27 +2,9 @@
 
 import math
 import /bamboo { solve }
-import /src/frame { Foot, Frame, Load, Loading }
+import /src/frame { Load }
 import /src/outcome { Outcome }
-import /src/samples { at, cantilever, is_close, only, v }
-
-// Its feet are evenly spaced, from end to end.
-pub fn lying_pole(length: F64, foot_count: Size) -> Frame {
-  var frame = cantilever(v(length, 0, 0))
-  frame.poles[0].material.shear_modulus = 8e8
-  frame.poles[0].material.density = 750.0
-  frame.feet = List.filled_by(foot_count, i => {
-    Foot { at: at(0, length * F64(i) / F64(foot_count - 1)), stiffness: 1e10, rocking: 1.0 }
-  })
-
-  frame
-}
-
-pub fn with_own_weight(loads: [Load]) -> Loading {
-  var loading = only(loads)
-  loading.combinations[0].own_weight = 1.0
-  loading
-}
+import /src/samples { at, is_close, lying_pole, only, v, with_own_weight }
 
 // These feet are planted, and push so hard to 1% or 1 N. The rest are lifted.
 fn expect_on(outcome: Outcome, pushes: [(Size, F64)]) {

@@ -3,8 +3,8 @@
 import /bamboo { solve }
 import /src/flaws { Flaw }
 import /src/frame { Combination, FootLimits, Frame, Lashing, Loading, Term, Vector }
-import /src/samples { at, cantilever, is_close, only, pole_between, v }
-import ./strength { any_foot, is_usage, standard, usages_in }
+import /src/readings { is_usage, usages_in }
+import /src/samples { any_foot, at, cantilever, is_close, only, pole_between, standard, v }
 
 const post = standard(cantilever(v(0, 0, 3)))
 
@@ -36,12 +36,11 @@ test "a load case that a combination names twice counts by the sum of its factor
   expect is_close(outcome.pole_buckling[0].margin, 2.32, 0.01)
   expect is_close(outcome.frame_buckling.margin, 2.76, 0.01)
 
-  strength = report.strength else panic("it has limits")
-  usages = usages_in(strength, 0)
-  expect is_usage(usages.poles[0], 0.412, :axial_and_bending(0.0))
-  expect is_usage(usages.feet[0], 0.665, :moment)
+  usages = usages_in(frame, loading)
+  expect is_usage(usages.poles[0], 0.412, :axial_and_bending(0.0), 0.01)
+  expect is_usage(usages.feet[0], 0.665, :moment, 0.01)
   expect usages.movement is some(movement) and is_close(movement.ratio, 0.936, 0.01)
-  expect strength.verdict == :holds
+  expect report.strength?.verdict == :holds
 }
 
 test "a post whose own weight is reversed pulls on its anchor, and lifts off without one" {

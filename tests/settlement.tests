@@ -2,30 +2,11 @@
 
 import /bamboo { solve }
 import /src/flaws { Flaw, Mistake }
-import /src/frame { Combination, Foot, FootLimits, Frame, Load, LoadCase, Loading, Term, Tie }
-import /src/frame { PoleLimits }
-import /src/outcome { Outcome }
-import /src/samples { at, cantilever, is_close, only, post_on_sill, tie, v }
-import ./strength { any_foot, is_usage, standard, strength_of, usages_in }
-
-pub const deck = Load.line(0, 0.0, 4.0, v(0, 0, -500))
-
-fn foot_at(along: F64) -> Foot { Foot { at: at(0, along), stiffness: 1e10, rocking: 1.0 } }
-
-// A level pole of 4 m, with a foot at each end and one in the middle.
-pub fn beam(is_anchored: Bool = false) -> Frame {
-  feet = [0.0, 2.0, 4.0].map(along => Foot { ..foot_at(along), is_anchored })
-  standard(Frame { ..cantilever(v(4, 0, 0)), feet })
-}
-
-pub fn expect_pushes(outcome: Outcome, pushes: [F64], share: F64 = 0.01) {
-  for i, foot in outcome.response.feet { expect is_close(foot.force.z, pushes[i], share) }
-}
-
-pub fn height_at(outcome: Outcome, along: F64) -> F64 {
-  station = outcome.response.poles[0].stations.first_where(each => each.along == along)
-  station?.deflection.z else panic("there's a station there")
-}
+import /src/frame { Combination, Foot, FootLimits, Frame, Load, LoadCase, Loading, PoleLimits }
+import /src/frame { Term, Tie }
+import /src/readings { expect_pushes, height_at, is_usage, strength_of, usages_in }
+import /src/samples { any_foot, at, beam, cantilever, deck, is_close, only, post_on_sill, standard }
+import /src/samples { tie, v }
 
 test "a foot that sinks hands load to its neighbors, in one settlement or in two" {
   expect_pushes(solve(beam(), only([deck])).outcomes[0], [375.0, 1250.0, 375.0])
@@ -64,7 +45,7 @@ test "a settlement alone bends an anchored beam" {
   loading = only([:settlement(1, 0.01)])
   expect_pushes(solve(frame, loading).outcomes[0], [44.5, -89.0, 44.5])
 
-  usage = usages_in(strength_of(frame, loading), 0).poles[0] else panic("it has limits")
+  usage = usages_in(frame, loading).poles[0] else panic("it has limits")
   expect is_close(usage.ratio, 0.100, 0.01)
   expect usage.check is :axial_and_bending(along) and (along - 2.0).abs() < 0.01
 }
@@ -75,15 +56,15 @@ test "sinking counts as movement, even if it changes no force" {
   loading.combinations[0].movement_limit = 0.025
   expect_pushes(solve(beam(), loading).outcomes[0], [375.0, 1250.0, 375.0])
 
-  strength = strength_of(beam(), loading)
-  expect usages_in(strength, 0).movement is some(found) and is_close(found.ratio, ratio, 0.01)
-  expect strength.verdict == if holds { :holds } else { :fails }
+  expect usages_in(beam(), loading).movement is some(found) and is_close(found.ratio, ratio, 0.01)
+  expect strength_of(beam(), loading).verdict == if holds { :holds } else { :fails }
 }
 
 test "a post that sinks hangs on its tie, which raises both margins" {
   (distance, push, margin) = each((0.0, 2951.0, 4.41), (0.01, 1967.0, 6.62))
   ties: List<Tie> = [Tie { ..tie(at(0, 3), v(0, 1, 0)), sideways: 1e5 }]
-  frame = standard(Frame { ..cantilever(v(0, 0, 3)), feet: [foot_at(0)], ties })
+  foot = Foot { at: at(0, 0), stiffness: 1e10, rocking: 1.0 }
+  frame = standard(Frame { ..cantilever(v(0, 0, 3)), feet: [foot], ties })
   loading = only([:point(at(0, 3), v(0, 0, -3000)), :settlement(0, distance)])
   outcome = solve(frame, loading).outcomes[0]
   expect_pushes(outcome, [push])
@@ -101,8 +82,8 @@ test "a post leans toward a sunken foot, which then bears more in the deflected 
   expect is_close(top.deflection.x, 0.030, 0.01)
   expect_pushes(outcome, [750.0, 750.0])
 
-  feet = usages_in(strength_of(frame, loading), 0).feet
-  expect is_usage(feet[0], 0.433, :push) and is_usage(feet[1], 0.567, :push)
+  feet = usages_in(frame, loading).feet
+  expect is_usage(feet[0], 0.433, :push, 0.01) and is_usage(feet[1], 0.567, :push, 0.01)
 }
 
 test "a bad settlement is invalid, and its case and load are named" {

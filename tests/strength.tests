@@ -2,56 +2,14 @@
 
 import /bamboo { solve }
 import /src/flaws { Flaw }
-import /src/frame { Foot, FootLimits, Frame, Lashing, LashingLimits, LoadCase, Loading, Material }
-import /src/frame { Section, Term, Tie, TieLimits }
-import /src/samples { at, cantilever, is_close, multiples_of, only, pole_between, post_on_sill }
-import /src/samples { strengths, tie, v }
-import /src/strength { FramePart, RankedPart, Strength }
-import /src/usage { Check, Usage, Usages }
-
-const endless = F64.infinity()
-pub const any_foot = FootLimits { push: endless, pull: endless, sideways: endless, moment: endless }
-
-// Gives a frame the cases' material, strengths, stiffnesses and infinite limits.
-pub fn standard(take given: Frame) -> Frame {
-  var frame = given
-  for edit pole in frame.poles {
-    pole.material = Material { elastic_modulus: 1e10, shear_modulus: 8e8, density: 0.0 }
-    pole.limits = strengths
-  }
-
-  for edit lashing in frame.lashings {
-    lashing.limits = LashingLimits { force: endless, moment: endless }
-  }
-
-  for edit foot in frame.feet {
-    foot = Foot { ..foot, stiffness: 1e10, rocking: min(foot.rocking, 1e10), limits: any_foot }
-  }
-
-  for edit each in frame.ties {
-    each.stiffness = 1e10
-    each.limits = TieLimits { push: endless, pull: endless, sideways: endless }
-  }
-
-  frame
-}
+import /src/frame { FootLimits, Frame, Lashing, LashingLimits, LoadCase, Loading, Section, Term }
+import /src/frame { Tie, TieLimits }
+import /src/readings { is_usage, strength_of, usages_in }
+import /src/samples { any_foot, at, cantilever, endless, is_close, multiples_of, on_top, only }
+import /src/samples { pole_between, post_on_sill, standard, tie, v }
+import /src/strength { FramePart, Strength }
 
 fn post() -> Frame { standard(cantilever(v(0, 0, 3))) }
-
-fn on_top() -> Loading { only([:point(at(0, 3), v(100, 0, -1500))]) }
-
-pub fn strength_of(frame: Frame, loading: Loading) -> Strength {
-  solve(frame, loading).strength else panic("it has limits")
-}
-
-pub fn usages_in(strength: Strength, combination: Size) -> Usages {
-  :stands(usages) = strength.bearings[combination] else panic("it gave way")
-  usages
-}
-
-pub fn is_usage(found: Usage?, ratio: F64, check: Check) -> Bool {
-  found is some(usage) and is_close(usage.ratio, ratio, 0.01) and usage.check == check
-}
 
 fn order_of(strength: Strength) -> List<(FramePart, Size)> {
   strength.ranking.map(entry => (entry.part, entry.combination))
@@ -59,23 +17,31 @@ fn order_of(strength: Strength) -> List<(FramePart, Size)> {
 
 test "a post is judged with its sway, and fails if its foot can't bear that" {
   var frame = post()
-  expect is_close(solve(frame, on_top()).outcomes[0].response.feet[0].moment.length(), 300.0)
-  sound = strength_of(frame, on_top())
-  expect is_usage(usages_in(sound, 0).poles[0], 0.614, :axial_and_bending(0.0))
+  expect is_close(
+    solve(frame, on_top(100, 1500)).outcomes[0].response.feet[0].moment.length(),
+    300.0,
+  )
+  sound = strength_of(frame, on_top(100, 1500))
+  expect is_usage(
+    usages_in(frame, on_top(100, 1500)).poles[0],
+    0.614,
+    :axial_and_bending(0.0),
+    0.01,
+  )
   expect sound.verdict == :holds and sound.giving_way == [] and sound.without_limits == []
 
   frame.feet[0].limits = FootLimits { ..any_foot, moment: 400.0 }
-  weak = strength_of(frame, on_top())
+  weak = strength_of(frame, on_top(100, 1500))
   expect order_of(weak) == [(:foot(0), 0), (:pole(0), 0)] and weak.verdict == :fails
-  expect is_usage(weak.ranking[0].usage, 510.0 / 400.0, :moment)
+  expect is_usage(weak.ranking[0].usage, 510.0 / 400.0, :moment, 0.01)
 }
 
 test "a limit on movement decides the verdict, and isn't ranked" {
   (limit, ratio, holds) = each((0.1, 1.40, false), (0.2, 0.699, true))
-  var loading = on_top()
+  var loading = on_top(100, 1500)
   loading.combinations[0].movement_limit = limit
   strength = strength_of(post(), loading)
-  movement = usages_in(strength, 0).movement else panic("it's limited")
+  movement = usages_in(post(), loading).movement else panic("it's limited")
   expect is_close(movement.ratio, ratio, 0.01) and movement.at == at(0, 3)
   expect strength.verdict == if holds { :holds } else { :fails }
   expect order_of(strength) == [(:pole(0), 0), (:foot(0), 0)]
@@ -117,7 +83,7 @@ test "a bracket twists its pole, and a foot with no limits leaves the verdict in
   [first, lashing, second] =
     strength.ranking.map(entry => entry.usage) else panic("there are three")
   expect is_close(first.ratio, 0.974, 0.01) and first.check is :shear(_)
-  expect is_usage(lashing, 0.75, :force)
+  expect is_usage(lashing, 0.75, :force, 0.01)
   expect is_close(second.ratio, 0.553, 0.01) and second.check is :shear(_)
   expect strength.verdict == :incomplete and strength.without_limits == [:foot(0)]
 }
@@ -136,8 +102,8 @@ fn winds() -> Loading {
 test "a light wind governs a tie that's weak in pull, though nothing can buckle" {
   report = solve(tied_post(120.0), winds())
   strength = report.strength else panic("it has limits")
-  (onto, off) = (usages_in(strength, 0), usages_in(strength, 1))
-  expect is_usage(onto.ties[0], 0.15, :push) and is_usage(off.ties[0], 1.25, :pull)
+  (onto, off) = (usages_in(tied_post(120.0), winds(), 0), usages_in(tied_post(120.0), winds(), 1))
+  expect is_usage(onto.ties[0], 0.15, :push, 0.01) and is_usage(off.ties[0], 1.25, :pull, 0.01)
   for (found, ratio) in [(onto.poles[0], 0.253), (off.poles[0], 0.126)] {
     usage = found else panic("it has limits")
     expect is_close(usage.ratio, ratio, 0.01)
@@ -152,7 +118,7 @@ test "sway loads a foot, and tips a narrower frame that's reported as planted" {
   (half, pushes) = each((0.4, [375.0, 1125.0]), (0.3, [250.0, 1250.0]))
   var frame = standard(post_on_sill([-half, half]))
   for edit foot in frame.feet { foot.limits = FootLimits { ..any_foot, push: 1500.0 } }
-  report = solve(frame, on_top())
+  report = solve(frame, on_top(100, 1500))
   (outcome, strength) = (report.outcomes[0], report.strength else panic("it has limits"))
   expect outcome.contacts == [:planted, :planted]
   for i, push in pushes {
@@ -160,8 +126,9 @@ test "sway loads a foot, and tips a narrower frame that's reported as planted" {
   }
 
   if half == 0.4 {
-    expect is_usage(usages_in(strength, 0).feet[0], 85.0 / 1500.0, :push)
-    expect is_usage(usages_in(strength, 0).feet[1], 0.944, :push) and strength.verdict == :holds
+    feet = usages_in(frame, on_top(100, 1500)).feet
+    expect is_usage(feet[0], 85.0 / 1500.0, :push, 0.01) and is_usage(feet[1], 0.944, :push, 0.01)
+    expect strength.verdict == :holds
   } else {
     expect is_close(outcome.frame_buckling.margin, 2.10, 0.01)
     expect strength.giving_way == [0] and strength.ranking == [] and strength.verdict == :fails
@@ -172,7 +139,7 @@ test "a bad limit is invalid, and its tie or combination is named" {
   bad = each(0.0, -1.0, F64.nan())
   expect solve(tied_post(bad), winds()) fails :invalid(Flaw { part: :tie(0), mistake: :bad_limit })
 
-  var loading = on_top()
+  var loading = on_top(100, 1500)
   loading.combinations[0].movement_limit = bad
   expect solve(post(), loading) fails :invalid(Flaw { part: :combination(0), mistake: :bad_limit })
 }
@@ -204,10 +171,10 @@ test "a part that's fully used still holds" {
   frame.feet[0].limits = FootLimits { ..any_foot, moment: 1.0 }
   frame.feet[0].limits = FootLimits {
     ..any_foot,
-    moment: strength_of(frame, on_top()).ranking[0].usage.ratio,
+    moment: strength_of(frame, on_top(100, 1500)).ranking[0].usage.ratio,
   }
 
-  strength = strength_of(frame, on_top())
+  strength = strength_of(frame, on_top(100, 1500))
   expect strength.ranking[0].usage.ratio == 1.0 and strength.verdict == :holds
 }
 

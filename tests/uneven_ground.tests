@@ -2,9 +2,9 @@
 
 import /bamboo { solve }
 import /src/frame { Frame, Load }
-import /src/samples { at, ei, is_close, multiples_of, only, post_on_sill, tie, v }
-import ./settlement { beam, deck, expect_pushes, height_at }
-import ./strength { standard }
+import /src/readings { expect_pushes, height_at }
+import /src/samples { at, beam, deck, ei, is_close, multiples_of, only, post_on_sill, standard }
+import /src/samples { tie, v }
 
 // The force for each meter that the beam's middle is moved, which is 48EI/L³.
 const middle_stiffness = 48.0 * ei / 64.0

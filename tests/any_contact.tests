@@ -6,11 +6,11 @@ import /src/contact { Contact }
 import /src/frame { Frame, Load, Loading }
 import /src/mesh { Mesh }
 import /src/samples { at, lying_pole, v, with_own_weight }
-import ./any_strength { is_at_rest }
-import ./crooked { add_settlements, any_loading }
-import ./lattice { lattice_frame }
-import ./plain_frame { PlainFrame }
-import ./plain_swing { plain_swing }
+import ./helpers/comparisons { is_at_rest }
+import ./helpers/drawn { add_settlements, any_loading }
+import ./helpers/lattice { lattice_frame }
+import ./helpers/plain_frame { PlainFrame }
+import ./helpers/plain_swing { plain_swing }
 
 // What the caller is told of the first combination's feet, in a report or as the frame lifts off.
 fn told_contacts(frame: Frame, loading: Loading) -> List<Contact>? {

@@ -2,10 +2,10 @@
 
 import random
 import /bamboo { solve }
-import /src/frame { Combination, Frame, Load, Spot, Term, Tie, Vector, zero }
+import /src/frame { Combination, Frame, Load, Spot, Term, Vector, zero }
 import /src/response { Action }
 import /src/samples { at, is_close, v }
-import ./crooked { any_loading, crooked_frame }
+import ./helpers/drawn { any_loading, crooked_frame, unanchored }
 
 // The force of some actions, and their moment about the origin.
 fn total(actions: [Action]) -> (Vector, Vector) {
@@ -119,11 +119,7 @@ test "the forces at a cut carry all that acts on the pole beyond it" (seed: u32)
 
 test "a resting foot either presses on the ground or is clear of it" (seed: u32) {
   var rng = random.new(seed)
-  var frame = crooked_frame(edit rng)
-  for edit foot in frame.feet { foot.is_anchored = false }
-  for edit tie in frame.ties { tie.sideways = 1e4 }
-  frame.ties.push(Tie { ..frame.ties[0], at: at(2, 2) })
-
+  frame = unanchored(crooked_frame(edit rng))
   for outcome in solve(frame, any_loading(edit rng, frame)).outcomes {
     for foot, contact in outcome.contacts {
       force = outcome.response.feet[foot].force

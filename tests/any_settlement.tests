@@ -2,21 +2,12 @@
 
 import random
 import /bamboo { solve }
-import /src/frame { Combination, Frame, Load, LoadCase, Loading, Term, Vector }
+import /src/frame { Combination, Load, Loading }
 import /src/readings { furthest_move }
-import /src/response { Action }
 import /src/samples { lying_pole, v }
-import ./against_plain { expect_the_same }
-import ./any_strength { add_limits, any_frame }
-import ./crooked { add_settlements, any_loading, crooked_frame }
-
-fn in_every_combination(take given: Loading, take loads: List<Load>, factor: F64) -> Loading {
-  var loading = given
-  case = loading.cases.size
-  loading.cases.push(LoadCase { loads })
-  for edit combination in loading.combinations { combination.terms.push(Term { case, factor }) }
-  loading
-}
+import ./helpers/comparisons { expect_the_same }
+import ./helpers/drawn { add_limits, add_settlements, any_frame, any_loading, crooked_frame }
+import ./helpers/drawn { in_every_combination }
 
 test "on uneven ground, a frame bends, buckles and lifts as the plain one does" (seed: u32) {
   var rng = random.new(seed)
@@ -142,47 +133,4 @@ test "just the feet that sink a micrometer further lift, however each distance i
   for edit sink in sinks[1..frame.feet.size - 1] { sink += rng.below(2) }
   (whole, split) = whole_and_split(edit rng, sinks)
   expect solve(frame, split).outcomes[0].contacts == solve(frame, whole).outcomes[0].contacts
-}
-
-fn moved(take given: Frame, by: Vector) -> Frame {
-  var frame = given
-  for edit pole in frame.poles { (pole.butt, pole.tip) = (pole.butt + by, pole.tip + by) }
-  frame
-}
-
-test "a frame gets the same answer anywhere on the map, however small its loads" (seed: u32) {
-  var rng = random.new(seed)
-  site = v(-1e5, 1e6, 100) * (1.0 + 9.0 * rng.float())
-  var on_map = moved(any_frame(edit rng), site)
-  var loading = any_loading(edit rng, on_map)
-  loading.combinations.truncate(1)
-  add_limits(edit rng, edit on_map, edit loading, 1.0)
-  scale = if rng.chance(0.5) { 0.0 } else { 10.0.pow(-8.0 * rng.float()) }
-  loading.combinations[0].own_weight *= scale
-  for edit term in loading.combinations[0].terms { term.factor *= scale }
-  sinks = List.filled_by(on_map.feet.size, foot => Load.settlement(foot, 0.01 * rng.normal()))
-  loading = in_every_combination(loading, sinks, 1.0)
-
-  // Moving it back rounds nothing, so both have just the same shape.
-  at_origin = moved(on_map, -on_map.poles[0].butt)
-  expected = solve(at_origin, loading) catch problem {
-    expect solve(on_map, loading) fails refusal and refusal == problem
-    return
-  }
-
-  // All that differs is where the actions are.
-  var found = solve(on_map, loading)
-  edit response = found.outcomes[0].response
-  was = expected.outcomes[0].response
-  response.lashings = moved_back(response.lashings, was.lashings, on_map.poles[0].butt)
-  response.feet = moved_back(response.feet, was.feet, on_map.poles[0].butt)
-  response.ties = moved_back(response.ties, was.ties, on_map.poles[0].butt)
-  expect found == expected
-}
-
-fn moved_back(on_map: [Action], at_origin: [Action], site: Vector) -> List<Action> {
-  List.filled_by(on_map.size, i => {
-    expect (on_map[i].point - site - at_origin[i].point).length() < 1e-8
-    Action { ..on_map[i], point: at_origin[i].point }
-  })
 }

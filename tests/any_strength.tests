@@ -2,57 +2,12 @@
 
 import random
 import /bamboo { solve }
-import /src/contact { Contact }
 import /src/deflected { Deflected }
-import /src/frame { FootLimits, Frame, LashingLimits, Loading, PoleLimits, TieLimits, Vector }
+import /src/frame { Frame, Loading, Vector }
 import /src/readings { furthest_move, solve_deflected, stations_of }
-import ./against_plain { tied_frame }
-import ./crooked { add_settlements, any_loading }
-import ./lattice { lattice_frame }
-import ./plain_frame { PlainFrame, area_at, axis_of, diameters_at, inertia_at }
-
-fn any_limit(edit rng: random.Rng, usual: F64) -> F64 {
-  if rng.chance(0.1) { F64.infinity() } else { usual * 10.0.pow(2.0 * rng.float() - 1.0) }
-}
-
-fn any_limits(edit rng: random.Rng, usual: [F64]) -> List<F64> {
-  usual.map(each => any_limit(edit rng, each))
-}
-
-// Gives each part and each combination limits, by this chance.
-pub fn add_limits(edit rng: random.Rng, edit frame: Frame, edit loading: Loading, chance: F64) {
-  for edit pole in frame.poles {
-    x = any_limits(edit rng, [2e7, 4e7, 3e7, 3e6])
-    limits = PoleLimits { compression: x[0], tension: x[1], bending: x[2], shear: x[3] }
-    if rng.chance(chance) { pole.limits = limits }
-  }
-
-  for edit lashing in frame.lashings {
-    x = any_limits(edit rng, [5e3, 2e3])
-    if rng.chance(chance) { lashing.limits = LashingLimits { force: x[0], moment: x[1] } }
-  }
-
-  for edit foot in frame.feet {
-    x = any_limits(edit rng, [5e3; 4])
-    limits = FootLimits { push: x[0], pull: x[1], sideways: x[2], moment: x[3] }
-    if rng.chance(chance) { foot.limits = limits }
-  }
-
-  for edit tie in frame.ties {
-    x = any_limits(edit rng, [5e3; 3])
-    if rng.chance(chance) {
-      tie.limits = TieLimits { push: x[0], pull: x[1], sideways: x[2] }
-    }
-  }
-
-  for edit combination in loading.combinations {
-    if rng.chance(chance) { combination.movement_limit = any_limit(edit rng, 2.0) }
-  }
-}
-
-pub fn any_frame(edit rng: random.Rng) -> Frame {
-  if rng.chance(0.3) { tied_frame(edit rng) } else { lattice_frame(edit rng) }
-}
+import ./helpers/comparisons { is_at_rest }
+import ./helpers/drawn { add_limits, add_settlements, any_frame, any_loading }
+import ./helpers/plain_frame { PlainFrame, area_at, axis_of, diameters_at, inertia_at }
 
 test "limits change nothing else in a report, and no refusal" (seed: u32) {
   var rng = random.new(seed)
@@ -99,18 +54,6 @@ fn near_buckling(
 }
 
 fn largest(vectors: [Vector]) -> F64 { vectors.map(each => each.length()).max() else 0.0 }
-
-// Whether no resting foot is held down, and none has sunk into the ground.
-pub fn is_at_rest(frame: Frame, plain: PlainFrame, contacts: [Contact], slack: F64) -> Bool {
-  for i, foot in frame.feet {
-    rise = plain.deflection(foot.at.pole, plain.station_of(foot.at)).z + plain.sunk[i]
-    if not foot.is_anchored and (if contacts[i] is :lifted { -rise } else { rise }) > slack {
-      return false
-    }
-  }
-
-  true
-}
 
 test "a frame sways as the plain one does, and stands if its feet have no cause to move" (
   seed: u32,

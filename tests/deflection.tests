@@ -1,10 +1,10 @@
 // Frames whose deflections and forces can be checked by hand.
 
 import /bamboo { solve }
-import /src/frame { Foot, Frame, Lashing, Load, Pole, Section, Tie, Vector }
+import /src/frame { Frame, Lashing, Load, Pole, Section, Tie, Vector }
 import /src/response { Response }
-import /src/samples { at, cantilever, ea, ei, fixed, gj, is_close, joint, only, pinned }
-import /src/samples { pole_between, portal, tie, v }
+import /src/samples { at, cantilever, ea, ei, fixed, gj, is_close, only, pinned, pole_between }
+import /src/samples { portal, tie, v }
 
 fn response_to(frame: Frame, load: Load) -> Response {
   solve(frame, only([load])).outcomes[0].response

@@ -3,9 +3,8 @@
 import math { pi }
 import /bamboo { solve }
 import /src/frame { Frame, LoadCase, Term }
-import /src/samples {
-  at, cantilever, ei, fixed, is_close, multiples_of, pole_between, portal, tie, v,
-}
+import /src/samples { at, cantilever, ei, fixed, is_close, multiples_of, pole_between, portal, tie }
+import /src/samples { v }
 
 // Two posts that stand apart, of 2 m and 4 m.
 fn two_posts() -> Frame {

@@ -5,9 +5,9 @@ import /bamboo { solve }
 import /src/contact { Contact }
 import /src/frame { Frame, Loading }
 import /src/looseness { Looseness }
-import ./crooked { any_loading }
-import ./lattice { lattice_frame }
-import ./plain_swing { equations_of, error_in, plain_swing, units_per_meter }
+import ./helpers/drawn { any_loading }
+import ./helpers/lattice { lattice_frame }
+import ./helpers/plain_swing { equations_of, error_in, plain_swing, units_per_meter }
 
 type Ending =
   | partly_loose

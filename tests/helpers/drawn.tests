@@ -1,9 +1,11 @@
-// Makes irregular frames and loads from a seed.
+// Draws irregular frames, loads and limits from a seed. Some tests keep rare frames and loads by
+// their seeds, so a change in what's drawn, or in its order, loses those.
 
 import random
-import /src/frame { Combination, Foot, Frame, Lashing, Load, LoadCase, Loading, Material, Pole }
-import /src/frame { Section, Term, Tie, Vector }
+import /src/frame { Combination, Foot, FootLimits, Frame, Lashing, LashingLimits, Load, LoadCase }
+import /src/frame { Loading, Material, Pole, PoleLimits, Section, Term, Tie, TieLimits, Vector }
 import /src/samples { at, v }
+import ./lattice { lattice_frame }
 
 fn between(edit rng: random.Rng, low: F64, high: F64) -> F64 { low + (high - low) * rng.float() }
 
@@ -61,6 +63,25 @@ pub fn crooked_frame(edit rng: random.Rng) -> Frame {
   frame
 }
 
+// A crooked frame on unanchored feet, with enough ties to hold it if they lift.
+pub fn unanchored(take crooked: Frame) -> Frame {
+  var frame = crooked
+  for edit foot in frame.feet { foot.is_anchored = false }
+  for edit tie in frame.ties { tie.sideways = 1e4 }
+  frame.ties.push(Tie { ..frame.ties[0], at: at(2, 2) })
+  frame
+}
+
+// A crooked frame, which is unanchored half of the time.
+pub fn tied_frame(edit rng: random.Rng) -> Frame {
+  frame = crooked_frame(edit rng)
+  if rng.chance(0.5) { frame } else { unanchored(frame) }
+}
+
+pub fn any_frame(edit rng: random.Rng) -> Frame {
+  if rng.chance(0.3) { tied_frame(edit rng) } else { lattice_frame(edit rng) }
+}
+
 // Three cases of loads in any direction, and three combinations that may reverse them.
 pub fn any_loading(edit rng: random.Rng, frame: Frame) -> Loading {
   var loading = Loading { cases: [], combinations: [] }
@@ -88,5 +109,53 @@ pub fn add_settlements(edit rng: random.Rng, frame: Frame, edit loading: Loading
         case.loads.push(:settlement(foot, 0.02 * rng.normal() * rng.float()))
       }
     }
+  }
+}
+
+// Adds a load case, which every combination has with this factor.
+pub fn in_every_combination(take given: Loading, take loads: List<Load>, factor: F64) -> Loading {
+  var loading = given
+  case = loading.cases.size
+  loading.cases.push(LoadCase { loads })
+  for edit combination in loading.combinations { combination.terms.push(Term { case, factor }) }
+  loading
+}
+
+fn any_limit(edit rng: random.Rng, usual: F64) -> F64 {
+  if rng.chance(0.1) { F64.infinity() } else { usual * 10.0.pow(2.0 * rng.float() - 1.0) }
+}
+
+fn any_limits(edit rng: random.Rng, usual: [F64]) -> List<F64> {
+  usual.map(each => any_limit(edit rng, each))
+}
+
+// Gives each part and each combination limits, by this chance.
+pub fn add_limits(edit rng: random.Rng, edit frame: Frame, edit loading: Loading, chance: F64) {
+  for edit pole in frame.poles {
+    x = any_limits(edit rng, [2e7, 4e7, 3e7, 3e6])
+    limits = PoleLimits { compression: x[0], tension: x[1], bending: x[2], shear: x[3] }
+    if rng.chance(chance) { pole.limits = limits }
+  }
+
+  for edit lashing in frame.lashings {
+    x = any_limits(edit rng, [5e3, 2e3])
+    if rng.chance(chance) { lashing.limits = LashingLimits { force: x[0], moment: x[1] } }
+  }
+
+  for edit foot in frame.feet {
+    x = any_limits(edit rng, [5e3; 4])
+    limits = FootLimits { push: x[0], pull: x[1], sideways: x[2], moment: x[3] }
+    if rng.chance(chance) { foot.limits = limits }
+  }
+
+  for edit tie in frame.ties {
+    x = any_limits(edit rng, [5e3; 3])
+    if rng.chance(chance) {
+      tie.limits = TieLimits { push: x[0], pull: x[1], sideways: x[2] }
+    }
+  }
+
+  for edit combination in loading.combinations {
+    if rng.chance(chance) { combination.movement_limit = any_limit(edit rng, 2.0) }
   }
 }

@@ -6,7 +6,7 @@
    buckling in any combination, including those where the wind lifts or pulls.
 3. If my frame can swing freely, I'm told where it's loose, and I get no margins.
 4. The whole frame's margin is for the first way that it buckles, and never a later one.
-5. A foot that only rests on the ground never holds the frame down.
+5. A foot that isn't anchored never holds the frame down.
 6. If my input makes no sense, or the numbers can't be trusted, I get an error and not an answer.
    If that's only so of a deflected frame, its combination gives way.
 7. When I'm told that it holds, every part has limits, and in no combination does anything buckle,
@@ -21,7 +21,7 @@
 11. A foot slides only if its grip keeps lifting it and it sinks without, and then it only holds its
     pole up. No foot is said to slide, in a report or when I'm told that the frame lifts off, if the
     frame would rest with the same feet down and all of them planted. It rests if it isn't loose,
-    the ground pulls on no resting foot, and every lifted foot is clear of its ground. Sliding feet
+    the ground pulls on no unanchored foot, and every lifted foot is clear of its ground. Sliding feet
     get their grip back all together in that way, or not at all. In the deflected frame, a sliding
     foot goes on sliding when sway presses it down, and gets no grip back unless it lifts first.
 
@@ -58,10 +58,10 @@
   Loads never change which station a foot, a lashing or a tie has.
 
 ### Settlement
-- A settlement is a load that sinks the ground under one foot, anchored or resting, straight down. A
+- A settlement is a load that sinks the ground under one foot, anchored or not, straight down. A
   negative one heaves. The foot follows through its own stiffness, and the wall stays where it is.
 - A combination's factor multiplies it, and those of one foot add up. It may be the only load.
-- A resting foot lifts from, and lands on, the ground where that is now. So one that the ground has
+- An unanchored foot lifts from, and lands on, the ground where that is now. So one that the ground has
   sunk away from is reported as lifted, even if it has gone down too.
 - If uneven ground leaves a frame free to rock between lifted feet, and no load brings it down on
   either side, it's said to lift off.
@@ -76,7 +76,7 @@
 - One limit anywhere, even an infinite one or one on movement, has every combination checked. With
   none, there's no strength check and no verdict.
 - Limits are judged in the deflected frame, where the axial forces behind the frame's margin also
-  act on the deflections, in one pass. It starts on the feet that are reported. A resting foot may
+  act on the deflections, in one pass. It starts on the feet that are reported. An unanchored foot may
   then lift, and a lifted one may land.
 - A combination gives way if its frame margin is 1 or less, or its deflected frame is loose,
   unstable or can't be solved. It then has no usages, and the ranking leaves it out.

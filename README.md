@@ -78,7 +78,7 @@ lifts off.
 
 `Load::Settlement { foot: 7, distance: 0.005 }` sinks the ground under `frame.feet[7]` by 5 mm, and
 a negative distance heaves it. It goes in a load case like any other load, so a combination's factor
-multiplies it, and it grows with a margin. An anchored foot is dragged down. A resting one follows
+multiplies it, and it grows with a margin. An anchored foot is dragged down. An unanchored one follows
 only while it's pressed, and is otherwise `Lifted`. The wall stays put. Deflections and movement are
 measured from where you drew the frame, so they include the sinking. Distances that differ only by
 the rounding of their sums and factors are equal.
@@ -108,7 +108,7 @@ is fully used. NOTES.md has the rules.
 - **The frame's margin** is its lowest linear buckling load, from the axial forces in its poles and
   in the rigid arms that join them to their lashings.
 - **The deflected frame** comes from one second-order pass, in which those same axial forces act on
-  the deflections. Resting feet may lift or land in it.
+  the deflections. Unanchored feet may lift or land in it.
 - **The solver** is a sparse Cholesky factorization, with Lanczos's method for buckling. With six
   combinations, 70 poles take about 0.1 s, 700 take 3 s, and 2,000 take 20 s and 1 GB. The strength
   check adds about two thirds to the time.
@@ -220,7 +220,7 @@ another structural program or a real scaffold.
 - A pole's margin takes every lashing to hold it, so it can misrank poles. A splice or a loose offcut
   at mid-height quadruples a post's margin, and a tie just beside a lashing can cut one many times
   over.
-- A resting foot keeps its grip and its rocking stiffness even if it bears nothing, so a post of
+- An unanchored foot keeps its grip and its rocking stiffness even if it bears nothing, so a post of
   37 N can hold 1,500 N·m.
 - A wire that only pulls can't be described.
 - Rounded coordinates are enough to make a lap with no roll stiffness hinge, so give a splice some.

@@ -57,7 +57,7 @@ test "the ground may pull only on a foot that's anchored" {
     == (is_anchored or lift >= 0.0)
 }
 
-test "however far the ground sinks, it excuses no more than a millinewton" {
+test "however far the ground sinks, the checks of balance and pull excuse only a millinewton" {
   var frame = Frame { ..post, ties: [samples.tie(at(0, 0), v(1, 0, 0))] }
   frame.feet[0].is_anchored = false
   sinking = multiples_of([:settlement(0, each(0.01, 1e300))], [1.0])

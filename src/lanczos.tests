@@ -6,7 +6,9 @@ fn top_of_diagonal(values: [F64]) -> F64 {
   math.sum_of_pairs(vector, values, (x, value) => x * x * value) / math.dot(vector, vector)
 }
 
-test "it finds the greatest of a diagonal matrix's entries" (spectrum: Spectrum) {
+test "the search for an eigenvalue finds the greatest of a diagonal matrix's entries" (
+  spectrum: Spectrum,
+) {
   values = spectrum.map(value => F64(value))
   expect top_of_diagonal(values).is_near(values.max() else 0.0, 1e-3)
 }

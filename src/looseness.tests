@@ -30,12 +30,12 @@ test "a hinged portal sways, with its beam level" {
   expect left.butt_move.length() < 1e-9 and right.butt_move.length() < 1e-9
 }
 
-test "a diagonal holds it, and so does any stiffness at all in its corners" {
+test "a diagonal holds a hinged portal, and so does any stiffness at all in its corners" {
   expect looseness_of(braced_portal()) is none
   expect looseness_of(portal(each(1e-9, 100.0, 1e15))) is none
 }
 
-test "without ties, it falls out of its plane in one piece" {
+test "without ties, a braced portal falls out of its plane in one piece" {
   looseness = looseness_of(Frame { ..braced_portal(), ties: [] }) else panic("it's loose")
   expect looseness.poles.size == 4 and looseness.hinges.is_empty()
   expect looseness.poles[2].tip_move.y.abs().is_near(1.0, 1e-9)
@@ -55,7 +55,7 @@ test "a pole that can only spin is loose" {
   expect looseness.poles[0].tip_move.length() < 1e-9 and looseness.poles[0].spin.abs() > 1.0
 }
 
-test "a tie in line with the hinge doesn't hold it, even if its direction was rounded" {
+test "a tie in line with a post doesn't hold a hinged portal, even if its direction was rounded" {
   var frame = portal(0.0)
   frame.ties.push(tie(at(0, 3), v(each(0.0, 1e-7), 0, 1)))
   expect loose_poles(frame) == [0, 1, 2]

@@ -61,7 +61,7 @@ pub fn portal(scissor: F64) -> Frame {
   }
 }
 
-// A post of 3 m that's lashed to a pole, which lies along x on resting feet at these
+// A post of 3 m that's lashed to a pole, which lies along x on unanchored feet at these
 // distances from the post. A tie holds its top in the plane y = 0.
 pub fn post_on_sill(feet: [F64]) -> Frame {
   (from, to) = (feet[0], feet[feet.size - 1])

@@ -122,7 +122,7 @@ fn of_foot(foot: Foot, action: Action) -> Usage? fails IllConditioned {
   limits = try foot.limits
   push = action.force.z
 
-  // Any pull on a foot that only rests on the ground is rounding error.
+  // Any pull on a foot that isn't anchored is rounding error.
   pull = if foot.is_anchored { -push } else { 0.0 }
   greatest([
     (:push, max(push, 0.0) / limits.push),

@@ -17,7 +17,7 @@ test "a crooked frame bends and buckles as the plain one does" (seed: u32) {
   expect_the_same(frame, loading, solve(frame, loading).outcomes)
 }
 
-test "so does a lattice frame, with its hinges and laps" (seed: u32) {
+test "a lattice frame with hinges and laps bends and buckles as the plain one does" (seed: u32) {
   var rng = random.new(seed)
   for _ in 0..100 {
     frame = lattice_frame(edit rng)

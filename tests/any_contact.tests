@@ -53,7 +53,7 @@ test "no foot of a lying pole slides, if it would rest with the same feet plante
   expect not (contacts.has(:sliding) and rests_on(frame, loading, all_planted(contacts)))
 }
 
-test "nor does a foot of a lattice frame, under loads in any direction" (seed: u32) {
+test "no foot of a lattice frame slides, if it would rest with the same feet planted" (seed: u32) {
   var rng = random.new(seed)
   for _ in 0..10 {
     frame = lattice_frame(edit rng)

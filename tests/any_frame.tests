@@ -117,7 +117,7 @@ test "the forces at a cut carry all that acts on the pole beyond it" (seed: u32)
   }
 }
 
-test "a resting foot either presses on the ground or is clear of it" (seed: u32) {
+test "an unanchored foot either presses on the ground or is clear of it" (seed: u32) {
   var rng = random.new(seed)
   frame = unanchored(crooked_frame(edit rng))
   for outcome in solve(frame, any_loading(edit rng, frame)).outcomes {

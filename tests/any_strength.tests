@@ -63,7 +63,7 @@ test "a frame sways as the plain one does, and stands if its feet have no cause 
   expect_same_sway(frame, loading)
 }
 
-test "so does one on ground that sinks and heaves" (seed: u32) {
+test "a frame on ground that sinks and heaves sways as the plain one does" (seed: u32) {
   var rng = random.new(seed)
   (frame, loading) = near_buckling(edit rng, is_tapered: false, is_sinking: true)
   expect_same_sway(frame, loading)

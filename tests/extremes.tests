@@ -15,11 +15,11 @@ fn fails_or_is_sound(frame: Frame, loading: Loading) -> Bool {
   is_sound(solve(frame, loading)) catch _ { true }
 }
 
-test "any input at all" (frame: Frame, loading: Loading) {
+test "any input at all gets a problem or a finite report" (frame: Frame, loading: Loading) {
   expect fails_or_is_sound(frame, loading)
 }
 
-test "one extreme number in a sound frame" {
+test "one extreme number in a sound frame gets a problem or a finite report" {
   x = each(0.0, 5e-324, 1e-300, 1e-160, 1e-30, 1e30, 1e160, 1e300, F64.max_value(), F64.nan())
   var frame = portal(500.0)
   var loading = only([:point(at(2, 2), v(10, 0, -300)), :line(0, 0.0, 3.0, v(1, 1, 0))])

@@ -30,7 +30,7 @@ test "a post between pins buckles at Euler's load, in half a sine wave" {
   }
 }
 
-test "a flagpole buckles at a quarter of that, whichever way it points" {
+test "a flagpole buckles at a quarter of Euler's load, whichever way it points" {
   direction = each(v(0, 0, 1), v(1, 0, 0), v(2, -1, 2) / 3.0)
   force = each(1e-3, 1000.0, 1e9)
   found = buckling(cantilever(direction * 4.0), [:point(at(0, 4), direction * -force)])
@@ -49,7 +49,7 @@ test "soft ties at its top let a post fall over straight, at kL" {
   expect is_close(buckling(frame, [down(0, 4, 1000)]).margin, 500.0 * 4.0 / 1000.0, 2e-4)
 }
 
-test "ties at mid-height quadruple the load, but only if they hold it both ways" {
+test "ties at mid-height quadruple a post's buckling load, but only if they hold it both ways" {
   var frame = pinned_post()
   frame.ties.push(tie(at(0, 2), v(1, 0, 0)))
   expect is_close(buckling(frame, [down(0, 4, 1)]).margin, pi * pi * ei / 16.0, 2e-4)

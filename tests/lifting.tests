@@ -1,4 +1,4 @@
-// Feet that only rest on the ground.
+// Feet that aren't anchored, which the ground can't hold down.
 
 import math { pi }
 import /bamboo { Problem, solve }
@@ -6,7 +6,7 @@ import /src/frame { Foot, Frame, Lashing, Load, Tie }
 import /src/samples { at, cantilever, ei, is_close, lying_pole, multiples_of, only, pinned }
 import /src/samples { pole_between, portal, rigid, v }
 
-fn resting(foot: Foot) -> Foot { Foot { ..foot, is_anchored: false } }
+fn unanchored(foot: Foot) -> Foot { Foot { ..foot, is_anchored: false } }
 
 // These feet are rigid, and have just enough rocking stiffness to keep their pole from rolling.
 const two_spans = lying_pole(4, 3, stiffness: rigid, rocking: 1e-4)
@@ -29,7 +29,7 @@ test "a load on one of two spans lifts the far foot, which would otherwise pull 
 
 test "a portal blows over once the wind's moment passes that of its load" {
   var frame = portal(5000.0)
-  frame.feet = frame.feet.map(resting)
+  frame.feet = frame.feet.map(unanchored)
   weight: Load = :point(at(2, 2), v(0, 0, -300))
   stands = solve(frame, only([weight, :point(at(2, 0), v(199, 0, 0))]))
   expect is_close(stands.outcomes[0].response.feet[0].force.z, 0.75, 1e-4)
@@ -53,7 +53,7 @@ test "the first combination that lifts a frame loose is named, with its feet and
 
 test "a lifted foot hands its load to a fixing above, and no longer steadies its post" {
   var frame = cantilever(v(0, 0, 4))
-  frame.feet[0] = resting(pinned(at(0, 0)))
+  frame.feet[0] = unanchored(pinned(at(0, 0)))
   frame.feet.push(Foot { ..pinned(at(0, 4)), rocking: rigid })
   outcome = solve(frame, only([:point(at(0, 0), v(0, 0, 100))])).outcomes[0]
   expect outcome.contacts == [:lifted, :planted]

@@ -16,7 +16,7 @@ test "a post between its foot and a lashing has Euler's load" {
   expect is_close(post.margin, pi * pi * ei / 9.0 / 1000.0, 1e-4)
 }
 
-test "a post with a free top has a quarter of that" {
+test "a post with a free top has a quarter of Euler's load" {
   expect is_close(first_pole(cantilever(v(0, 0, 3)), [down(0, 3, 1)]).margin, pi * pi * ei / 36.0)
 }
 

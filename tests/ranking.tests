@@ -55,7 +55,7 @@ test "the worst combination is the frame's, if it sways before any pole buckles"
   expect is_close(worst.margin, 50.0 / 3.0 / 100.0, 0.01)
 }
 
-test "it's a pole's, if that gives the lower margin" {
+test "the worst combination is a pole's, if its margin is lower than the frame's" {
   // The check of a single pole takes no credit for the fixed foot.
   frame = Frame { ..two_posts(), ties: [tie(at(1, 4), v(1, 0, 0)), tie(at(1, 4), v(0, 1, 0))] }
   report = solve(frame, multiples_of([:point(at(1, 4), v(0, 0, -100))], [-3.0, 1.0]))

@@ -96,14 +96,16 @@ test "just the poles that can move are named, whichever feet have let go" (seed:
   _ = compare(seed)
 }
 
-test "so they are in 200 frames that end in every usual way" {
+test "just the poles that can move are named, in 200 frames that end in every usual way" {
   endings = List.filled_by(200, seed => compare(u32(seed)))
   expect Ending.all.filter(ending => not endings.has(ending)) == [:all_but_loose]
 }
 
 test "a frame that's all but loose is refused" { expect compare(7099) == :all_but_loose }
 
-test "one that also lifts off is told where" { expect compare(53273) == :lifts_off }
+test "a frame that's all but loose and also lifts off is told where" {
+  expect compare(53273) == :lifts_off
+}
 
 test "frames whose feet once went round in circles now swing clear, or land on another foot" {
   expect compare(each(832, 36811, 57295)) == :lifts_off

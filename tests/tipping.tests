@@ -1,4 +1,4 @@
-// Whether a frame on resting feet tips over follows from statics, however long its poles are and
+// Whether a frame on unanchored feet tips over follows from statics, however long its poles are and
 // however stiff its lashings. So none of these may be refused as too extreme.
 
 import random
@@ -43,7 +43,9 @@ test "a seesaw of any length and stiffness tips over if no foot can catch it" (s
   panic("it had margins")
 }
 
-test "it comes to rest if one can, even if both ends are pulled at first" (seed: u32) {
+test "a seesaw comes to rest if a foot can catch it, even if both ends are pulled at first" (
+  seed: u32,
+) {
   var rng = random.new(seed)
   frame = seesaw(edit rng, [0.0, 0.5, 1.0])
   on_tip = 9.0 * rng.float()
@@ -62,10 +64,10 @@ fn expect_rest_across_gaps(seed: u32) {
   expect is_close(outcome.response.feet[2].force.z, (10.0 - on_tip) / 2.0, 1e-4)
 }
 
-test "it also comes to rest if the ground has sunk away from both ends" (seed: u32) {
+test "a seesaw comes to rest if the ground has sunk away from both ends" (seed: u32) {
   expect_rest_across_gaps(seed)
 }
 
-test "so does one that's tipped so lightly that tethers once held it up" {
+test "a seesaw that's tipped so lightly that tethers could hold it up comes to rest across a gap" {
   expect_rest_across_gaps(16)
 }

@@ -9,7 +9,7 @@ import /src/samples { tie, v }
 // The force for each meter that the beam's middle is moved, which is 48EI/L³.
 const middle_stiffness = 48.0 * ei / 64.0
 
-test "a resting foot lets go as soon as the ground would pull it, however stiff it is" {
+test "an unanchored foot lets go as soon as the ground would pull it, however stiff it is" {
   var frame = beam()
   stiffness = each(1e13, 1e20)
   for edit foot in frame.feet { (foot.stiffness, foot.rocking) = (stiffness, 1e-6) }

@@ -20,7 +20,7 @@ fn or_zero(edit rng: random.Rng, chance_of_zero: F64, stiffness: F64) -> F64 {
   if rng.chance(chance_of_zero) { 0.0 } else { stiffness * 10.0.pow(2.0 * rng.float() - 1.0) }
 }
 
-// Up to six poles, with lashings, resting or anchored feet, and ties at their ends and middles.
+// Up to six poles, with lashings, feet that may be anchored, and ties at their ends and middles.
 // Some poles are moved 10 cm aside, so every spot is at whole decimeters.
 pub fn lattice_frame(edit rng: random.Rng) -> Frame {
   var frame = Frame { poles: [], lashings: [], feet: [], ties: [] }

@@ -1,26 +1,14 @@
+mod common;
+
+use common::{report, sunk};
 use designer::{Bracing, Scaffold, COMBINATIONS};
 use stet_bamboo::{solve, stet, Buckler, Contact, Flaw, Mistake, Part, Problem, Report};
-use stet_bamboo::{Check, FramePart, Load, LoadCase, Loading, Term, Verdict};
+use stet_bamboo::{Check, FramePart, Verdict};
 
 const PULLING: usize = 3;
 
 fn six_stories(bracing: Bracing) -> Scaffold {
     Scaffold::new(6, 6, bracing)
-}
-
-fn report(scaffold: &Scaffold) -> Report {
-    solve(&scaffold.frame, &scaffold.loading()).unwrap()
-}
-
-/// The usual loading, with the ground sunk under these feet in every combination.
-fn sunk(scaffold: &Scaffold, feet: impl IntoIterator<Item = usize>, distance: f64) -> Loading {
-    let mut loading = scaffold.loading();
-    for combination in &mut loading.combinations {
-        combination.terms.push(Term { case: loading.cases.len(), factor: 1.0 });
-    }
-    let loads = feet.into_iter().map(|foot| Load::Settlement { foot, distance }).collect();
-    loading.cases.push(LoadCase { loads });
-    loading
 }
 
 fn problem(scaffold: &Scaffold) -> Problem {
@@ -32,7 +20,8 @@ fn problem(scaffold: &Scaffold) -> Problem {
 
 #[test]
 fn the_wall_and_the_ground_take_all_of_the_wind() {
-    let report = report(&six_stories(Bracing::Cross));
+    let scaffold = six_stories(Bracing::Cross);
+    let report = report(&scaffold, &scaffold.loading());
     let response = &report.outcomes[PULLING].response;
     let held: f64 = response.ties.iter().chain(&response.feet).map(|each| each.force.y).sum();
     let wind = 1.5 * 120.0 * 12.0 * 7.0;
@@ -42,10 +31,11 @@ fn the_wall_and_the_ground_take_all_of_the_wind() {
 #[test]
 fn a_removed_tie_hands_its_load_to_its_neighbors() {
     let mut scaffold = six_stories(Bracing::Cross);
-    let mut before = report(&scaffold).outcomes.swap_remove(PULLING).response.ties;
+    let mut before =
+        report(&scaffold, &scaffold.loading()).outcomes.swap_remove(PULLING).response.ties;
     let removed = before.remove(4);
     scaffold.frame.ties.remove(4);
-    let after = report(&scaffold).outcomes.swap_remove(PULLING).response.ties;
+    let after = report(&scaffold, &scaffold.loading()).outcomes.swap_remove(PULLING).response.ties;
 
     let gains = before.iter().zip(&after).filter(|(_, tie)| {
         (tie.point.x - removed.point.x).hypot(tie.point.z - removed.point.z) < 4.1
@@ -59,10 +49,10 @@ fn a_removed_tie_hands_its_load_to_its_neighbors() {
 #[test]
 fn a_scaffold_that_holds_fails_once_a_removed_tie_overloads_the_next() {
     let mut scaffold = six_stories(Bracing::Cross);
-    assert_eq!(report(&scaffold).strength.unwrap().verdict, Verdict::Holds);
+    assert_eq!(report(&scaffold, &scaffold.loading()).strength.unwrap().verdict, Verdict::Holds);
 
     scaffold.frame.ties.remove(7);
-    let strength = report(&scaffold).strength.unwrap();
+    let strength = report(&scaffold, &scaffold.loading()).strength.unwrap();
     assert_eq!(strength.verdict, Verdict::Fails);
     let most = &strength.ranking[0];
     assert_eq!((&most.part, most.combination), (&FramePart::Tie(4), PULLING));
@@ -71,7 +61,8 @@ fn a_scaffold_that_holds_fails_once_a_removed_tie_overloads_the_next() {
 
 #[test]
 fn the_storm_that_works_a_lashing_hardest_is_far_from_buckling() {
-    let report = report(&six_stories(Bracing::Cross));
+    let scaffold = six_stories(Bracing::Cross);
+    let report = report(&scaffold, &scaffold.loading());
     let most = &report.strength.unwrap().ranking[0];
     assert!(matches!(most.part, FramePart::Lashing(_)) && most.usage.check == Check::Force);
     assert_eq!(COMBINATIONS[most.combination].0, "storm along the wall");
@@ -101,8 +92,9 @@ fn a_bad_number_is_traced_to_its_part() {
 
 #[test]
 fn a_brace_more_than_doubles_the_frames_margin() {
-    let [bare, braced] =
-        [Bracing::None, Bracing::Diagonal].map(|each| report(&six_stories(each)).worst.unwrap());
+    let [bare, braced] = [Bracing::None, Bracing::Diagonal]
+        .map(six_stories)
+        .map(|scaffold| report(&scaffold, &scaffold.loading()).worst.unwrap());
     assert_eq!(bare.buckles, Buckler::WholeFrame);
     assert!(braced.margin > 2.0 * bare.margin, "{bare:?} {braced:?}");
 }
@@ -134,7 +126,8 @@ fn a_tall_scaffold_with_no_ties_blows_over_too() {
 
 #[test]
 fn twenty_stories_of_thirty_bays_are_solved() {
-    let report = report(&Scaffold::new(30, 20, Bracing::Cross));
+    let scaffold = Scaffold::new(30, 20, Bracing::Cross);
+    let report = report(&scaffold, &scaffold.loading());
     assert_eq!(report.ranking.len(), 724);
     assert!(report.worst.unwrap().margin < report.weakest_pole.unwrap().margin);
     assert!(report.strength.unwrap().giving_way.is_empty());
@@ -143,8 +136,8 @@ fn twenty_stories_of_thirty_bays_are_solved() {
 #[test]
 fn a_sunken_foot_hands_its_load_to_its_neighbors() {
     let scaffold = six_stories(Bracing::Cross);
-    let before = report(&scaffold);
-    let after = solve(&scaffold.frame, &sunk(&scaffold, [7], 0.005)).unwrap();
+    let before = report(&scaffold, &scaffold.loading());
+    let after = report(&scaffold, &sunk(scaffold.loading(), [(7, 0.005)], 1.0));
     let push = |report: &Report, foot: usize| report.outcomes[0].response.feet[foot].force.z;
     let gain = |foot| push(&after, foot) - push(&before, foot);
     assert!(gain(7) < -100.0 && gain(5) > 50.0 && gain(9) > 50.0);
@@ -159,15 +152,16 @@ fn a_sunken_foot_hands_its_load_to_its_neighbors() {
 #[test]
 fn a_settlement_of_a_missing_foot_is_traced_to_its_load() {
     let scaffold = six_stories(Bracing::None);
-    let error = solve(&scaffold.frame, &sunk(&scaffold, [13, 14], 0.005)).unwrap_err();
+    let loading = sunk(scaffold.loading(), [(13, 0.005), (14, 0.005)], 1.0);
+    let error = solve(&scaffold.frame, &loading).unwrap_err();
     assert_eq!(error.to_string(), "load 1 of case 5: it names a foot that isn't in the frame");
 }
 
 #[test]
 fn twenty_stories_are_solved_beside_a_trench() {
     let scaffold = Scaffold::new(30, 20, Bracing::Cross);
-    let outer_row = (1..scaffold.frame.feet.len()).step_by(2);
-    let report = solve(&scaffold.frame, &sunk(&scaffold, outer_row, 0.005)).unwrap();
+    let outer_row = (1..scaffold.frame.feet.len()).step_by(2).map(|foot| (foot, 0.005));
+    let report = report(&scaffold, &sunk(scaffold.loading(), outer_row, 1.0));
     assert!(report.outcomes[0].response.poles[1].stations[0].deflection.z < -0.005);
     assert!(report.strength.unwrap().giving_way.is_empty());
 }

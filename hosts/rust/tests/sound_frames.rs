@@ -1,14 +1,16 @@
 //! The owner's scaffolds that stand on few feet, or on ground that has moved.
 
+mod common;
+
+use common::{report, sunk};
 use designer::{vector, Bracing, Scaffold};
-use stet_bamboo::{solve, Bearing, Check, Contact, FramePart, Outcome, Report, Verdict};
-use stet_bamboo::{Load, LoadCase, Term, Usages, Vector};
+use stet_bamboo::{Bearing, Check, Contact, FramePart, Outcome, Report, Verdict};
+use stet_bamboo::{Loading, Usages, Vector};
 
 const OWN_WEIGHT: [f64; 6] = [1.0, 0.0, 0.0, 0.0, 0.0, 0.0];
 
-/// Solves one combination, whose factors are in the order of `COMBINATIONS`. Each settlement is a
-/// foot, a distance and a factor, and has a load case of its own.
-fn report(scaffold: &Scaffold, factors: [f64; 6], settlements: &[(usize, f64, f64)]) -> Report {
+/// The scaffold's loads in one combination, whose factors are in the order of `COMBINATIONS`.
+fn combined(scaffold: &Scaffold, factors: [f64; 6]) -> Loading {
     let mut loading = scaffold.loading();
     loading.combinations.truncate(1);
     let combination = &mut loading.combinations[0];
@@ -16,11 +18,7 @@ fn report(scaffold: &Scaffold, factors: [f64; 6], settlements: &[(usize, f64, f6
     for term in &mut combination.terms {
         term.factor = factors[term.case + 1];
     }
-    for &(foot, distance, factor) in settlements {
-        combination.terms.push(Term { case: loading.cases.len(), factor });
-        loading.cases.push(LoadCase { loads: vec![Load::Settlement { foot, distance }] });
-    }
-    solve(&scaffold.frame, &loading).unwrap_or_else(|problem| panic!("{problem}"))
+    loading
 }
 
 #[track_caller]
@@ -61,7 +59,8 @@ fn usages(report: &Report) -> &Usages {
 
 #[test]
 fn a_storm_leaves_four_feet_planted_and_the_ties_hold() {
-    let report = report(&Scaffold::new(6, 5, Bracing::Cross), [1.0, 0.0, 0.0, -1.5, 0.0, 1.2], &[]);
+    let scaffold = Scaffold::new(6, 5, Bracing::Cross);
+    let report = report(&scaffold, &combined(&scaffold, [1.0, 0.0, 0.0, -1.5, 0.0, 1.2]));
     assert_pushes(&report.outcomes[0], &[1, 3, 4, 6], &[93.0, 97.0, 4.0, 4.6]);
     assert_holds(&report, 43.0);
     let ranking = report.strength.unwrap().ranking;
@@ -71,7 +70,8 @@ fn a_storm_leaves_four_feet_planted_and_the_ties_hold() {
 
 #[test]
 fn a_small_scaffold_holds_on_one_planted_foot() {
-    let report = report(&Scaffold::new(2, 2, Bracing::Cross), [0.9, 0.0, 0.0, -0.5, 1.5, 0.5], &[]);
+    let scaffold = Scaffold::new(2, 2, Bracing::Cross);
+    let report = report(&scaffold, &combined(&scaffold, [0.9, 0.0, 0.0, -0.5, 1.5, 0.5]));
     assert_on(&report.outcomes[0], &[0]);
     assert_holds(&report, 28.0);
 }
@@ -80,7 +80,8 @@ fn a_small_scaffold_holds_on_one_planted_foot() {
 fn a_planted_foot_that_bears_little_can_lower_the_margin() {
     let mut scaffold = Scaffold::new(3, 2, Bracing::None);
     scaffold.frame.ties.remove(1);
-    let outcome = &report(&scaffold, [0.9, 0.0, 0.0, -1.5, 1.5, 0.0], &[]).outcomes[0];
+    let outcome =
+        &report(&scaffold, &combined(&scaffold, [0.9, 0.0, 0.0, -1.5, 1.5, 0.0])).outcomes[0];
 
     // It could also rest on feet 1 and 3, or on 1, 3 and 5, but the search doesn't go there.
     assert_pushes(outcome, &[0, 1, 5, 7], &[5.0, 275.0, 365.0, 150.0]);
@@ -91,7 +92,7 @@ fn a_planted_foot_that_bears_little_can_lower_the_margin() {
 fn a_foot_slides_if_its_grip_would_have_the_ground_pull_it() {
     let mut scaffold = Scaffold::new(2, 2, Bracing::Cross);
     let factors = [1.0, 0.0, 0.0, 1.0, 1.5, 0.0];
-    let sliding = report(&scaffold, factors, &[]);
+    let sliding = report(&scaffold, &combined(&scaffold, factors));
     let outcome = &sliding.outcomes[0];
     for (foot, push) in [93.2, 53.9, 124.0, 50.6, 93.4, 348.0].into_iter().enumerate() {
         let contact = if foot == 1 { Contact::Sliding } else { Contact::Planted };
@@ -113,12 +114,16 @@ fn a_foot_slides_if_its_grip_would_have_the_ground_pull_it() {
     assert_eq!(usage.check, Check::Push);
 
     scaffold.frame.feet[1].is_anchored = true;
-    assert_close(report(&scaffold, factors, &[]).outcomes[0].response.feet[1].force.z, -39.0);
+    assert_close(
+        report(&scaffold, &combined(&scaffold, factors)).outcomes[0].response.feet[1].force.z,
+        -39.0,
+    );
 }
 
 #[test]
 fn of_a_parts_limits_that_are_used_equally_the_first_is_named() {
-    let report = report(&Scaffold::new(2, 2, Bracing::Cross), [0.0; 6], &[]);
+    let scaffold = Scaffold::new(2, 2, Bracing::Cross);
+    let report = report(&scaffold, &combined(&scaffold, [0.0; 6]));
     let usages = usages(&report);
     for (parts, check) in [
         (&usages.poles, Check::AxialAndBending { along: 0.0 }),
@@ -142,8 +147,8 @@ fn a_stiff_scaffold_holds_on_the_three_feet_that_uneven_ground_leaves_it() {
         (lashing.scissor, lashing.roll) = (5e3, 5e3);
     }
     let sinks = [0.04, 0.01, 0.0, 0.01, 0.045, 0.045];
-    let settlements: Vec<_> = (0..6).map(|foot| (foot, sinks[foot], 1.0)).collect();
-    let report = report(&scaffold, OWN_WEIGHT, &settlements);
+    let loading = sunk(combined(&scaffold, OWN_WEIGHT), sinks.into_iter().enumerate(), 1.0);
+    let report = report(&scaffold, &loading);
     assert_pushes(&report.outcomes[0], &[1, 2, 3], &[33.0, 470.0, 616.0]);
     assert_holds(&report, 5.88);
 }
@@ -153,10 +158,13 @@ fn a_weightless_scaffold_just_goes_down_however_a_foots_distance_is_given() {
     let mut scaffold = Scaffold::new(6, 6, Bracing::Cross);
     scaffold.frame.ties.clear();
     let feet: Vec<usize> = (0..14).collect();
-    for parts in [vec![(3, 0.001, 1.0), (3, 0.009, 1.0)], vec![(3, 0.1, 0.1)]] {
-        let others = feet.iter().filter(|&&foot| foot != 3).map(|&foot| (foot, 0.01, 1.0));
-        let settlements: Vec<_> = others.chain(parts).collect();
-        let outcome = &report(&scaffold, [0.0; 6], &settlements).outcomes[0];
+    for parts in [vec![(0.001, 1.0), (0.009, 1.0)], vec![(0.1, 0.1)]] {
+        let others = feet.iter().filter(|&&foot| foot != 3).map(|&foot| (foot, 0.01));
+        let mut loading = sunk(combined(&scaffold, [0.0; 6]), others, 1.0);
+        for (distance, factor) in parts {
+            loading = sunk(loading, [(3, distance)], factor);
+        }
+        let outcome = &report(&scaffold, &loading).outcomes[0];
         assert_pushes(outcome, &feet, &[0.0; 14]);
         for station in outcome.response.poles.iter().flat_map(|pole| &pole.stations) {
             assert_close(station.deflection.z, -0.01);
@@ -181,7 +189,7 @@ fn an_anchored_scaffold_follows_a_settlement_at_any_angle_on_the_map() {
             foot.is_anchored = true;
         }
 
-        let report = report(&scaffold, [0.0; 6], &[(7, 0.005, 1.0)]);
+        let report = report(&scaffold, &sunk(combined(&scaffold, [0.0; 6]), [(7, 0.005)], 1.0));
         let foot = &report.outcomes[0].response.feet[7];
         assert_close(foot.force.z, -1508.0);
         assert_eq!(foot.point, scaffold.frame.poles[7].butt);

@@ -21,52 +21,48 @@
 11. A foot slides only if its grip keeps lifting it and it sinks without, and then it only holds its
     pole up. No foot is said to slide, in a report or when I'm told that the frame lifts off, if the
     frame would rest with the same feet down and all of them planted. It rests if it isn't loose,
-    the ground pulls on no unanchored foot, and every lifted foot is clear of its ground. Sliding feet
-    get their grip back all together in that way, or not at all. In the deflected frame, a sliding
-    foot goes on sliding when sway presses it down, and gets no grip back unless it lifts first.
+    the ground pulls on no unanchored foot, and every lifted foot is clear of its ground. Sliding
+    feet get their grip back all together in that way, or not at all. In the deflected frame, a
+    sliding foot goes on sliding when sway presses it down, and gets no grip back unless it lifts
+    first.
 
 ## Other rules
+These are the ones that neither SPEC.md nor README.md gives.
 
 ### The frame and its margins
-- A pole's margin is a scaffolder's hand check, which takes its lashings to stay put. Whether they
-  do is the whole frame's margin, so both have to be read.
-- Only axial forces count toward the frame's margin, so a bracket or a beam never rolls over.
-- The ground can't hold a foot down unless it's anchored. Any other foot keeps all its grip and its
-  rocking stiffness until it's pulled, even if it bears nothing, and then it lifts.
-- The search for the feet that let go follows one path, and a second only if the first doesn't end.
-  It doesn't try every set of them.
-- Every tie both pulls and pushes, as a wire with a strut beside it does.
 - A span of a pole ends at a lashing, at a planted foot, or where ties hold it in two directions, of
   which a sliding foot may give one. It's judged by its thinnest section and its greatest
   compression, and at twice its length if an end is free.
 - A margin of a billion or more is given as infinity. Of equal margins, the first pole and the first
   combination are named, and a pole is named before the whole frame.
-- Every load grows with a margin, including the poles' own weight.
 - A pole that can only spin about its own length is loose. So is a frame that's within some
   millionths of its size of being able to swing. Any other gets margins, however far it moves.
 - If one combination lifts the frame loose, no combination gets margins. The first such is named,
   with every foot that has lifted or is sliding.
+- The search for the feet that let go follows one path, and a second only if the first doesn't end.
 - Poles that meet at less than about 6° are lapped: they roll about the line between them, and
   scissor about both other axes. With no roll stiffness, a lap also hinges out of its poles' plane,
   unless they're parallel to some millionths.
 - Where a frame is on the map changes only the points in its report, once its own coordinates have
   been rounded to floats.
 - Poles are joined only by lashings, even where their ends coincide.
-- A lashing's two spots can't be more than twice the two poles' diameters apart.
+- A lashing acts halfway between its two spots, which can't be more than twice the two poles'
+  diameters apart.
 - A spot may be a millionth of its pole's length past an end.
+- An index above 2^56 is refused by the crate itself, as a bad argument and not as invalid input.
 - A spot that's within a pole's radius of an end or of another spot shares that one's station.
   Loads never change which station a foot, a lashing or a tie has.
 
 ### Settlement
 - A settlement is a load that sinks the ground under one foot, anchored or not, straight down. A
   negative one heaves. The foot follows through its own stiffness, and the wall stays where it is.
-- A combination's factor multiplies it, and those of one foot add up. It may be the only load.
-- An unanchored foot lifts from, and lands on, the ground where that is now. So one that the ground has
-  sunk away from is reported as lifted, even if it has gone down too.
+- A combination's factor multiplies it, and those of one foot add up. It may be the only load, and
+  its forces count like any others.
+- An unanchored foot lifts from, and lands on, the ground where that is now. So one that the ground
+  has sunk away from is reported as lifted, even if it has gone down too.
 - If uneven ground leaves a frame free to rock between lifted feet, and no load brings it down on
   either side, it's said to lift off.
 - Deflections and movement are measured from where the frame was drawn, so they include the sinking.
-- Its forces count like any others, and it grows with a margin.
 - It's invalid input if its foot isn't in the frame or its distance isn't finite, even if no
   combination uses it, and its case and load are named. Zero is valid, and changes nothing.
 
@@ -74,15 +70,14 @@
 - A part has all of its limits or none. A limit is above zero, and may be infinite. Any other is
   invalid input, and its part or combination is named.
 - One limit anywhere, even an infinite one or one on movement, has every combination checked. With
-  none, there's no strength check and no verdict.
+  none, there's no strength check, and it costs no time.
 - Limits are judged in the deflected frame, where the axial forces behind the frame's margin also
-  act on the deflections, in one pass. It starts on the feet that are reported. An unanchored foot may
-  then lift, and a lifted one may land.
-- A combination gives way if its frame margin is 1 or less, or its deflected frame is loose,
-  unstable or can't be solved. It then has no usages, and the ranking leaves it out.
-- Usage is demand over limit, and a part's is the greatest over its limits. Each force or moment
-  counts by its whole size. Push and pull are vertical for a foot, and along its direction for a
-  tie. A foot that isn't anchored uses none of its pull limit.
+  act on the deflections, in one pass. It starts on the feet that are reported. An unanchored foot
+  may then lift, and a lifted one may land.
+- A combination that gives way has no usages, and the ranking leaves it out.
+- A part's usage is the greatest over its limits, and of those that are used equally, the first is
+  named. Each force or moment counts by its whole size. Push and pull are vertical for a foot, and
+  along its direction for a tie. A foot that isn't anchored uses none of its pull limit.
 - A pole's usage is that of its worst cut, wherever that is, with forces resolved along and across
   the pole as it was drawn. At a cut, it's the greater of:
   - axial stress over the compression or tension strength, plus the greatest bending stress over
@@ -93,7 +88,4 @@
 - Movement is that of a pole's center line, between stations too. It isn't a part, so it isn't
   ranked, and a combination needs no limit on it for the frame to hold.
 - The ranking has each part with limits once, the most used first. Of equals, poles come first,
-  then lashings, feet and ties, each in order, and the first combination is named. Of a part's
-  limits that are used equally, the first is named.
-- The verdict is that it fails if any combination gives way, any usage is above 1, or any pole's
-  margin is 1 or less. Otherwise it's incomplete if any part has no limits. Otherwise it holds.
+  then lashings, feet and ties, each in order, and the first combination is named.

@@ -90,9 +90,12 @@ export fn solve(frame: Frame, loading: Loading) -> Report fails Problem {
     Model(frame, loading) returns built and built.is_of(frame, loading)
   }
 
-  // Every combination has an outcome, whose supports balance the loads, and whose contacts and
-  // margins fit its forces. `is_true_outcome` has the whole list.
+  // Every combination has an outcome.
   claim if succeeds { result.outcomes.size == loading.combinations.size }
+
+  // In each, the supports balance the loads, and the ground holds down only what is anchored. No
+  // swing is found on the feet that are left, and none of them slides if all could be planted. The
+  // reactions fit the contacts, and the margins fit that outcome's own forces.
   claim if succeeds {
     every i, combination in loading.combinations {
       is_true_outcome(result.outcomes[i], Model(frame, loading), combination)

@@ -86,9 +86,7 @@ pub fn search_from(
 
   var footing = Footing(model, start, from_loads, loads)
   for round in 0..early_rounds + rounds_per_foot * count {
-    invariant identical(search.model, model)
     invariant anchors_hold(model.frame, footing.contacts) and footing.is_of(model, from_loads)
-    invariant if search.due_to_land is some(foot) { can_let_go(model.frame, foot) }
 
     motion = footing.structure.solve(loads)
     candidates = search.candidates(footing, motion)

@@ -56,7 +56,7 @@ pub fn wrong_feet(
   claim every foot in result { can_let_go(frame, foot) }
 
   // It's a tenth of the pull that the finished answer is checked against.
-  tolerance = least_pull * loads.total_force() + loads.ground.rounding(frame) / 10.0
+  tolerance = least_pull * loads.total_force + loads.ground.rounding(frame) / 10.0
   unanchored_feet(frame).filter(foot => {
     is_wrong(contacts[foot], frame.feet[foot].stiffness * motion.clearances[foot], tolerance)
   })

@@ -55,7 +55,7 @@ pub fn first_across_gap(model: Model, footing: Footing, loads: MeshLoads, motion
     swing = structure.motion_under(holding_loads(tethers, swing))
   }
 
-  tolerance = least_pull * loads.total_force()
+  tolerance = least_pull * loads.total_force
   falling = let_go(contacts).filter(foot => {
     contacts[foot] is :lifted and prop_tether(structure, foot).tension(swing) < -tolerance
   })

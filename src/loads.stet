@@ -14,7 +14,10 @@ pub data MeshLoads {
   // All of the load, as a force and a moment at each node.
   at_nodes: List<F64>,
 
-  // The part of it that's spread along each element, by the element's first node.
+  // The sizes of those forces, added up.
+  total_force: F64 = 0.0,
+
+  // The part of the load that's spread along each element, by the element's first node.
   on_elements: List<EndLoads>,
 
   // Settlements move the ground, and aren't among the loads at the nodes.
@@ -47,12 +50,9 @@ pub fn MeshLoads.new(frame: Frame, mesh: Mesh, factored: FactoredLoads) -> MeshL
     add_at(edit loads.at_nodes, node + 1, loads.on_elements[node].end, 1.0)
   }
 
+  sizes = List.filled_by(mesh.node_count, node => linear(part_at(loads.at_nodes, node)).length())
+  loads.total_force = math.sum(sizes)
   loads
-}
-
-// The sizes of the forces at the nodes, added up.
-pub fn MeshLoads.total_force(self) -> F64 {
-  math.sum(List.filled_by(@at_nodes.size / 6, node => linear(part_at(@at_nodes, node)).length()))
 }
 
 fn MeshLoads.add_point(edit self, frame: Frame, mesh: Mesh, at: Spot, force: Vector) {

@@ -154,7 +154,7 @@ fn Search.choose(
   if is_late { return [candidates[0]] }
 
   // 3. Ground that drags one foot down levers others up, and with no load they'd never come back.
-  if @loads.total_force() == 0.0 { return deepest(candidates, @loads.ground) }
+  if @loads.total_force == 0.0 { return deepest(candidates, @loads.ground) }
 
   // 4. Otherwise it's quickest to change them all.
   candidates

@@ -54,6 +54,13 @@ pub fn Structure.new(
   claim if succeeds { identical(result.connectors, connectors) }
 
   var springs = connectors.lashings.flat_map(lashing => stiff_springs_of(frame, mesh, lashing))
+
+  // The search for feet builds a structure in every round, so this list shouldn't grow by copying.
+  // No connector or element has more than six springs.
+  springs.reserve(
+    6 * (connectors.feet.size + connectors.ties.size + mesh.node_count) + from_loads.size
+  )
+
   var soles = List<Sole>()
   for foot in connectors.feet {
     var sole = Sole { height: foot.height_gauge(mesh.node_of(frame, foot.grip.first)) }
